@@ -1,0 +1,110 @@
+// Maps between a clip's time, which counts from its start and runs through all of its passes, and
+// the time of its content, which is a track or a nested timeline.
+
+import ./ticks { Length, Ticks, endless }
+
+pub type PassCount = Int where it >= 1
+pub type Passes = times(PassCount) | forever
+
+// Which way the passes run. An alternating clip turns around after each one.
+pub type Course = forward | backward | alternate | alternate_from_end
+
+pub data Timing {
+  passes: Passes = :times(1),
+  course: Course = :forward,
+  pass_length: Length? = none,  // Stretches or squeezes the content to last this long.
+}
+
+pub type TimingError = endless_content | empty_loop | too_long
+
+pub type TimeMap { content: Ticks, pass_length: Ticks, passes: PassCount, course: Course }
+  where pass_length * passes <= 2 * endless
+
+// `content` is the content's own length.
+pub fn TimeMap.new(content: Ticks, timing: Timing) -> TimeMap fails TimingError {
+  course = timing.course
+  if content == endless {
+    if timing != Timing {} { fail :endless_content }
+    return TimeMap { content, pass_length: endless, passes: 1, course }
+  }
+
+  pass_length = if timing.pass_length is some(length) { ticks.of(length) } else { content }
+  match timing.passes {
+    :times(passes) => {
+      if i128(pass_length) * passes >= endless { fail :too_long }
+      TimeMap { content, pass_length, passes, course }
+    }
+
+    :forever => {
+      if pass_length == 0 { fail :empty_loop }
+      TimeMap { content, pass_length, passes: endless.ceil_div(pass_length), course }
+    }
+  }
+}
+
+pub fn TimeMap.length(self) -> Ticks { min(@pass_length * @passes, endless) }
+
+pub fn TimeMap.last_pass(self) -> Int { @passes - 1 }
+
+pub fn TimeMap.is_backward(self, pass: Int) -> Bool {
+  match @course {
+    :forward => false
+    :backward => true
+    :alternate => pass % 2 == 1
+    :alternate_from_end => pass % 2 == 0
+  }
+}
+
+// Returns the pass that's shown at a time. Where two passes meet, that's the later one.
+pub fn TimeMap.pass_at(self, time: Int) -> Int {
+  claim 0 <= result < @passes
+  claim result == 0 or result * @pass_length <= time
+  claim result == @passes - 1 or time < (result + 1) * @pass_length
+
+  if time < 0 {
+    0
+  } else if time >= @pass_length * @passes {
+    @passes - 1
+  } else {
+    time / @pass_length
+  }
+}
+
+// Returns the time of the content that's shown. Outside the clip, that's its nearest edge.
+pub fn TimeMap.content_time(self, time: Int) -> Ticks {
+  pass = @pass_at(time)
+  is_backward = @is_backward(pass)
+  if time < 0 {
+    return if is_backward { @content } else { 0 }
+  }
+
+  offset = time - pass * @pass_length
+  if offset >= @pass_length {
+    return if is_backward { 0 } else { @content }
+  }
+
+  @shrink(if is_backward { @pass_length - offset } else { offset })
+}
+
+// Returns when a pass reaches a time of the content.
+pub fn TimeMap.clip_time(self, pass: Int, content_time: Ticks) -> Int {
+  require 0 <= pass < @passes and content_time <= @content
+
+  offset = @stretch(content_time)
+  pass * @pass_length + if @is_backward(pass) { @pass_length - offset } else { offset }
+}
+
+// Returns the content's time after `offset` of a forward pass.
+fn TimeMap.shrink(self, offset: Ticks) -> Ticks {
+  require offset <= @pass_length and @pass_length > 0
+
+  @content.mul_div(offset, @pass_length, :floor) else never
+}
+
+// Returns how much of a forward pass it takes to reach a time of the content.
+fn TimeMap.stretch(self, content_time: Ticks) -> Ticks {
+  require content_time <= @content
+
+  if @content == 0 { return 0 }
+  @pass_length.mul_div(content_time, @content, :ceiling) else never
+}
