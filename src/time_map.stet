@@ -1,6 +1,7 @@
 // Maps between a clip's time, which counts from its start and runs through all of its passes, and
 // the time of its content, which is a track or a nested timeline.
 
+import ./problem { Reason }
 import ./ticks { Length, Ticks, endless }
 
 pub type PassCount = Int where it >= 1
@@ -15,13 +16,11 @@ pub data Timing {
   pass_length: Length? = none,  // Stretches or squeezes the content to last this long.
 }
 
-pub type TimingError = endless_content | empty_loop | too_long
-
 pub type TimeMap { content: Ticks, pass_length: Ticks, passes: PassCount, course: Course }
   where pass_length * passes <= 2 * endless
 
 // `content` is the content's own length.
-pub fn TimeMap.new(content: Ticks, timing: Timing) -> TimeMap fails TimingError {
+pub fn TimeMap.new(content: Ticks, timing: Timing) -> TimeMap fails Reason {
   course = timing.course
   if content == endless {
     if timing != Timing {} { fail :endless_content }

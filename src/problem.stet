@@ -1,0 +1,40 @@
+// Why a timeline can't be built.
+
+pub type Reason =
+  | duplicate_name(Text)
+  | unknown_name(Text)
+  | circular
+  | before_start
+  | after_endless
+  | endless_content
+  | empty_loop
+  | too_long
+
+// `entry` counts the tracks, timelines, waits, labels and cues that were added before the one at
+// fault, and `name` is its name if it has one.
+pub data BuildError { entry: Int, name: Text?, reason: Reason }
+
+Reason is Shown {
+  fn text(self) -> Text {
+    match self {
+      :duplicate_name(name) => "uses the name \"{name}\", which is taken"
+      :unknown_name(name) => "is placed by \"{name}\", but nothing has that name"
+      :circular => "is placed by something that's placed by it"
+      :before_start => "would start before the timeline does"
+      :after_endless => "is placed after something that never ends"
+      :endless_content => "never ends, so it can't be repeated, reversed or stretched"
+      :empty_loop => "repeats forever, but takes no time"
+      :too_long => "would end later than a Duration can hold"
+    }
+  }
+}
+
+BuildError is Shown {
+  fn text(self) -> Text {
+    if @name is some(name) {
+      "entry {@entry} (\"{name}\") {@reason}"
+    } else {
+      "entry {@entry} {@reason}"
+    }
+  }
+}
