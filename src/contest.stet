@@ -1,0 +1,56 @@
+// Decides which of several tracks controls their property at one moment.
+
+import ./ticks { Ticks }
+
+// From when a track first plays until it last does, over all of its passes.
+pub data Span { start: Ticks, end: Ticks }
+
+// When something that isn't running last ran, and when it next will.
+pub data Lull { since: Ticks?, until: Ticks? }
+
+// A track is running if it has no lull.
+pub data Standing { span: Span, lull: Lull? }
+
+// Returns the position of the rival that has control. They're in the order that they were added.
+pub fn winner(rivals: [Standing]) -> Size {
+  require rivals.size >= 1
+
+  claim result < rivals.size
+
+  // Of those that are running, the latest to start wins, and of those the last to be added.
+  claim every index, rival in rivals {
+    if rival.lull is none {
+      rivals[result].lull is none
+        and rival.span.start <= rivals[result].span.start
+        and (rival.span.start < rivals[result].span.start or index <= result)
+    }
+  }
+
+  // A value never falls back to an older one, or skips to one that's still to come, while nothing
+  // is running.
+  claim every rival in rivals {
+    if rivals[result].lull is some(held)
+        and rival.lull is some(lull)
+        and lull.since is some(since) {
+      held.since is some(held_since) and since <= held_since
+    }
+  }
+
+  var best: Size = 0
+  for index in 1..rivals.size {
+    invariant best < index
+    invariant every earlier in 0..index { rank(rivals[earlier]) <= rank(rivals[best]) }
+    invariant every later in best + 1..index { rank(rivals[later]) < rank(rivals[best]) }
+
+    if rank(rivals[index]) >= rank(rivals[best]) { best = index }
+  }
+
+  best
+}
+
+// A track that's running outranks one that has stopped, which outranks one that has yet to start.
+fn rank(standing: Standing) -> (Int, Int, Int) {
+  lull = standing.lull else return (2, 0, standing.span.start)
+  if lull.since is some(since) { return (1, since, standing.span.start) }
+  (0, -standing.span.start, 0)
+}
