@@ -3,12 +3,33 @@
 
 pub module
 
+import ./src/animation
+import ./src/builder
 import ./src/easing
+import ./src/placement
+import ./src/problem
 import ./src/ticks
+import ./src/time_map
 import ./src/track
 
-pub type StepCount = easing.StepCount
-
-pub type Easing = easing.Easing
-pub type Length = ticks.Length
+// What changes, and how.
 pub type Track<Property: Owned, Value: Owned> = track.Track<Property, Value>
+pub type Easing = easing.Easing
+pub type StepCount = easing.StepCount
+pub type Length = ticks.Length
+
+// When it happens.
+pub type Timeline<Property: Key + Owned, Value: Owned> = builder.Timeline<Property, Value>
+pub type Place = placement.Place
+pub type Timing = time_map.Timing
+pub type Passes = time_map.Passes
+pub type PassCount = time_map.PassCount
+pub type Course = time_map.Course
+pub type BuildError = problem.BuildError
+pub type Reason = problem.Reason
+
+// Showing it.
+pub type Animation<Property: Key + Owned, Value: Owned> = animation.Animation<Property, Value>
+
+// The interpolation function for plain numbers.
+pub fn lerp(from: F64, to: F64, progress: F64) -> F64 { from + (to - from) * progress }

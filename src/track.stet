@@ -57,6 +57,3 @@ pub fn Curve.value_at<Value: Owned + Copy>(
   progress = to.easing.progress(time - from.time, to.time - from.time)
   if progress == 0.0 { from.value } else { interpolate(from.value, to.value, progress) }
 }
-
-// The interpolation function for plain numbers.
-pub fn lerp(from: F64, to: F64, progress: F64) -> F64 { from + (to - from) * progress }

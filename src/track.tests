@@ -1,5 +1,7 @@
 fn samples(track: Track<Text, F64>, times: [Ticks]) -> List<F64> {
-  times.map(time => track.curve.value_at(time, lerp))
+  times.map(
+    time => track.curve.value_at(time, (from, to, progress) => from + (to - from) * progress)
+  )
 }
 
 test "each stretch between keyframes has its own easing" {

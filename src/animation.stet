@@ -1,0 +1,46 @@
+// A timeline that has been built. It has no playhead, so what it shows depends on the time alone.
+
+import ./lane { Lane }
+import ./ticks { Ticks, endless }
+
+pub type Animation<Property: Key + Owned, Value: Owned> {
+  internal end: Ticks,
+  internal lanes: Map<Property, Frozen<Lane<Value>>>,
+}
+
+// Returns none if the animation never ends.
+pub fn Animation.length(self) -> Duration? {
+  if @end == endless { none } else { ticks.duration(@end) }
+}
+
+// Returns the value of every property that has a track. `interpolate(from, to, progress)` gives the
+// value between two keyframes.
+pub fn Animation.values_at<Property: Key + Owned + Copy, Value: Owned + Copy>(
+  self,
+  position: Duration,
+  interpolate: fn(Value, Value, F64) -> Value,
+) -> Map<Property, Value> {
+  time = @nearest_time(position)
+  var values = Map<Property, Value>()
+  for property, lane in @lanes { values[property] = lane.value_at(time, interpolate) }
+  values
+}
+
+// Returns none if the property has no track.
+pub fn Animation.value_at<Property: Key + Owned, Value: Owned + Copy>(
+  self,
+  property: Property,
+  position: Duration,
+  interpolate: fn(Value, Value, F64) -> Value,
+) -> Value? {
+  (try @lanes.get(property)).value_at(@nearest_time(position), interpolate)
+}
+
+// A playhead that's dragged past either end stays at that end.
+internal fn Animation.nearest_time(self, position: Duration) -> Ticks {
+  position.micros().clamp(0, @end)
+}
+
+internal fn Animation.empty(end: Ticks) -> Animation<Property, Value> {
+  Animation { end, lanes: Map() }
+}

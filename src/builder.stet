@@ -1,0 +1,82 @@
+// A timeline is the author's list of entries, each with where it's placed. Building it resolves the
+// placements, and gives an Animation.
+
+import ./animation { Animation }
+import ./lane { Lane }
+import ./placement { Place, Request }
+import ./problem { BuildError, Reason }
+import ./ticks { Length, Ticks, endless }
+import ./time_map { TimeMap, Timing }
+import ./track { Track }
+
+pub type Timeline<Property: Key + Owned, Value: Owned> { entries: List<Entry<Property, Value>> }
+
+// Every kind of entry holds a small animation, so they're all placed and timed in one way.
+type Entry<Property: Key + Owned, Value: Owned> {
+  content: Frozen<Animation<Property, Value>>,
+  at: Place,
+  offset: Duration,
+  name: Text?,
+  timing: Timing = Timing {},
+}
+
+pub fn Timeline.new() -> Timeline<Property, Value> { Timeline { entries: [] } }
+
+// Adds a track, which starts `offset` after the place `at`. Other entries can be placed by its
+// name.
+pub fn Timeline.add(
+  edit self,
+  take track: Track<Property, Value>,
+  take at: Place = :after_previous,
+  offset: Duration = 0s,
+  take name: Text? = none,
+  timing: Timing = Timing {},
+) {
+  var content = Animation<Property, Value>.empty(track.curve.length())
+  content.lanes.put(take track.property, Frozen.of(Lane.of_curve(take track.curve)))
+  @entries.push(Entry { content: Frozen.of(content), at, offset, name, timing })
+}
+
+// Adds a clip in which nothing happens, such as a rest before a loop repeats.
+pub fn Timeline.wait(
+  edit self,
+  length: Length,
+  take at: Place = :after_previous,
+  offset: Duration = 0s,
+  take name: Text? = none,
+) {
+  @entries.push(Entry { content: Frozen.of(Animation.empty(ticks.of(length))), at, offset, name })
+}
+
+// The timeline is left as it was, so it can be changed and built again.
+pub fn Timeline.build<Property: Key + Owned + Copy, Value: Owned>(
+  self,
+) -> Animation<Property, Value> fails BuildError {
+  var maps = List<TimeMap>(), requests = List<Request>()
+  for index, entry in @entries {
+    Entry { at, offset, name, .. } = entry
+    map = entry.time_map() catch reason { fail BuildError { entry: index, name, reason } }
+
+    maps.push(map)
+    requests.push(Request { name, place: at, offset, length: map.length(), is_clip: true })
+  }
+
+  var end: Ticks = 0, rivals = Map<Property, List<lane.Clip<Value>>>()
+  for index, slot in placement.resolve(requests) {
+    end = max(end, slot.end)
+    for property, inner in @entries[index].content.lanes {
+      rivals.get_or_insert(property, [])
+        .push(lane.Clip { start: slot.start, map: maps[index], lane: inner })
+    }
+  }
+
+  var animation = Animation<Property, Value>.empty(end)
+  for property, clips in rivals { animation.lanes[property] = Frozen.of(Lane.of_rivals(clips)) }
+  animation
+}
+
+fn Entry.time_map(self) -> TimeMap fails Reason {
+  // A track or a wait that has reached the limit mustn't be taken for one that never ends.
+  if @content.end == endless { fail :too_long }
+  TimeMap.new(@content.end, @timing)
+}

@@ -1,0 +1,113 @@
+// A lane has all of a timeline's tracks for one property.
+
+import ./contest { Lull, Span, Standing }
+import ./ticks { Ticks, endless }
+import ./time_map { TimeMap }
+import ./track { Curve }
+
+// The extent runs from the first track's start to the last one's end.
+pub type Lane<Value: Owned> { extent: Span, source: Source<Value> }
+
+type Source<Value: Owned> = curve(Frozen<Curve<Value>>) | rivals(List<Clip<Value>>)
+
+pub data Clip<Value: Owned> { start: Ticks, map: TimeMap, lane: Frozen<Lane<Value>> }
+
+// The track that controls a lane, and the track's own time.
+type Control<Value: Owned> { curve: Frozen<Curve<Value>>, time: Ticks, standing: Standing }
+
+pub fn Lane.of_curve(take curve: Curve<Value>) -> Lane<Value> {
+  Lane { extent: Span { start: 0, end: curve.length() }, source: :curve(Frozen.of(curve)) }
+}
+
+pub fn Lane.of_rivals(take clips: List<Clip<Value>>) -> Lane<Value> {
+  require clips.size >= 1
+
+  var extent = Span { start: endless, end: 0 }
+  for clip in clips {
+    span = clip.span_of(clip.lane.extent)
+    extent = Span { start: min(extent.start, span.start), end: max(extent.end, span.end) }
+  }
+
+  Lane { extent, source: :rivals(clips) }
+}
+
+pub fn Lane.value_at<Value: Owned + Copy>(
+  self,
+  time: Ticks,
+  interpolate: fn(Value, Value, F64) -> Value,
+) -> Value {
+  control = @control(time)
+  control.curve.value_at(control.time, interpolate)
+}
+
+// A lane settles its own contests in its own time, and sends only the winner up. That's why a clip
+// that's reversed shows just what it would if it were played backward.
+fn Lane.control(self, time: Ticks) -> Control<Value> {
+  match @source {
+    :curve(curve) => Control { curve, time, standing: Standing { span: @extent, lull: none } }
+    :rivals(clips) => {
+      var controls = clips.map(clip => clip.control(time))
+      standings = controls.map(control => control.standing)
+      var control = controls.swap_remove(contest.winner(standings))
+
+      // The winner stopped last, but another track may be the next to run.
+      if edit control.standing.lull is some(lull) {
+        lull.until = standings.filter_map(standing => (try standing.lull).until).min()
+      }
+
+      control
+    }
+  }
+}
+
+// Both `time` and the result's standing are in the time of the timeline that holds the clip.
+fn Clip.control(self, time: Ticks) -> Control<Value> {
+  var control = @lane.control(@map.content_time(time - @start))
+  Standing { span, lull } = control.standing
+  control.standing = Standing { span: @span_of(span), lull: @lull_at(time, lull) }
+  control
+}
+
+// `inner` is the content's own lull, at the time of it that's shown.
+fn Clip.lull_at(self, time: Ticks, inner: Lull?) -> Lull? {
+  if time < @start {
+    return Lull { since: none, until: @span_of(@lane.extent).start }
+  }
+
+  if time > @start + @map.length() {
+    return Lull { since: @span_of(@lane.extent).end, until: none }
+  }
+
+  lull = try inner
+  pass = @map.pass_at(time - @start)
+  (behind, ahead) = if @map.is_backward(pass) {
+    (lull.until, lull.since)
+  } else {
+    (lull.since, lull.until)
+  }
+
+  var since = behind.map(edge => @time_of(pass, edge))
+  var until = ahead.map(edge => @time_of(pass, edge))
+  if since is none and pass > 0 { since = @span_in_pass(pass - 1, @lane.extent).end }
+  if until is none and pass < @map.last_pass() {
+    until = @span_in_pass(pass + 1, @lane.extent).start
+  }
+
+  Lull { since, until }
+}
+
+// Returns when a span of the content first starts and last ends.
+fn Clip.span_of(self, span: Span) -> Span {
+  Span { start: @span_in_pass(0, span).start, end: @span_in_pass(@map.last_pass(), span).end }
+}
+
+fn Clip.span_in_pass(self, pass: Int, span: Span) -> Span {
+  a = @time_of(pass, span.start)
+  b = @time_of(pass, span.end)
+  Span { start: min(a, b), end: max(a, b) }
+}
+
+// Only an endless clip has times past `endless`, and those never come.
+fn Clip.time_of(self, pass: Int, content_time: Ticks) -> Ticks {
+  min(@start + @map.clip_time(pass, content_time), endless)
+}
