@@ -1,7 +1,9 @@
 // A timeline that has been built. It has no playhead, so what it shows depends on the time alone.
 
 import ./lane { Lane }
+import ./problem { Reason }
 import ./ticks { Ticks, endless }
+import ./time_map { TimeMap, Timing }
 
 pub type Animation<Property: Key + Owned, Value: Owned> {
   internal end: Ticks,
@@ -34,6 +36,20 @@ pub fn Animation.value_at<Property: Key + Owned, Value: Owned + Copy>(
   interpolate: fn(Value, Value, F64) -> Value,
 ) -> Value? {
   (try @lanes.get(property)).value_at(@nearest_time(position), interpolate)
+}
+
+// Returns the whole animation repeated, reversed or stretched.
+pub fn Animation.with_timing<Property: Key + Owned + Copy, Value: Owned>(
+  self,
+  timing: Timing,
+) -> Animation<Property, Value> fails Reason {
+  map = TimeMap.new(@end, timing)
+  var timed = Animation<Property, Value>.empty(map.length())
+  for property, inner in @lanes {
+    timed.lanes[property] = Frozen.of(Lane.of_rivals([lane.Clip { start: 0, map, lane: inner }]))
+  }
+
+  timed
 }
 
 // A playhead that's dragged past either end stays at that end.

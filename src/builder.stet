@@ -11,8 +11,11 @@ import ./track { Track }
 
 pub type Timeline<Property: Key + Owned, Value: Owned> { entries: List<Entry<Property, Value>> }
 
+type Kind = track | nested | wait
+
 // Every kind of entry holds a small animation, so they're all placed and timed in one way.
 type Entry<Property: Key + Owned, Value: Owned> {
+  kind: Kind,
   content: Frozen<Animation<Property, Value>>,
   at: Place,
   offset: Duration,
@@ -34,7 +37,19 @@ pub fn Timeline.add(
 ) {
   var content = Animation<Property, Value>.empty(track.curve.length())
   content.lanes.put(take track.property, Frozen.of(Lane.of_curve(take track.curve)))
-  @entries.push(Entry { content: Frozen.of(content), at, offset, name, timing })
+  @entries.push(Entry { kind: :track, content: Frozen.of(content), at, offset, name, timing })
+}
+
+// Adds another timeline that has been built. Each of its tracks competes by its own start.
+pub fn Timeline.nest(
+  edit self,
+  take animation: Animation<Property, Value>,
+  take at: Place = :after_previous,
+  offset: Duration = 0s,
+  take name: Text? = none,
+  timing: Timing = Timing {},
+) {
+  @entries.push(Entry { kind: :nested, content: Frozen.of(animation), at, offset, name, timing })
 }
 
 // Adds a clip in which nothing happens, such as a rest before a loop repeats.
@@ -45,7 +60,8 @@ pub fn Timeline.wait(
   offset: Duration = 0s,
   take name: Text? = none,
 ) {
-  @entries.push(Entry { content: Frozen.of(Animation.empty(ticks.of(length))), at, offset, name })
+  content = Animation<Property, Value>.empty(ticks.of(length))
+  @entries.push(Entry { kind: :wait, content: Frozen.of(content), at, offset, name })
 }
 
 // The timeline is left as it was, so it can be changed and built again.
@@ -77,6 +93,6 @@ pub fn Timeline.build<Property: Key + Owned + Copy, Value: Owned>(
 
 fn Entry.time_map(self) -> TimeMap fails Reason {
   // A track or a wait that has reached the limit mustn't be taken for one that never ends.
-  if @content.end == endless { fail :too_long }
+  if @content.end == endless and @kind is not :nested { fail :too_long }
   TimeMap.new(@content.end, @timing)
 }

@@ -1,0 +1,49 @@
+import timeline { BuildError, Timing }
+import ./helpers { Built, Scene, each_second, ramp }
+
+// x runs 10 to 11 in the first second, rests, and runs 20 to 21 from 4s to 5s.
+fn two_bursts() -> Built {
+  var scene = Scene.new()
+  scene.add(ramp(10, 1))
+  scene.add(ramp(20, 1), offset: 3s)
+  scene.build()
+}
+
+test "a nested track competes by its own start, and not by its timeline's" {
+  var scene = Scene.new()
+  scene.nest(two_bursts())
+  scene.add(ramp(30, 4), at: :time(2s))
+  expect each_second(scene.build(), 6) == [10, 11, 30, 31, 20, 21, 34]
+}
+
+test "a timeline that's reversed is the mirror of itself, rests and all" {
+  expect each_second(two_bursts(), 5) == [10, 11, 11, 11, 20, 21]
+  expect each_second(two_bursts().with_timing(Timing { course: :backward }), 5)
+    == [21, 20, 11, 11, 11, 10]
+}
+
+test "a reversed timeline that's resting keeps its property from a track that stopped before it" {
+  var scene = Scene.new()
+  scene.add(ramp(30, 0))
+  scene.nest(two_bursts(), timing: Timing { course: :backward })
+  expect each_second(scene.build(), 5) == [21, 20, 11, 11, 11, 10]
+}
+
+test "loops nest, and each level can be stretched" {
+  var inner = Scene.new()
+  inner.add(ramp(0, 4), timing: Timing { passes: :times(2), course: :alternate })
+  var scene = Scene.new()
+  scene.nest(inner.build(), timing: Timing { passes: :times(2), pass_length: 4s })
+  expect each_second(scene.build(), 8) == [0, 2, 4, 2, 0, 2, 4, 2, 0]
+}
+
+test "an endless timeline can be nested, but not reversed or followed" {
+  looping = two_bursts().with_timing(Timing { passes: :forever })
+  expect looping.with_timing(Timing { course: :backward }) fails :endless_content
+
+  var scene = Scene.new()
+  scene.nest(looping, offset: 1s)
+  expect each_second(scene.build(), 7) == [10, 10, 11, 11, 11, 20, 10, 11]
+  scene.wait(1s)
+  expect scene.build() fails BuildError { entry: 1, reason: :after_endless, .. }
+}
