@@ -6,6 +6,7 @@ pub module
 import ./src/animation
 import ./src/builder
 import ./src/easing
+import ./src/mark
 import ./src/placement
 import ./src/problem
 import ./src/ticks
@@ -30,6 +31,7 @@ pub type Reason = problem.Reason
 
 // Showing it.
 pub type Animation<Property: Key + Owned, Value: Owned> = animation.Animation<Property, Value>
+pub type Mark = mark.Mark
 
 // The interpolation function for plain numbers.
 pub fn lerp(from: F64, to: F64, progress: F64) -> F64 { from + (to - from) * progress }

@@ -1,18 +1,28 @@
 // A timeline that has been built. It has no playhead, so what it shows depends on the time alone.
 
 import ./lane { Lane }
+import ./mark { Mark, Range }
 import ./problem { Reason }
-import ./ticks { Ticks, endless }
+import ./ticks { Ticks }
 import ./time_map { TimeMap, Timing }
 
 pub type Animation<Property: Key + Owned, Value: Owned> {
   internal end: Ticks,
   internal lanes: Map<Property, Frozen<Lane<Value>>>,
+  internal ranges: Map<Text, Range>,
 }
 
 // Returns none if the animation never ends.
-pub fn Animation.length(self) -> Duration? {
-  if @end == endless { none } else { ticks.duration(@end) }
+pub fn Animation.length(self) -> Duration? { ticks.finite(@end) }
+
+// Returns where a label or a named entry came to be.
+pub fn Animation.mark(self, name: Str) -> Mark? { (try @ranges.get(name)).mark() }
+
+// Returns the labels in order of time, as for a list of chapters.
+pub fn Animation.labels(self) -> List<Mark> {
+  @ranges
+    .filter_map((_, range) => if range.is_label { range.mark() } else { none })
+    .sorted_by(label => label.start)
 }
 
 // Returns the value of every property that has a track. `interpolate(from, to, progress)` gives the
@@ -38,7 +48,7 @@ pub fn Animation.value_at<Property: Key + Owned, Value: Owned + Copy>(
   (try @lanes.get(property)).value_at(@nearest_time(position), interpolate)
 }
 
-// Returns the whole animation repeated, reversed or stretched.
+// Returns the whole animation repeated, reversed or stretched. Its marks are in the first pass.
 pub fn Animation.with_timing<Property: Key + Owned + Copy, Value: Owned>(
   self,
   timing: Timing,
@@ -49,6 +59,7 @@ pub fn Animation.with_timing<Property: Key + Owned + Copy, Value: Owned>(
     timed.lanes[property] = Frozen.of(Lane.of_rivals([lane.Clip { start: 0, map, lane: inner }]))
   }
 
+  for name, range in @ranges { timed.ranges[name] = range.through(map) }
   timed
 }
 
@@ -58,5 +69,5 @@ internal fn Animation.nearest_time(self, position: Duration) -> Ticks {
 }
 
 internal fn Animation.empty(end: Ticks) -> Animation<Property, Value> {
-  Animation { end, lanes: Map() }
+  Animation { end, lanes: Map(), ranges: Map() }
 }

@@ -3,15 +3,16 @@
 
 import ./animation { Animation }
 import ./lane { Lane }
+import ./mark { Range }
 import ./placement { Place, Request }
 import ./problem { BuildError, Reason }
-import ./ticks { Length, Ticks, endless }
+import ./ticks { Length, endless }
 import ./time_map { TimeMap, Timing }
 import ./track { Track }
 
 pub type Timeline<Property: Key + Owned, Value: Owned> { entries: List<Entry<Property, Value>> }
 
-type Kind = track | nested | wait
+type Kind = track | nested | wait | label
 
 // Every kind of entry holds a small animation, so they're all placed and timed in one way.
 type Entry<Property: Key + Owned, Value: Owned> {
@@ -40,7 +41,8 @@ pub fn Timeline.add(
   @entries.push(Entry { kind: :track, content: Frozen.of(content), at, offset, name, timing })
 }
 
-// Adds another timeline that has been built. Each of its tracks competes by its own start.
+// Adds another timeline that has been built. Each of its tracks competes by its own start. If
+// it's named "intro", a name inside it is known here as "intro/NAME", and is in the first pass.
 pub fn Timeline.nest(
   edit self,
   take animation: Animation<Property, Value>,
@@ -64,6 +66,16 @@ pub fn Timeline.wait(
   @entries.push(Entry { kind: :wait, content: Frozen.of(content), at, offset, name })
 }
 
+// Names a moment, for entries to be placed by and for a playhead to jump to.
+pub fn Timeline.label(
+  edit self,
+  take name: Text,
+  take at: Place = :after_previous,
+  offset: Duration = 0s,
+) {
+  @entries.push(Entry { kind: :label, content: Frozen.of(Animation.empty(0)), at, offset, name })
+}
+
 // The timeline is left as it was, so it can be changed and built again.
 pub fn Timeline.build<Property: Key + Owned + Copy, Value: Owned>(
   self,
@@ -72,21 +84,28 @@ pub fn Timeline.build<Property: Key + Owned + Copy, Value: Owned>(
   for index, entry in @entries {
     Entry { at, offset, name, .. } = entry
     map = entry.time_map() catch reason { fail BuildError { entry: index, name, reason } }
-
     maps.push(map)
-    requests.push(Request { name, place: at, offset, length: map.length(), is_clip: true })
+    requests.push(Request {
+      name,
+      ranges: entry.ranges(map),
+      place: at,
+      offset,
+      length: map.length(),
+      is_clip: entry.kind is not :label,
+    })
   }
 
-  var end: Ticks = 0, rivals = Map<Property, List<lane.Clip<Value>>>()
+  var animation = Animation<Property, Value>.empty(0)
+  var rivals = Map<Property, List<lane.Clip<Value>>>()
   for index, slot in placement.resolve(requests) {
-    end = max(end, slot.end)
+    animation.end = max(animation.end, slot.end)
+    for range in requests[index].ranges { animation.ranges[range.name] = range.delayed(slot.start) }
     for property, inner in @entries[index].content.lanes {
       rivals.get_or_insert(property, [])
         .push(lane.Clip { start: slot.start, map: maps[index], lane: inner })
     }
   }
 
-  var animation = Animation<Property, Value>.empty(end)
   for property, clips in rivals { animation.lanes[property] = Frozen.of(Lane.of_rivals(clips)) }
   animation
 }
@@ -95,4 +114,16 @@ fn Entry.time_map(self) -> TimeMap fails Reason {
   // A track or a wait that has reached the limit mustn't be taken for one that never ends.
   if @content.end == endless and @kind is not :nested { fail :too_long }
   TimeMap.new(@content.end, @timing)
+}
+
+// Returns the names that an entry brings, with times that count from its start. The names inside an
+// entry that has none stay hidden, so that one timeline can be nested many times.
+fn Entry.ranges(self, map: TimeMap) -> List<Range> {
+  name = @name else return []
+  var ranges: List<Range> = [Range { name, start: 0, end: map.length(), is_label: @kind is :label }]
+  for _, inner in @content.ranges {
+    ranges.push(Range { ..inner.through(map), name: "{name}/{inner.name}" })
+  }
+
+  ranges
 }

@@ -1,5 +1,6 @@
 // Works out when each entry of a timeline starts, from how they're placed by one another.
 
+import ./mark { Range }
 import ./problem { BuildError, Reason }
 import ./ticks { Ticks, endless }
 
@@ -15,6 +16,7 @@ pub type Place =
 
 pub data Request {
   name: Text?,
+  ranges: List<Range>,  // Its own name and those inside it, with times that count from its start.
   place: Place,
   offset: Duration,
   length: Ticks,
@@ -26,9 +28,10 @@ pub data Slot { start: Ticks, end: Ticks }
 // A Place with its names looked up.
 type Anchor =
   | fixed(Int)
-  | start(Size)
-  | end(Size)
-  | end_of_first(Size)  // The latest end among this many entries.
+  | within(Size, Ticks)  // This long after an entry's start.
+  | end_of_first(Size)   // The latest end among this many entries.
+
+type Edges { start: Anchor, end: Anchor }
 
 // Returns a slot for each request.
 pub fn resolve(requests: [Request]) -> List<Slot> fails BuildError {
@@ -74,8 +77,11 @@ type Lookup = known(Int) | needs(Size)
 fn look_up(anchor: Anchor, slots: [Slot?], latest_ends: [Ticks]) -> Lookup {
   match anchor {
     :fixed(time) => :known(time)
-    :start(entry) => if slots[entry] is some(slot) { :known(slot.start) } else { :needs(entry) }
-    :end(entry) => if slots[entry] is some(slot) { :known(slot.end) } else { :needs(entry) }
+    :within(entry, delay) => if slots[entry] is some(slot) {
+      :known(min(slot.start + delay, endless))
+    } else {
+      :needs(entry)
+    }
     :end_of_first(count) => if count < latest_ends.size {
       :known(latest_ends[count])
     } else {
@@ -101,33 +107,38 @@ fn slot_at(anchor_time: Int, request: Request) -> Slot fails Reason {
 
 fn find_anchors(requests: [Request]) -> List<Anchor> fails BuildError {
   named = index_names(requests)
-  var anchors = List<Anchor>(), previous: Size? = none
+  var anchors = List<Anchor>(), previous = Edges { start: :fixed(0), end: :fixed(0) }
   for entry, request in requests {
     anchors.push(match request.place {
-      :after_previous => if previous is some(clip) { :end(clip) } else { :fixed(0) }
-      :with_previous => if previous is some(clip) { :start(clip) } else { :fixed(0) }
+      :after_previous => previous.end
+      :with_previous => previous.start
       :after_all => :end_of_first(entry)
       :start_of(name) =>
-        :start(named.get(name) else fail error(requests, entry, :unknown_name(name)))
-      :end_of(name) => :end(named.get(name) else fail error(requests, entry, :unknown_name(name)))
+        (named.get(name) else fail error(requests, entry, :unknown_name(name))).start
+      :end_of(name) => (named.get(name) else fail error(requests, entry, :unknown_name(name))).end
       :time(time) => :fixed(time.micros())
     })
 
-    if request.is_clip { previous = entry }
+    if request.is_clip { previous = edges(entry, 0, request.length) }
   }
 
   anchors
 }
 
-fn index_names(requests: [Request]) -> Map<Text, Size> fails BuildError {
-  var named = Map<Text, Size>()
+fn index_names(requests: [Request]) -> Map<Text, Edges> fails BuildError {
+  var named = Map<Text, Edges>()
   for entry, request in requests {
-    name = request.name else continue
-    if named.has(name) { fail error(requests, entry, :duplicate_name(name)) }
-    named[name] = entry
+    for range in request.ranges {
+      if named.has(range.name) { fail error(requests, entry, :duplicate_name(range.name)) }
+      named[range.name] = edges(entry, range.start, range.end)
+    }
   }
 
   named
+}
+
+fn edges(entry: Size, start: Ticks, end: Ticks) -> Edges {
+  Edges { start: :within(entry, start), end: :within(entry, end) }
 }
 
 fn error(requests: [Request], entry: Size, take reason: Reason) -> BuildError {

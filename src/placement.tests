@@ -4,7 +4,8 @@ fn clip(
   place: Place = :after_previous,
   offset: Duration = 0s,
 ) -> Request {
-  Request { name, place, offset, length, is_clip: true }
+  ranges: List<Range> = [Range { name, start: 0, end: length, is_label: false }]
+  Request { name, ranges, place, offset, length, is_clip: true }
 }
 
 fn marker(name: Str, place: Place) -> Request { Request { ..clip(name, 0, place), is_clip: false } }

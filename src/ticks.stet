@@ -11,3 +11,7 @@ pub type Length = Duration where it >= 0s
 pub fn of(length: Length) -> Ticks { length.micros() }
 
 pub fn duration(time: Ticks) -> Duration { time * 1us }
+
+pub fn finite(time: Ticks) -> Duration? {
+  if time == endless { none } else { duration(time) }
+}
