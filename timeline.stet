@@ -20,7 +20,9 @@ pub type StepCount = easing.StepCount
 pub type Length = ticks.Length
 
 // When it happens.
-pub type Timeline<Property: Key + Owned, Value: Owned> = builder.Timeline<Property, Value>
+pub type Timeline<Property: Key + Owned, Value: Owned, Cue: Owned> =
+  builder.Timeline<Property, Value, Cue>
+
 pub type Place = placement.Place
 pub type Timing = time_map.Timing
 pub type Passes = time_map.Passes
@@ -30,7 +32,11 @@ pub type BuildError = problem.BuildError
 pub type Reason = problem.Reason
 
 // Showing it.
-pub type Animation<Property: Key + Owned, Value: Owned> = animation.Animation<Property, Value>
+pub type Animation<Property: Key + Owned, Value: Owned, Cue: Owned> =
+  animation.Animation<Property, Value, Cue>
+
+pub type Crossing<Cue: Owned> = animation.Crossing<Cue>
+pub type Direction = animation.Direction
 pub type Mark = mark.Mark
 
 // The interpolation function for plain numbers.

@@ -1,16 +1,24 @@
 // A timeline that has been built. It has no playhead, so what it shows depends on the time alone.
 
+import ./cues { Schedule }
 import ./lane { Lane }
 import ./mark { Mark, Range }
 import ./problem { Reason }
 import ./ticks { Ticks }
-import ./time_map { TimeMap, Timing }
+import ./time_map { TimeMap, Timing, Window }
 
-pub type Animation<Property: Key + Owned, Value: Owned> {
+pub type Animation<Property: Key + Owned, Value: Owned, Cue: Owned> {
   internal end: Ticks,
   internal lanes: Map<Property, Frozen<Lane<Value>>>,
   internal ranges: Map<Text, Range>,
+  internal schedule: Frozen<Schedule<Cue>>?,
 }
+
+pub type Direction = forward | backward
+
+// `at` is where the playhead met the cue. `direction` is the way that the cue's own timeline was
+// running, so it's backward when a reversed clip is played forward.
+pub data Crossing<Cue: Owned> { cue: Cue, at: Duration, direction: Direction }
 
 // Returns none if the animation never ends.
 pub fn Animation.length(self) -> Duration? { ticks.finite(@end) }
@@ -27,7 +35,7 @@ pub fn Animation.labels(self) -> List<Mark> {
 
 // Returns the value of every property that has a track. `interpolate(from, to, progress)` gives the
 // value between two keyframes.
-pub fn Animation.values_at<Property: Key + Owned + Copy, Value: Owned + Copy>(
+pub fn Animation.values_at<Property: Key + Owned + Copy, Value: Owned + Copy, Cue: Owned>(
   self,
   position: Duration,
   interpolate: fn(Value, Value, F64) -> Value,
@@ -39,7 +47,7 @@ pub fn Animation.values_at<Property: Key + Owned + Copy, Value: Owned + Copy>(
 }
 
 // Returns none if the property has no track.
-pub fn Animation.value_at<Property: Key + Owned, Value: Owned + Copy>(
+pub fn Animation.value_at<Property: Key + Owned, Value: Owned + Copy, Cue: Owned>(
   self,
   property: Property,
   position: Duration,
@@ -48,18 +56,52 @@ pub fn Animation.value_at<Property: Key + Owned, Value: Owned + Copy>(
   (try @lanes.get(property)).value_at(@nearest_time(position), interpolate)
 }
 
+// Returns the cues from one position to another, both included, in the order that they're met. With
+// a later `from` than `to`, that's backward.
+pub fn Animation.cues_between<Property: Key + Owned, Value: Owned, Cue: Owned + Copy>(
+  self,
+  from: Duration,
+  to: Duration,
+) -> List<Crossing<Cue>> {
+  window = Window { from: min(from, to).micros(), to: min(max(from, to).micros(), @end) + 1 }
+  @crossings(window, if from <= to { :forward } else { :backward })
+}
+
+internal fn Animation.crossings<Property: Key + Owned, Value: Owned, Cue: Owned + Copy>(
+  self,
+  window: Window,
+  direction: Direction,
+) -> List<Crossing<Cue>> {
+  schedule = @schedule else return []
+  var occurrences = schedule.within(window)
+  if direction is :backward { occurrences.reverse() }
+  occurrences.map(occurrence => Crossing {
+    cue: occurrence.cue,
+    at: ticks.duration(occurrence.time),
+    direction: if occurrence.is_backward == (direction is :backward) {
+      :forward
+    } else {
+      :backward
+    },
+  })
+}
+
 // Returns the whole animation repeated, reversed or stretched. Its marks are in the first pass.
-pub fn Animation.with_timing<Property: Key + Owned + Copy, Value: Owned>(
+pub fn Animation.with_timing<Property: Key + Owned + Copy, Value: Owned, Cue: Owned>(
   self,
   timing: Timing,
-) -> Animation<Property, Value> fails Reason {
+) -> Animation<Property, Value, Cue> fails Reason {
   map = TimeMap.new(@end, timing)
-  var timed = Animation<Property, Value>.empty(map.length())
+  var timed = Animation<Property, Value, Cue>.empty(map.length())
   for property, inner in @lanes {
     timed.lanes[property] = Frozen.of(Lane.of_rivals([lane.Clip { start: 0, map, lane: inner }]))
   }
 
   for name, range in @ranges { timed.ranges[name] = range.through(map) }
+  if @schedule is some(schedule) {
+    timed.schedule = Frozen.of(Schedule<Cue>.clips([cues.Clip { start: 0, map, schedule }]))
+  }
+
   timed
 }
 
@@ -68,6 +110,6 @@ internal fn Animation.nearest_time(self, position: Duration) -> Ticks {
   position.micros().clamp(0, @end)
 }
 
-internal fn Animation.empty(end: Ticks) -> Animation<Property, Value> {
-  Animation { end, lanes: Map(), ranges: Map() }
+internal fn Animation.empty(end: Ticks) -> Animation<Property, Value, Cue> {
+  Animation { end, lanes: Map(), ranges: Map(), schedule: none }
 }

@@ -2,6 +2,7 @@
 // placements, and gives an Animation.
 
 import ./animation { Animation }
+import ./cues { Schedule }
 import ./lane { Lane }
 import ./mark { Range }
 import ./placement { Place, Request }
@@ -10,21 +11,23 @@ import ./ticks { Length, endless }
 import ./time_map { TimeMap, Timing }
 import ./track { Track }
 
-pub type Timeline<Property: Key + Owned, Value: Owned> { entries: List<Entry<Property, Value>> }
+pub type Timeline<Property: Key + Owned, Value: Owned, Cue: Owned> {
+  entries: List<Entry<Property, Value, Cue>>,
+}
 
-type Kind = track | nested | wait | label
+type Kind = track | nested | wait | label | cue
 
 // Every kind of entry holds a small animation, so they're all placed and timed in one way.
-type Entry<Property: Key + Owned, Value: Owned> {
+type Entry<Property: Key + Owned, Value: Owned, Cue: Owned> {
   kind: Kind,
-  content: Frozen<Animation<Property, Value>>,
+  content: Frozen<Animation<Property, Value, Cue>>,
   at: Place,
   offset: Duration,
   name: Text?,
   timing: Timing = Timing {},
 }
 
-pub fn Timeline.new() -> Timeline<Property, Value> { Timeline { entries: [] } }
+pub fn Timeline.new() -> Timeline<Property, Value, Cue> { Timeline { entries: [] } }
 
 // Adds a track, which starts `offset` after the place `at`. Other entries can be placed by its
 // name.
@@ -36,7 +39,7 @@ pub fn Timeline.add(
   take name: Text? = none,
   timing: Timing = Timing {},
 ) {
-  var content = Animation<Property, Value>.empty(track.curve.length())
+  var content = Animation<Property, Value, Cue>.empty(track.curve.length())
   content.lanes.put(take track.property, Frozen.of(Lane.of_curve(take track.curve)))
   @entries.push(Entry { kind: :track, content: Frozen.of(content), at, offset, name, timing })
 }
@@ -45,7 +48,7 @@ pub fn Timeline.add(
 // it's named "intro", a name inside it is known here as "intro/NAME", and is in the first pass.
 pub fn Timeline.nest(
   edit self,
-  take animation: Animation<Property, Value>,
+  take animation: Animation<Property, Value, Cue>,
   take at: Place = :after_previous,
   offset: Duration = 0s,
   take name: Text? = none,
@@ -62,7 +65,7 @@ pub fn Timeline.wait(
   offset: Duration = 0s,
   take name: Text? = none,
 ) {
-  content = Animation<Property, Value>.empty(ticks.of(length))
+  content = Animation<Property, Value, Cue>.empty(ticks.of(length))
   @entries.push(Entry { kind: :wait, content: Frozen.of(content), at, offset, name })
 }
 
@@ -76,10 +79,23 @@ pub fn Timeline.label(
   @entries.push(Entry { kind: :label, content: Frozen.of(Animation.empty(0)), at, offset, name })
 }
 
+// Adds a cue, which is reported each time that the playhead crosses it.
+pub fn Timeline.cue(
+  edit self,
+  take cue: Cue,
+  take at: Place = :after_previous,
+  offset: Duration = 0s,
+  take name: Text? = none,
+) {
+  var content = Animation<Property, Value, Cue>.empty(0)
+  content.schedule = Frozen.of(Schedule<Cue>.cue(cue))
+  @entries.push(Entry { kind: :cue, content: Frozen.of(content), at, offset, name })
+}
+
 // The timeline is left as it was, so it can be changed and built again.
-pub fn Timeline.build<Property: Key + Owned + Copy, Value: Owned>(
+pub fn Timeline.build<Property: Key + Owned + Copy, Value: Owned, Cue: Owned>(
   self,
-) -> Animation<Property, Value> fails BuildError {
+) -> Animation<Property, Value, Cue> fails BuildError {
   var maps = List<TimeMap>(), requests = List<Request>()
   for index, entry in @entries {
     Entry { at, offset, name, .. } = entry
@@ -91,22 +107,28 @@ pub fn Timeline.build<Property: Key + Owned + Copy, Value: Owned>(
       place: at,
       offset,
       length: map.length(),
-      is_clip: entry.kind is not :label,
+      is_clip: entry.kind is :track | :nested | :wait,
     })
   }
 
-  var animation = Animation<Property, Value>.empty(0)
-  var rivals = Map<Property, List<lane.Clip<Value>>>()
+  var animation = Animation<Property, Value, Cue>.empty(0)
+  var rivals = Map<Property, List<lane.Clip<Value>>>(), cued = List<cues.Clip<Cue>>()
   for index, slot in placement.resolve(requests) {
     animation.end = max(animation.end, slot.end)
     for range in requests[index].ranges { animation.ranges[range.name] = range.delayed(slot.start) }
-    for property, inner in @entries[index].content.lanes {
+    content = @entries[index].content
+    if content.schedule is some(schedule) {
+      cued.push(cues.Clip { start: slot.start, map: maps[index], schedule })
+    }
+
+    for property, inner in content.lanes {
       rivals.get_or_insert(property, [])
         .push(lane.Clip { start: slot.start, map: maps[index], lane: inner })
     }
   }
 
   for property, clips in rivals { animation.lanes[property] = Frozen.of(Lane.of_rivals(clips)) }
+  if not cued.is_empty() { animation.schedule = Frozen.of(Schedule<Cue>.clips(cued)) }
   animation
 }
 

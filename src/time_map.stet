@@ -19,6 +19,11 @@ pub data Timing {
 pub type TimeMap { content: Ticks, pass_length: Ticks, passes: PassCount, course: Course }
   where pass_length * passes <= 2 * endless
 
+// The times from `from` up to `to`, which is left out.
+pub data Window { from: Int, to: Int }
+
+pub fn Window.has(self, time: Int) -> Bool { @from <= time < @to }
+
 // `content` is the content's own length.
 pub fn TimeMap.new(content: Ticks, timing: Timing) -> TimeMap fails Reason {
   course = timing.course
@@ -91,6 +96,59 @@ pub fn TimeMap.clip_time(self, pass: Int, content_time: Ticks) -> Int {
 
   offset = @stretch(content_time)
   pass * @pass_length + if @is_backward(pass) { @pass_length - offset } else { offset }
+}
+
+// Returns the passes that a window of the clip's time touches. A pass includes both of its ends.
+pub fn TimeMap.passes_in(self, window: Window) -> Window {
+  claim every pass: Int {
+    result.has(pass)
+      == (0 <= pass < @passes
+        and window.from < window.to
+        and pass * @pass_length < window.to
+        and window.from <= (pass + 1) * @pass_length)
+  }
+
+  if window.to <= max(window.from, 0) or window.from > @pass_length * @passes {
+    return Window { from: 0, to: 0 }
+  }
+
+  Window {
+    from: if window.from <= 0 { 0 } else { @pass_at(window.from - 1) },
+    to: @pass_at(window.to - 1) + 1,
+  }
+}
+
+// Returns the times of the content that a pass reaches within a window of the clip's time.
+pub fn TimeMap.content_window(self, pass: Int, window: Window) -> Window {
+  require 0 <= pass < @passes
+
+  claim 0 <= result.from and result.to <= @content + 1
+  claim every time in 0..=@content { result.has(time) == window.has(@clip_time(pass, time)) }
+
+  start = pass * @pass_length
+  if @is_backward(pass) {
+    past_end = start + @pass_length + 1
+    Window {
+      from: @first_unreached(past_end - window.to),
+      to: @first_unreached(past_end - window.from),
+    }
+  } else {
+    Window { from: @first_unreached(window.from - start), to: @first_unreached(window.to - start) }
+  }
+}
+
+// Returns the first time of the content that a forward pass doesn't reach before `offset`.
+fn TimeMap.first_unreached(self, offset: Int) -> Int {
+  claim 0 <= result <= @content + 1
+  claim every time in 0..=@content { (time < result) == (@stretch(time) < offset) }
+
+  if offset <= 0 {
+    0
+  } else if offset > @pass_length {
+    @content + 1
+  } else {
+    @shrink(offset - 1) + 1
+  }
 }
 
 // Returns the content's time after `offset` of a forward pass.

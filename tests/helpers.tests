@@ -1,7 +1,7 @@
-import timeline { Animation, Timeline, Track, lerp }
+import timeline { Animation, Crossing, Timeline, Track, lerp }
 
-pub type Scene = Timeline<Text, F64>
-pub type Built = Animation<Text, F64>
+pub type Scene = Timeline<Text, F64, Text>
+pub type Built = Animation<Text, F64, Text>
 
 // A track for x that rises by 1 each second, so a value tells which track it's from, and when.
 pub fn ramp(from: Int, seconds: Int) -> Track<Text, F64> {
@@ -14,4 +14,24 @@ pub fn each_second(animation: Built, last: Int) -> List<Int> {
     x = animation.value_at("x", second * 1s, lerp) else panic("x has a track")
     x.round().to_int() else panic("x is finite")
   })
+}
+
+// Writes each crossing as its cue, its direction and its time, as in "ping>2s".
+pub fn written(crossings: [Crossing<Text>]) -> Text {
+  crossings
+    .map(crossing => {
+      arrow = if crossing.direction is :forward { ">" } else { "<" }
+      "{crossing.cue}{arrow}{crossing.at}"
+    })
+    .join(" ")
+}
+
+// Lasts 3s, with the cue a at its start, b after 1s and c at its end.
+pub fn three_cues() -> Built {
+  var scene = Scene.new()
+  scene.add(ramp(0, 3))
+  scene.cue("c")
+  scene.cue("a", at: :with_previous)
+  scene.cue("b", at: :with_previous, offset: 1s)
+  scene.build()
 }
