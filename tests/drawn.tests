@@ -1,0 +1,79 @@
+// Draws small random animations, and builds them with the package.
+
+import random
+import timeline { Animation, Course, Crossing, Timeline, Timing, Track }
+import ./film { Clip, Event, Node, Ramp }
+
+pub type Drawn = Animation<Int, F64, Int>
+
+pub const properties = 2
+
+// Times are a few microseconds, so that ties, empty clips and rounding come up all the time.
+pub fn draw(edit rng: random.Rng, depth: Int = 2) -> List<Clip> {
+  List.filled_by(1 + rng.below(4), _ => {
+    node: Node = match rng.below(if depth > 0 { 10 } else { 6 }) {
+      0..=2 => :track(Ramp {
+        property: rng.below(properties),
+        from: 10 * rng.below(1000),
+        length: rng.below(5),
+      })
+      3 | 4 => :cue(rng.below(1000))
+      5 => :wait(rng.below(4))
+      else => :group(draw(edit rng, depth - 1))
+    }
+
+    is_timed = node is :track(_) | :group(_)
+    Clip {
+      start: rng.below(6),
+      passes: if is_timed and rng.below(2) == 0 { 1 + rng.below(3) } else { 1 },
+      starts_backward: is_timed and rng.below(3) == 0,
+      alternates: is_timed and rng.below(2) == 0,
+      pass_length: if is_timed and rng.below(4) == 0 { rng.below(12) } else { none },
+      node,
+    }
+  })
+}
+
+pub fn build(clips: [Clip]) -> Drawn {
+  var scene = Timeline<Int, F64, Int>.new()
+  for clip in clips {
+    timing = Timing {
+      passes: :times(clip.passes),
+      course: course(clip.starts_backward, clip.alternates),
+      pass_length: clip.pass_length.map(length => length * 1us),
+    }
+
+    start = clip.start * 1us
+    match clip.node {
+      :track(Ramp { property, from, length }) => scene.add(
+        Track<Int, F64>.new(property, F64(from)).to(F64(from + length), length * 1us),
+        at: :time(start),
+        timing: timing,
+      )
+      :cue(cue) => scene.cue(cue, at: :time(start))
+      :wait(length) => scene.wait(length * 1us, at: :time(start))
+      :group(inner) => scene.nest(build(inner), at: :time(start), timing: timing)
+    }
+  }
+
+  scene.build()
+}
+
+table course(starts_backward: Bool, alternates: Bool) -> Course {
+  false | false => :forward
+  true  | false => :backward
+  false | true  => :alternate
+  true  | true  => :alternate_from_end
+}
+
+pub fn whole_lerp(from: F64, to: F64, progress: F64) -> F64 {
+  (from + (to - from) * progress).round()
+}
+
+pub fn events(crossings: [Crossing<Int>]) -> List<Event> {
+  crossings.map(crossing => Event {
+    cue: crossing.cue,
+    time: crossing.at.micros(),
+    is_backward: crossing.direction is :backward,
+  })
+}

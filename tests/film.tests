@@ -1,0 +1,195 @@
+// A slow model of an animation, as a strip of film with a frame for each microsecond. Repeating,
+// reversing and stretching are done by copying frames. It uses nothing of the package.
+
+pub data Clip {
+  start: Int,
+  passes: Int,
+  starts_backward: Bool,
+  alternates: Bool,
+  pass_length: Int?,
+  node: Node,
+}
+
+// A track's value starts at `from` and rises by 1 each microsecond.
+pub data Ramp { property: Int, from: Int, length: Int }
+pub type Node = track(Ramp) | cue(Int) | wait(Int) | group(List<Clip>)
+
+pub data Frame {
+  value: Int,
+  is_running: Bool,
+  own_edges: List<Int>,  // Each time that the track that's shown starts or stops.
+  behind: List<Int>,     // The same for all of the tracks, up to this frame.
+  ahead: List<Int>,
+}
+
+pub data Event { cue: Int, time: Int, is_backward: Bool }
+
+// It has no frames if it has no track for the property.
+pub data Film { length: Int, frames: List<Frame>, edges: List<Int>, events: List<Event> }
+
+pub fn shoot(node: Node, property: Int) -> Film {
+  match node {
+    :wait(length) => blank(length)
+    :cue(cue) => Film { ..blank(0), events: [Event { cue, time: 0, is_backward: false }] }
+    :track(ramp) if ramp.property != property => blank(ramp.length)
+    :track(ramp) => {
+      edges: List<Int> = [0, ramp.length]
+      frames = List.filled_by(ramp.length + 1, time => Frame {
+        value: ramp.from + time,
+        is_running: true,
+        own_edges: edges,
+        behind: [],
+        ahead: [],
+      })
+
+      Film { length: ramp.length, frames, edges, events: [] }
+    }
+
+    :group(clips) => overlaid(clips, property)
+  }
+}
+
+fn blank(length: Int) -> Film { Film { length, frames: [], edges: [], events: [] } }
+
+fn overlaid(clips: [Clip], property: Int) -> Film {
+  contents = clips.map(clip => shoot(clip.node, property))
+  strips = List.filled_by(clips.size, n => played(contents[n], clips[n]))
+  length = List.filled_by(clips.size, n => clips[n].start + strips[n].length).max() else 0
+
+  var film = blank(length), rivals = List.filled(length + 1, List<Frame>())
+  for n, clip in clips {
+    strip = moved(strips[n], time => time + clip.start)
+    film.edges += strip.edges
+    film.events += strip.events
+    if strip.frames.is_empty() { continue }
+
+    content = contents[n]
+    opening = content.frames[if clip.starts_backward { content.length } else { 0 }]
+    own_edges = moved(
+      played(Film { ..content, frames: List.filled(content.length + 1, opening) }, clip),
+      time => time + clip.start,
+    ).frames[0].own_edges
+    for time in 0..=length {
+      rivals[time].push(
+        if time < clip.start {
+          Frame {
+            value: opening.value,
+            is_running: false,
+            own_edges,
+            behind: [],
+            ahead: strip.edges,
+          }
+        } else if time > clip.start + strip.length {
+          Frame { ..strip.frames[strip.length], is_running: false, behind: strip.edges, ahead: [] }
+        } else {
+          strip.frames[time - clip.start]
+        }
+      )
+    }
+  }
+
+  film.events.sort_by(event => event.time)
+  film.frames = rivals.filter(frames => not frames.is_empty()).map(frames => Frame {
+    ..chosen(frames),
+    behind: frames.flat_map(frame => frame.behind),
+    ahead: frames.flat_map(frame => frame.ahead),
+  })
+
+  film
+}
+
+fn chosen(frames: [Frame]) -> Frame {
+  var left = frames.filter(frame => frame.is_running)
+  if left.is_empty() and frames.flat_map(frame => frame.behind).max() is some(last_stop) {
+    left = frames.filter(frame => frame.behind.has(last_stop))
+  }
+
+  starts = (if left.is_empty() { copy frames } else { copy left }).map(start_of)
+  if left.is_empty() {
+    return frames[starts.find_last_where(start => start == starts.min()) else panic("one is first")]
+  }
+
+  left[starts.find_last_where(start => start == starts.max()) else panic("one is last")]
+}
+
+fn start_of(frame: Frame) -> Int { frame.own_edges.min() else panic("a track has edges") }
+
+fn played(content: Film, clip: Clip) -> Film {
+  forward = stretched(content, clip.pass_length else content.length)
+
+  // A pass that takes no time shows where it ends, whichever way it runs.
+  backward = if forward.length == 0 { stretched(reversed(content), 0) } else { reversed(forward) }
+  passes = List.filled_by(clip.passes, pass => {
+    is_backward = clip.starts_backward != (clip.alternates and pass % 2 == 1)
+    moved(
+      if is_backward { copy backward } else { copy forward },
+      time => time + pass * forward.length,
+    )
+  })
+
+  var film = blank(forward.length * clip.passes)
+  for n, pass in passes {
+    film.edges += pass.edges
+    film.events += pass.events
+    _ = film.frames.pop()  // A pass's last frame gives way to the next one's first.
+    for at, frame in pass.frames {
+      is_backward = clip.starts_backward != (clip.alternates and n % 2 == 1)
+      film.frames.push(Frame {
+        ..frame,
+        own_edges: List
+          .filled_by(clip.passes, other => {
+            is_mirrored =
+              is_backward != (clip.starts_backward != (clip.alternates and other % 2 == 1))
+            passes[other].frames[if is_mirrored { forward.length - at } else { at }].own_edges
+          })
+          .flat_map(edges => edges),
+        behind: frame.behind + passes[..n].flat_map(earlier => earlier.edges),
+        ahead: frame.ahead + passes[n + 1..].flat_map(later => later.edges),
+      })
+    }
+  }
+
+  film
+}
+
+fn stretched(film: Film, length: Int) -> Film {
+  sources = List.filled_by(length + 1, time => if time == length {
+    film.length
+  } else {
+    time * film.length / length
+  })
+
+  frames = if film.frames.is_empty() {
+    List<Frame>()
+  } else {
+    sources.map(source => film.frames[source])
+  }
+
+  moved(
+    Film { ..film, length, frames },
+    time => sources.find_where(source => source >= time) else panic("the end is reached"),
+  )
+}
+
+fn reversed(film: Film) -> Film {
+  frames =
+    film.frames.reversed().map(frame => Frame { ..frame, behind: frame.ahead, ahead: frame.behind })
+  events =
+    film.events.reversed().map(event => Event { ..event, is_backward: not event.is_backward })
+  moved(Film { ..film, frames, events }, time => film.length - time)
+}
+
+// Changes each time that's written on a film.
+fn moved(film: Film, change: fn(Int) -> Int) -> Film {
+  Film {
+    length: film.length,
+    frames: film.frames.map(frame => Frame {
+      ..frame,
+      own_edges: frame.own_edges.map(change),
+      behind: frame.behind.map(change),
+      ahead: frame.ahead.map(change),
+    }),
+    edges: film.edges.map(change),
+    events: film.events.map(event => Event { ..event, time: change(event.time) }),
+  }
+}
