@@ -8,10 +8,14 @@ import ./src/builder
 import ./src/easing
 import ./src/mark
 import ./src/placement
+import ./src/player
+import ./src/playhead
 import ./src/problem
 import ./src/ticks
 import ./src/time_map
 import ./src/track
+
+pub type Multiple = playhead.Multiple
 
 // What changes, and how.
 pub type Track<Property: Owned, Value: Owned> = track.Track<Property, Value>
@@ -35,8 +39,13 @@ pub type Reason = problem.Reason
 pub type Animation<Property: Key + Owned, Value: Owned, Cue: Owned> =
   animation.Animation<Property, Value, Cue>
 
+pub type Player<Property: Key + Owned, Value: Owned, Cue: Owned> =
+  player.Player<Property, Value, Cue>
+
+pub type Frame<Property: Key + Owned, Value: Owned, Cue: Owned> = player.Frame<Property, Value, Cue>
+pub type Speed = playhead.Speed
 pub type Crossing<Cue: Owned> = animation.Crossing<Cue>
-pub type Direction = animation.Direction
+pub type Direction = playhead.Direction
 pub type Mark = mark.Mark
 
 // The interpolation function for plain numbers.

@@ -3,6 +3,7 @@
 import ./cues { Schedule }
 import ./lane { Lane }
 import ./mark { Mark, Range }
+import ./playhead { Direction }
 import ./problem { Reason }
 import ./ticks { Ticks }
 import ./time_map { TimeMap, Timing, Window }
@@ -13,8 +14,6 @@ pub type Animation<Property: Key + Owned, Value: Owned, Cue: Owned> {
   internal ranges: Map<Text, Range>,
   internal schedule: Frozen<Schedule<Cue>>?,
 }
-
-pub type Direction = forward | backward
 
 // `at` is where the playhead met the cue. `direction` is the way that the cue's own timeline was
 // running, so it's backward when a reversed clip is played forward.

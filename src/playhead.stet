@@ -1,0 +1,109 @@
+// Moves a position along an animation, and says which instants each move has crossed.
+
+import ./ticks { Ticks, endless }
+import ./time_map { Window }
+
+pub type Direction = forward | backward
+
+// How many times as fast as the clock. It's a decimal so that playback is exact.
+pub type Multiple = Decimal(6)
+pub type Speed = Multiple where it >= 0
+
+const units_per_tick = 1_000_000
+
+// Where the playhead is among the cues at its very position. After a jump it's `on` them, and
+// crosses them whichever way it leaves.
+type Side = before | on | after
+
+pub type Playhead {
+  pub readonly position: Ticks,
+  side: Side,
+  pub readonly direction: Direction,
+
+  // Travel of less than a tick, which is kept so that short frames lose nothing.
+  carry: Int,
+} where 0 <= carry < units_per_tick
+
+pub fn Playhead.new() -> Playhead {
+  Playhead { position: 0, side: :before, direction: :forward, carry: 0 }
+}
+
+// Says whether an instant is behind the playhead, for one who looks in `direction`.
+pub fn Playhead.has_passed(self, time: Int, direction: Direction) -> Bool {
+  match direction {
+    :forward => time < @position or (time == @position and @side is :after)
+    :backward => time > @position or (time == @position and @side is :before)
+  }
+}
+
+pub fn Playhead.face(edit self, direction: Direction) {
+  if direction != @direction { @carry = 0 }
+  @direction = direction
+}
+
+pub fn Playhead.jump(edit self, target: Ticks) {
+  self = Playhead { ..self, position: target, side: :on, carry: 0 }
+}
+
+// Plays for `elapsed`, or until it reaches 0 or `end`, and returns the instants that it crossed.
+pub fn Playhead.advance(edit self, elapsed: Ticks, speed: Speed, end: Ticks) -> Window {
+  require @position <= end
+
+  claim @position <= end and @direction == old @direction
+  claim crossed_just(old self, self, @direction, result) and @has_passed(@position, @direction)
+
+  // Unless it stops at an end, no travel is lost or gained, not even a part of a tick.
+  spec sign = if (old @direction) is :forward { 1 } else { -1 }
+  claim if @position != (if @direction is :forward { end } else { 0 }) {
+    sign * (@position - old @position) * 1_000_000 + @carry == elapsed * speed.units + old @carry
+  }
+
+  claim sign * (@position - old @position) * 1_000_000 <= elapsed * speed.units + old @carry
+
+  travel = i128(elapsed) * speed.units + @carry
+  distance = Int(min(travel / units_per_tick, endless))
+  @carry = Int(travel % units_per_tick)
+  match @direction {
+    :forward => @sweep(min(@position + distance, end), :forward)
+    :backward => @sweep(max(@position - distance, 0), :backward)
+  }
+}
+
+// Moves to `target`, and returns the instants that it crossed. It still faces the way that it did.
+pub fn Playhead.sweep(edit self, target: Ticks, direction: Direction) -> Window {
+  require if direction is :forward { @position <= target } else { target <= @position }
+
+  claim @position == target and @has_passed(target, direction)
+  claim crossed_just(old self, self, direction, result)
+
+  window = match direction {
+    :forward => Window {
+      from: if @side is :after { @position + 1 } else { @position },
+      to: target + 1,
+    }
+    :backward => Window {
+      from: target,
+      to: if @side is :before { @position } else { @position + 1 },
+    }
+  }
+
+  @position = target
+  @side = if direction is :forward { :after } else { :before }
+  window
+}
+
+// What was behind stays behind, and the window has exactly the instants that have joined it.
+spec fn crossed_just(
+  before: Playhead,
+  after: Playhead,
+  direction: Direction,
+  window: Window,
+) -> Bool {
+  every time: Int {
+    if before.has_passed(time, direction) {
+      after.has_passed(time, direction) and not window.has(time)
+    } else {
+      window.has(time) == after.has_passed(time, direction)
+    }
+  }
+}
