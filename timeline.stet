@@ -34,6 +34,7 @@ pub type PassCount = time_map.PassCount
 pub type Course = time_map.Course
 pub type BuildError = problem.BuildError
 pub type Reason = problem.Reason
+pub type EditError = problem.EditError
 
 // Showing it.
 pub type Animation<Property: Key + Owned, Value: Owned, Cue: Owned> =

@@ -6,7 +6,7 @@ import ./cues { Schedule }
 import ./lane { Lane }
 import ./mark { Range }
 import ./placement { Place, Request }
-import ./problem { BuildError, Reason }
+import ./problem { BuildError, EditError, Reason }
 import ./ticks { Length, endless }
 import ./time_map { TimeMap, Timing }
 import ./track { Track }
@@ -15,7 +15,13 @@ pub type Timeline<Property: Key + Owned, Value: Owned, Cue: Owned> {
   entries: List<Entry<Property, Value, Cue>>,
 }
 
-type Kind = track | nested | wait | label | cue
+table Kind | is_clip: Bool {
+  track    | true
+  nested   | true
+  wait     | true
+  label    | false
+  cue      | false
+}
 
 // Every kind of entry holds a small animation, so they're all placed and timed in one way.
 type Entry<Property: Key + Owned, Value: Owned, Cue: Owned> {
@@ -92,6 +98,24 @@ pub fn Timeline.cue(
   @entries.push(Entry { kind: :cue, content: Frozen.of(content), at, offset, name })
 }
 
+// Gives a named entry a new place. Whatever is placed by it follows, at the next build.
+pub fn Timeline.move(edit self, name: Str, take at: Place, offset: Duration = 0s) fails EditError {
+  edit entry = @entries[@find(name)]
+  entry.at = at
+  entry.offset = offset
+}
+
+// Gives a named track, timeline or wait new timing, in place of what it had.
+pub fn Timeline.retime(edit self, name: Str, timing: Timing) fails EditError {
+  edit entry = @entries[@find(name)]
+  if not entry.kind.is_clip { fail :not_a_clip(name) }
+  entry.timing = timing
+}
+
+fn Timeline.find(self, name: Str) -> Size fails EditError {
+  @entries.find_where(entry => entry.name == name) else fail :no_entry(name)
+}
+
 // The timeline is left as it was, so it can be changed and built again.
 pub fn Timeline.build<Property: Key + Owned + Copy, Value: Owned, Cue: Owned>(
   self,
@@ -107,7 +131,7 @@ pub fn Timeline.build<Property: Key + Owned + Copy, Value: Owned, Cue: Owned>(
       place: at,
       offset,
       length: map.length(),
-      is_clip: entry.kind is :track | :nested | :wait,
+      is_clip: entry.kind.is_clip,
     })
   }
 

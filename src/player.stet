@@ -67,6 +67,13 @@ pub fn Player.values<Property: Key + Owned + Copy, Value: Owned + Copy, Cue: Own
   @animation.values_at(@position(), interpolate)
 }
 
+// Carries on with another animation, such as a timeline that was retimed and built again. The
+// playhead stays where it is, or at the new end, and so it crosses no cues.
+pub fn Player.switch_to(edit self, take animation: Animation<Property, Value, Cue>) {
+  @playhead.limit(animation.end)
+  @animation = Frozen.of(animation)
+}
+
 pub fn Player.play(edit self) { @is_paused = false }
 
 pub fn Player.pause(edit self) { @is_paused = true }

@@ -45,6 +45,13 @@ pub fn Playhead.jump(edit self, target: Ticks) {
   self = Playhead { ..self, position: target, side: :on, carry: 0 }
 }
 
+// Brings the playhead back to `end` if it's past it. It had passed every instant up to there.
+pub fn Playhead.limit(edit self, end: Ticks) {
+  if @position > end {
+    self = Playhead { ..self, position: end, side: :after, carry: 0 }
+  }
+}
+
 // Plays for `elapsed`, or until it reaches 0 or `end`, and returns the instants that it crossed.
 pub fn Playhead.advance(edit self, elapsed: Ticks, speed: Speed, end: Ticks) -> Window {
   require @position <= end

@@ -1,4 +1,4 @@
-// Why a timeline can't be built.
+// Why a timeline can't be built or changed.
 
 pub type Reason =
   | duplicate_name(Text)
@@ -35,6 +35,17 @@ BuildError is Shown {
       "entry {@entry} (\"{name}\") {@reason}"
     } else {
       "entry {@entry} {@reason}"
+    }
+  }
+}
+
+pub type EditError = no_entry(Text) | not_a_clip(Text)
+
+EditError is Shown {
+  fn text(self) -> Text {
+    match self {
+      :no_entry(name) => "no entry of this timeline is named \"{name}\""
+      :not_a_clip(name) => "\"{name}\" is a label or a cue, which has no timing"
     }
   }
 }
