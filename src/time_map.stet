@@ -76,6 +76,21 @@ pub fn TimeMap.pass_at(self, time: Int) -> Int {
 
 // Returns the time of the content that's shown. Outside the clip, that's its nearest edge.
 pub fn TimeMap.content_time(self, time: Int) -> Ticks {
+  claim result <= @content
+
+  // Values keep in step with cues: the content has got to a time just when its cues are due.
+  spec shown_pass = @pass_at(time)
+  claim if 0 <= time < @length() {
+    every reached in 0..=@content {
+      (reached <= result)
+        == if @is_backward(shown_pass) {
+          time <= @clip_time(shown_pass, reached)
+        } else {
+          @clip_time(shown_pass, reached) <= time
+        }
+    }
+  }
+
   pass = @pass_at(time)
   is_backward = @is_backward(pass)
   if time < 0 {
@@ -93,6 +108,8 @@ pub fn TimeMap.content_time(self, time: Int) -> Ticks {
 // Returns when a pass reaches a time of the content.
 pub fn TimeMap.clip_time(self, pass: Int, content_time: Ticks) -> Int {
   require 0 <= pass < @passes and content_time <= @content
+
+  claim pass * @pass_length <= result <= (pass + 1) * @pass_length
 
   offset = @stretch(content_time)
   pass * @pass_length + if @is_backward(pass) { @pass_length - offset } else { offset }
