@@ -15,8 +15,6 @@ import ./src/ticks
 import ./src/time_map
 import ./src/track
 
-pub type Multiple = playhead.Multiple
-
 // What changes, and how.
 pub type Track<Property: Owned, Value: Owned> = track.Track<Property, Value>
 pub type Easing = easing.Easing
@@ -44,6 +42,7 @@ pub type Player<Property: Key + Owned, Value: Owned, Cue: Owned> =
   player.Player<Property, Value, Cue>
 
 pub type Frame<Property: Key + Owned, Value: Owned, Cue: Owned> = player.Frame<Property, Value, Cue>
+pub type Multiple = playhead.Multiple
 pub type Speed = playhead.Speed
 pub type Crossing<Cue: Owned> = animation.Crossing<Cue>
 pub type Direction = playhead.Direction

@@ -1,5 +1,5 @@
 import random
-import timeline { Player, Speed, Timing, lerp }
+import timeline { Multiple, Player, Speed, Timing, lerp }
 import ./drawn { build, draw, events, properties, whole_lerp }
 import ./film { Event }
 import ./helpers { Scene, three_cues, written }
@@ -129,4 +129,10 @@ test "any mix of playing, reversing, scrubbing and seeking agrees with the film"
       expect values.get(property) == strip.frames.get(position).map(frame => F64(frame.value))
     }
   }
+}
+
+test "a speed can be taken from a slider's float" {
+  var player = Player.new(three_cues())
+  player.set_speed(Multiple.from_float(0.1 + 0.2, :half_even) else panic("it's finite"))
+  expect player.advance(10s, lerp).values["x"] == 3.0 and player.speed == 0.3
 }

@@ -1,0 +1,41 @@
+import timeline { Course, Passes, Player, Timing, Track, lerp }
+import ./helpers { Scene }
+
+const longest = 1 << 60
+const times: List<Int> = [0, 1, 7, 1_000_003, longest / 3, longest / 2, longest - 1, longest]
+const counts: List<Passes> = [:times(1), :times(1), :times(2), :times(3), :forever]
+
+type Time = Int where 0 <= it < 8
+type Count = Int where 0 <= it < 5
+type Level { start: Time, length: Time, count: Count, course: Course, pass_length: Time? }
+
+fn time(choice: Time) -> Duration { times[choice] * 1us }
+
+// Each level holds a track, a cue and the last level that could be built.
+test "times at the edge of a Duration's range are refused or played, and never panic" (
+  levels: List<Level>,
+) {
+  var animation = Scene.new().build()
+  for level in levels.first_items(6) {
+    timing = Timing {
+      passes: counts[level.count],
+      course: level.course,
+      pass_length: level.pass_length.map(time),
+    }
+
+    var scene = Scene.new()
+    scene.nest(animation, at: :time(time(level.start)), name: "inner", timing: timing)
+    scene.add(Track.new("x", 0.0).to(1.0, time(level.length)), at: :time(0s))
+    scene.cue("cue", at: :with_previous, name: "cue")
+    animation = scene.build() catch _ { continue }
+
+    var player = Player.new(animation)
+    for position in times {
+      player.seek(position * 1us)
+      frame = player.advance(2us, lerp)
+      expect 0.0 <= frame.values["x"] <= 1.0
+      expect frame.cues.all(crossing => (crossing.at - player.position()).abs() <= 2us)
+      player.reverse()
+    }
+  }
+}
