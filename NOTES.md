@@ -3,6 +3,7 @@
 ## Open questions about the spec
 - **Does a later track keep a property once it has ended?** Here it doesn't: it wins only while the two overlap, and then the earlier track, if it's still running, takes the property back.
 - **Does each pass of a loop count as a new start?** Here it doesn't, since a looping background would then snatch its property from every track laid over it. A track's start is the first time that it plays.
+- **Which track "starts later" inside a reversed timeline?** Here it's the one that does when that timeline runs forward, so that reversing never changes who wins (rule 5).
 - **What does "retimed" cover?** Here it's the player's speed, stretching a clip, and moving or retiming a clip while its animation plays.
 
 ## Rules that must always hold
@@ -12,3 +13,17 @@
 4. Every clip starts where I placed it, or I'm told why it can't.
 5. A clip that's reversed shows just what it would if I played it backward.
 6. Parts never drift apart, however long they loop and at whatever speed.
+
+## Other rules
+- Times are whole microseconds, and speeds are whole millionths. Stretching rounds a content's time down.
+- Labels and cues count toward a timeline's length.
+- A position past either end means that end. A player that has reached an end stays unpaused, so reversing it plays on.
+- A track is running at both its first and last instant. Where two passes meet, the later one is shown, and the cues of both are reported.
+- Each pass of a nested timeline looks the same, so its values go back to their first ones when it comes around.
+- Cues at one instant come in the order that they were added, and in the opposite order backward.
+- A cue that a frame lands on is reported in that frame. Turning around there crosses it again, the other way.
+- A cue at the very position of a seek is reported by the next move, in either direction. A new player's first frame forward reports the cues at 0.
+- A speed of 0 acts as a pause.
+- Switching animations crosses no cues. One that the change moved behind the playhead isn't reported, and one that it moved ahead is reported when it's reached, even if it was before.
+- Nothing can be placed after an endless clip, and an endless timeline can't be repeated, reversed or stretched. Something that takes no time can't repeat forever.
+- Names inside a nested timeline refer to its first pass, and are hidden if it has no name. Only a timeline's own entries can be moved or retimed.

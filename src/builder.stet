@@ -50,8 +50,9 @@ pub fn Timeline.add(
   @entries.push(Entry { kind: :track, content: Frozen.of(content), at, offset, name, timing })
 }
 
-// Adds another timeline that has been built. Each of its tracks competes by its own start. If
-// it's named "intro", a name inside it is known here as "intro/NAME", and is in the first pass.
+// Adds another timeline that has been built. The track that wins inside it competes here by that
+// track's own start. If it's named "intro", a name inside it is known here as "intro/NAME", and is
+// in the first pass.
 pub fn Timeline.nest(
   edit self,
   take animation: Animation<Property, Value, Cue>,
