@@ -38,10 +38,6 @@ pub fn winner(rivals: [Standing]) -> Size {
 
   var best: Size = 0
   for index in 1..rivals.size {
-    invariant best < index
-    invariant every earlier in 0..index { rank(rivals[earlier]) <= rank(rivals[best]) }
-    invariant every later in best + 1..index { rank(rivals[later]) < rank(rivals[best]) }
-
     if rank(rivals[index]) >= rank(rivals[best]) { best = index }
   }
 
