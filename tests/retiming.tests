@@ -52,3 +52,12 @@ test "a player that's past the end of a shorter animation is finished, and can p
   player.reverse()
   expect written(player.advance(1s, lerp).cues) == "close<3s turn<2s"
 }
+
+test "a cue at the new end is still due under a playhead that has just jumped there" {
+  var scene = story()
+  var player = Player.new(scene.build())
+  player.seek(3s)
+  scene.retime("second", Timing { pass_length: 1s })
+  player.switch_to(scene.build())
+  expect not player.is_finished() and written(player.advance(1s, lerp).cues) == "close>3s"
+}
