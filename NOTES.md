@@ -16,6 +16,7 @@
 
 ## Other rules
 - Times are whole microseconds, and speeds are whole millionths. Stretching rounds a content's time down.
+- Frames carry any part of a microsecond over to the next. That part is dropped when the playhead turns around, is put somewhere by a seek or a scrub, or is stopped by an end. A scrub to where it already is changes nothing.
 - Labels and cues count toward a timeline's length.
 - A position past either end means that end. A player that has reached an end stays unpaused, so reversing it plays on.
 - A track is running at both its first and last instant. Where two passes meet, the later one is shown, and the cues of both are reported.

@@ -69,14 +69,18 @@ pub fn Playhead.advance(edit self, elapsed: Ticks, speed: Speed, end: Ticks) -> 
 
   travel = i128(elapsed) * speed.units + @carry
   distance = Int(min(travel / units_per_tick, endless))
-  @carry = Int(travel % units_per_tick)
-  match @direction {
-    :forward => @sweep(min(@position + distance, end), :forward)
-    :backward => @sweep(max(@position - distance, 0), :backward)
+  (target, stop) = match @direction {
+    :forward => (min(@position + distance, end), end)
+    :backward => (max(@position - distance, 0), 0)
   }
+
+  window = @sweep(target, @direction)
+  if target != stop { @carry = Int(travel % units_per_tick) }
+  window
 }
 
-// Moves to `target`, and returns the instants that it crossed. It still faces the way that it did.
+// Moves to exactly `target`, and returns the instants that it crossed. It still faces the way that
+// it did.
 pub fn Playhead.sweep(edit self, target: Ticks, direction: Direction) -> Window {
   require if direction is :forward { @position <= target } else { target <= @position }
 
@@ -95,6 +99,7 @@ pub fn Playhead.sweep(edit self, target: Ticks, direction: Direction) -> Window 
   }
 
   @position = target
+  @carry = 0
   @side = if direction is :forward { :after } else { :before }
   window
 }

@@ -5,14 +5,22 @@ import timeline { Frame, Player, Speed }
 import ./drawn { build, draw, events, properties, whole_lerp }
 import ./film { Clip, Event, Film }
 
+const million = 1_000_000
+
+// Speeds are in millionths. With these, parts of a tick often add up to just a whole one.
+const speeds: List<Int> = [0, 100_000, 250_000, 333_333, 500_000, million, 1_500_000, 3 * million]
+
 type Model {
   strips: List<Film>,  // One for each property.
   position: Int = 0,
 
   // The position again, in half ticks, so that it can be just before or after a cue.
   half_ticks: Int = -1,
+
+  // In millionths of a tick, how far it has played since it was put somewhere, turned or stopped.
+  run: Int = 0,
   is_forward: Bool = true,
-  speed: Int = 1,
+  speed: Int = million,
   is_paused: Bool = false,
 }
 
@@ -52,21 +60,35 @@ fn Model.move(edit self, target: Int, is_forward: Bool) -> List<Event> {
 
 fn Model.advance(edit self, elapsed: Int) -> List<Event> {
   if @is_paused or @speed == 0 { return [] }
-  @move(@position + elapsed * if @is_forward { @speed } else { -@speed }, @is_forward)
+  ticks = (@run + elapsed * @speed) / million - @run / million
+  cues = @move(@position + if @is_forward { ticks } else { -ticks }, @is_forward)
+  @run = if @is_finished() { 0 } else { @run + elapsed * @speed }
+  cues
 }
 
 fn Model.scrub(edit self, target: Int) -> List<Event> {
-  if target == @position { [] } else { @move(target, target > @position) }
+  if target == @position { return [] }
+  @run = 0
+  @move(target, target > @position)
 }
 
 fn Model.seek(edit self, target: Int) {
   @position = target.clamp(0, @length())
   @half_ticks = 2 * @position
+  @run = 0
+}
+
+fn Model.face(edit self, is_forward: Bool) {
+  if is_forward != @is_forward { @run = 0 }
+  @is_forward = is_forward
 }
 
 fn Model.switch_to(edit self, clips: [Clip]) {
   @strips = shoot(clips)
-  if @position > @length() { _ = @move(@length(), true) }
+  if @position > @length() {
+    _ = @move(@length(), true)
+    @run = 0
+  }
 }
 
 fn expect_frame(frame: Frame<Int, F64, Int>, cues: [Event], model: Model) {
@@ -85,15 +107,15 @@ fn make_a_call(edit player: Player<Int, F64, Int>, edit model: Model, edit rng: 
   match rng.below(14) {
     0 => {
       player.reverse()
-      model.is_forward = not model.is_forward
+      model.face(not model.is_forward)
     }
     1 => {
-      model.is_forward = rng.below(2) == 0
+      model.face(rng.below(2) == 0)
       player.set_direction(if model.is_forward { :forward } else { :backward })
     }
     2 => {
-      model.speed = rng.below(4)
-      player.set_speed(Speed.units(model.speed * 1_000_000))
+      model.speed = speeds[rng.below(speeds.size)]
+      player.set_speed(Speed.units(model.speed))
     }
     3 => {
       model.is_paused = rng.below(3) == 0
@@ -133,6 +155,6 @@ test "any mix of playing, reversing, scrubbing, seeking and switching agrees wit
     expect player.values(whole_lerp) == model.values()
     expect player.is_finished() == model.is_finished()
     expect (player.direction() is :forward) == model.is_forward
-    expect player.speed.units == model.speed * 1_000_000 and player.is_paused == model.is_paused
+    expect player.speed.units == model.speed and player.is_paused == model.is_paused
   }
 }

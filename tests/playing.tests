@@ -65,3 +65,22 @@ test "a speed can be taken from a slider's float" {
   player.set_speed(Multiple.from_float(0.1 + 0.2, :half_even) else panic("it's finite"))
   expect player.advance(10s, lerp).values["x"] == 3.0 and player.speed == 0.3
 }
+
+test "players that are put at one position stay in step, however each got there" {
+  var played = Player.new(three_cues()), fresh = Player.new(three_cues())
+  played.set_speed(0.5)
+  fresh.set_speed(0.5)
+  _ = played.advance(1us, lerp)
+  if each(true, false) { played.seek(1s) } else { _ = played.scrub(1s, lerp) }
+  fresh.seek(1s)
+  expect played.advance(1us, lerp).values == fresh.advance(1us, lerp).values
+}
+
+test "time spent waiting at the end isn't played when the animation grows" {
+  var player = Player.new(three_cues())
+  player.set_speed(0.5)
+  _ = player.advance(6s + each(0us, 1us), lerp)
+  player.switch_to(three_cues().with_timing(Timing { passes: :times(2) }))
+  _ = player.advance(1us, lerp)
+  expect player.position() == 3s
+}
