@@ -1,0 +1,64 @@
+// Checks what a track hands to the interpolation function.
+
+import timeline { Easing, Player, Timeline, Track, lerp }
+import ./helpers { Scene }
+
+// Pulls back below 0 at first, and then shoots past 1.
+fn spring(share: F64) -> F64 { 4.0 * share - 1.5 }
+
+test "a custom easing's overshoot reaches the interpolation function, on either side" {
+  var scene = Scene.new()
+  scene.add(Track.new("x", 0.0).to(10.0, 4s, :custom(spring)))
+  var player = Player.new(scene.build())
+  expect List.filled_by(4, _ => player.advance(1s, lerp).values["x"]) == [-5.0, 5.0, 15.0, 10.0]
+}
+
+type Short = Int where 0 <= it <= 4
+type Move = linear | eased | stepped | sprung | hold
+type Leg { length: Short, move: Move }
+
+table easing(move: Move) -> Easing {
+  :linear or :hold => :linear
+  :eased           => :ease_in
+  :stepped         => :steps(2)
+  :sprung          => :custom(spring)
+}
+
+table progress(move: Move, share: F64) -> F64 {
+  :linear  | _ => share
+  :eased   | _ => share * share * share
+  :stepped | _ => if share < 0.5 { 0.0 } else { 0.5 }
+  :sprung  | _ => if share == 0.0 { 0.0 } else { spring(share) }
+  :hold    | _ => 0.0
+}
+
+fn describe(from: Text, to: Text, share: F64) -> Text { "{from} to {to} at {share}" }
+
+test "at every moment a track is between the right two keyframes" (legs: List<Leg>) {
+  var track = Track<Text, Text>.new("caption", "start"), value = "start", expected = List<Text>()
+  for n, leg in legs {
+    next = if leg.move is :hold { copy value } else { "key {n}" }
+    length = leg.length * 1us
+    track = if leg.move is :hold {
+      track.hold(length)
+    } else {
+      track.to(next, length, easing(leg.move))
+    }
+
+    for time in 0..leg.length {
+      share = progress(leg.move, F64(time) / F64(leg.length))
+      expected.push(if share == 0.0 { copy value } else { describe(value, next, share) })
+    }
+
+    value = next
+  }
+
+  expected.push(value)
+  var scene = Timeline<Text, Text, Text>.new()
+  scene.add(track)
+  animation = scene.build()
+  expect animation.length() == (expected.size - 1) * 1us
+  for time, shown in expected {
+    expect animation.value_at("caption", time * 1us, describe) == shown
+  }
+}
