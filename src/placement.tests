@@ -54,6 +54,13 @@ test "a placement that can't be met names the entry and the reason" {
     reason: :too_long,
     ..,
   }
+
+  // Even an endless clip has to start at a time that comes.
+  expect starts([clip("a", endless - 1), clip("b", endless, offset: 1us)]) fails BuildError {
+    entry: 1,
+    reason: :too_long,
+    ..,
+  }
 }
 
 test "a circle is blamed on one of its members, and not on what hangs from it" {

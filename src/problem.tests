@@ -1,0 +1,14 @@
+fn message(take reason: Reason) -> Text { "{BuildError { entry: 2, name: none, reason }}" }
+
+test message {
+  :duplicate_name("a") => `entry 2 uses the name "a", which is taken`
+  :unknown_name("a")   => `entry 2 is placed by "a", but nothing has that name`
+  :before_start        => "entry 2 would start before the timeline does"
+  :after_endless       => "entry 2 is placed after something that never ends"
+  :endless_content     => "entry 2 never ends, so it can't be repeated, reversed or stretched"
+  :empty_loop          => "entry 2 repeats forever, but takes no time"
+  :too_long            => "entry 2 would end later than a Duration can hold"
+}
+
+expect "{EditError.no_entry("a")}" == `no entry of this timeline is named "a"`
+expect "{EditError.not_a_clip("a")}" == `"a" is a label or a cue, which has no timing`
