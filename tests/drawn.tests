@@ -59,7 +59,7 @@ pub fn build(clips: [Clip]) -> Drawn {
   scene.build()
 }
 
-table course(starts_backward: Bool, alternates: Bool) -> Course {
+pub table course(starts_backward: Bool, alternates: Bool) -> Course {
   false | false => :forward
   true  | false => :backward
   false | true  => :alternate

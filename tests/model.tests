@@ -1,7 +1,7 @@
 import random
 import timeline { Timing }
-import ./drawn { build, draw, events, properties, whole_lerp }
-import ./film { Clip }
+import ./drawn { build, course, draw, events, properties, whole_lerp }
+import ./film { Clip, Event }
 
 test "the value at every position is the one on the film" {
   var rng = random.new(each(0..8))
@@ -62,5 +62,44 @@ test "grouping clips into a nested timeline changes nothing" (seed: u32) {
   expect nested.cues_between(0s, 1s) == flat.cues_between(0s, 1s)
   for time in 0..50 {
     expect nested.values_at(time * 1us, whole_lerp) == flat.values_at(time * 1us, whole_lerp)
+  }
+}
+
+test "an endless loop shows and reports what the film does, a trillion passes later" (
+  seed: u32,
+  starts_backward: Bool,
+  alternates: Bool,
+) {
+  var rng = random.new(seed)
+  inner = draw(edit rng, 1)
+  pass = 1 + rng.below(20)
+  looping = build(inner).with_timing(Timing {
+    passes: :forever,
+    course: course(starts_backward, alternates),
+    pass_length: pass * 1us,
+  })
+
+  // The film's middle two passes are a whole cycle, with a pass on either side.
+  clip = Clip {
+    start: 0,
+    passes: 4,
+    starts_backward,
+    alternates,
+    pass_length: pass,
+    node: :group(inner),
+  }
+
+  skipped = each(0, 1_000_000_000_000) * pass
+  for property in 0..properties {
+    strip = film.shoot(:group([clip]), property)
+    for time in pass..=3 * pass {
+      at = (skipped + time) * 1us
+      expect looping.value_at(property, at, whole_lerp)
+        == strip.frames.get(time).map(frame => F64(frame.value))
+      expect events(looping.cues_between(at, at))
+        == strip.events
+          .filter(event => event.time == time)
+          .map(event => Event { ..event, time: skipped + time })
+    }
   }
 }
