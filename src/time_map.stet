@@ -1,6 +1,8 @@
 // Maps between a clip's time, which counts from its start and runs through all of its passes, and
 // the time of its content, which is a track or a nested timeline.
 
+part laws/time_map
+
 import ./problem { Reason }
 import ./ticks { Length, Ticks, endless }
 
@@ -26,6 +28,29 @@ pub fn Window.has(self, time: Int) -> Bool { @from <= time < @to }
 
 // `content` is the content's own length.
 pub fn TimeMap.new(content: Ticks, timing: Timing) -> TimeMap fails Reason {
+  // The map has just the timing that was asked for.
+  spec asked = if timing.pass_length is some(length) { length.micros() } else { content }
+  claim if succeeds {
+    result.content == content and result.pass_length == asked and result.course == timing.course
+  }
+
+  claim if succeeds {
+    match timing.passes {
+      :times(passes) => result.passes == passes
+      :forever => result.length() == endless
+    }
+  }
+
+  // Only timing that has no meaning is refused.
+  claim fails
+    == if content == endless {
+      timing != Timing {}
+    } else if timing.passes is :times(passes) {
+      asked * passes >= endless
+    } else {
+      asked == 0
+    }
+
   course = timing.course
   if content == endless {
     if timing != Timing {} { fail :endless_content }
@@ -51,6 +76,12 @@ pub fn TimeMap.length(self) -> Ticks { min(@pass_length * @passes, endless) }
 pub fn TimeMap.last_pass(self) -> Int { @passes - 1 }
 
 pub fn TimeMap.is_backward(self, pass: Int) -> Bool {
+  // The course says how the first pass runs, and an alternating one turns before each of the rest.
+  spec turns = if @course is :alternate | :alternate_from_end { pass } else { 0 }
+  claim if pass >= 0 {
+    result == ((@course is :backward | :alternate_from_end) != (turns % 2 == 1))
+  }
+
   match @course {
     :forward => false
     :backward => true
@@ -77,6 +108,15 @@ pub fn TimeMap.pass_at(self, time: Int) -> Int {
 // Returns the time of the content that's shown. Outside the clip, that's its nearest edge.
 pub fn TimeMap.content_time(self, time: Int) -> Ticks {
   claim result <= @content
+
+  // Before the clip it shows where the first pass begins, and after it where the last one ends.
+  claim if time < 0 {
+    result == if @is_backward(0) { @content } else { 0 }
+  }
+
+  claim if time >= @pass_length * @passes {
+    result == if @is_backward(@passes - 1) { 0 } else { @content }
+  }
 
   // Values keep in step with cues: the content has got to a time just when its cues are due.
   spec shown_pass = @pass_at(time)
@@ -110,6 +150,16 @@ pub fn TimeMap.clip_time(self, pass: Int, content_time: Ticks) -> Int {
   require 0 <= pass < @passes and content_time <= @content
 
   claim pass * @pass_length <= result <= (pass + 1) * @pass_length
+
+  // It's as far through its pass as it is through the content, rounded up to a tick. A backward
+  // pass counts that from its end.
+  spec into = result - pass * @pass_length
+  spec played = if @is_backward(pass) { @pass_length - into } else { into }
+  claim if @content == 0 {
+    played == 0
+  } else {
+    (played - 1) * @content < content_time * @pass_length <= played * @content
+  }
 
   offset = @stretch(content_time)
   pass * @pass_length + if @is_backward(pass) { @pass_length - offset } else { offset }
