@@ -2,7 +2,7 @@
 
 import ./animation { Animation, Crossing }
 import ./playhead { Direction, Playhead, Speed }
-import ./ticks { Length }
+import ./ticks { Length, Ticks }
 
 pub type Player<Property: Key + Owned, Value: Owned, Cue: Owned> {
   pub readonly animation: Frozen<Animation<Property, Value, Cue>>,
@@ -10,6 +10,7 @@ pub type Player<Property: Key + Owned, Value: Owned, Cue: Owned> {
   pub readonly speed: Speed,
   pub readonly is_paused: Bool,
 }
+  claim @playhead.position <= @animation.end
 
 // What to show, and the cues that were crossed on the way there, in order.
 pub data Frame<Property: Key + Owned, Value: Owned, Cue: Owned> {
@@ -19,6 +20,8 @@ pub data Frame<Property: Key + Owned, Value: Owned, Cue: Owned> {
 
 // The player is at the start, and is playing forward at normal speed.
 pub fn Player.new(take animation: Animation<Property, Value, Cue>) -> Player<Property, Value, Cue> {
+  claim result.playhead.exact() == 0 and not result.playhead.has_passed(0, :forward)
+
   Player { animation: Frozen.of(animation), playhead: Playhead.new(), speed: 1, is_paused: false }
 }
 
@@ -28,6 +31,8 @@ pub fn Player.direction(self) -> Direction { @playhead.direction }
 
 // Says whether playing on would show nothing new and report no more cues.
 pub fn Player.is_finished(self) -> Bool {
+  claim result == every time in 0..=@animation.end { @playhead.has_passed(time, @direction()) }
+
   @playhead.has_passed(if @direction() is :forward { @animation.end } else { 0 }, @direction())
 }
 
@@ -37,6 +42,20 @@ pub fn Player.advance<Property: Key + Owned + Copy, Value: Owned + Copy, Cue: Ow
   elapsed: Length,
   interpolate: fn(Value, Value, F64) -> Value,
 ) -> Frame<Property, Value, Cue> {
+  claim identical(result.values, @animation.values_at(@position(), interpolate))
+  claim @keeps_settings(old self) and identical(@animation, old @animation)
+
+  // It moves by just the time times the speed, to a millionth of a tick, until an end stops it.
+  spec is_still = old @is_paused or old @speed == 0
+  spec travel = elapsed.micros() * (old @speed).units
+  claim if is_still {
+    @playhead == old @playhead and result.cues.is_empty()
+  } else if @direction() is :forward {
+    @playhead.exact() == min((old @playhead).exact() + travel, @animation.end * 1_000_000)
+  } else {
+    @playhead.exact() == max((old @playhead).exact() - travel, 0)
+  }
+
   if @is_paused or @speed == 0 { return Frame { values: @values(interpolate), cues: [] } }
   window = @playhead.advance(ticks.of(elapsed), @speed, @animation.end)
   Frame { values: @values(interpolate), cues: @animation.crossings(window, @direction()) }
@@ -48,6 +67,16 @@ pub fn Player.scrub<Property: Key + Owned + Copy, Value: Owned + Copy, Cue: Owne
   position: Duration,
   interpolate: fn(Value, Value, F64) -> Value,
 ) -> Frame<Property, Value, Cue> {
+  claim identical(result.values, @animation.values_at(@position(), interpolate))
+  claim @keeps_settings(old self) and identical(@animation, old @animation)
+
+  // Holding the playhead still changes nothing, and any other scrub leaves no trace of the past.
+  claim if position == (old self).position() {
+    @playhead == old @playhead and result.cues.is_empty()
+  } else {
+    @playhead.exact() == @within_ends(position) * 1_000_000
+  }
+
   if position == @position() { return Frame { values: @values(interpolate), cues: [] } }
   direction: Direction = if position > @position() { :forward } else { :backward }
   window = @playhead.sweep(@animation.nearest_time(position), direction)
@@ -57,6 +86,9 @@ pub fn Player.scrub<Property: Key + Owned + Copy, Value: Owned + Copy, Cue: Owne
 // Jumps to a position without crossing the cues on the way. Those at the position itself are
 // reported by the next move, so jumping to a chapter doesn't lose its first cue.
 pub fn Player.seek(edit self, position: Duration) {
+  claim @playhead.is_on(@within_ends(position))
+  claim @keeps_settings(old self) and identical(@animation, old @animation)
+
   @playhead.jump(@animation.nearest_time(position))
 }
 
@@ -64,12 +96,24 @@ pub fn Player.values<Property: Key + Owned + Copy, Value: Owned + Copy, Cue: Own
   self,
   interpolate: fn(Value, Value, F64) -> Value,
 ) -> Map<Property, Value> {
+  claim identical(result, @animation.values_at(@position(), interpolate))
+
   @animation.values_at(@position(), interpolate)
 }
 
 // Carries on with another animation, such as a timeline that was retimed and built again. The
 // playhead stays where it is, or at the new end, and so it crosses no cues.
 pub fn Player.switch_to(edit self, take animation: Animation<Property, Value, Cue>) {
+  claim @keeps_settings(old self) and identical(@animation, old animation)
+
+  // If the playhead's position is still there, so is its place among the cues.
+  claim if old @playhead.position <= @animation.end {
+    @playhead == old @playhead
+  } else {
+    @playhead.exact() == @animation.end * 1_000_000
+      and @playhead.has_passed(@animation.end, :forward)
+  }
+
   @playhead.limit(animation.end)
   @animation = Frozen.of(animation)
 }
@@ -80,8 +124,32 @@ pub fn Player.pause(edit self) { @is_paused = true }
 
 pub fn Player.set_speed(edit self, speed: Speed) { @speed = speed }
 
-pub fn Player.set_direction(edit self, direction: Direction) { @playhead.face(direction) }
+pub fn Player.set_direction(edit self, direction: Direction) {
+  claim @direction() == direction and @playhead.position == old @playhead.position
+  claim every time: Ticks, way: Direction {
+    @playhead.has_passed(time, way) == (old @playhead).has_passed(time, way)
+  }
+
+  // Only a real turn drops the part of a tick that was carried.
+  claim if direction == (old self).direction() {
+    @playhead == old @playhead
+  } else {
+    @playhead.exact() == @playhead.position * 1_000_000
+  }
+
+  @playhead.face(direction)
+}
 
 pub fn Player.reverse(edit self) {
+  claim @direction() != (old self).direction() and @playhead.position == old @playhead.position
+
   @set_direction(if @direction() is :forward { :backward } else { :forward })
+}
+
+spec fn Player.keeps_settings(self, before: Player<Property, Value, Cue>) -> Bool {
+  @speed == before.speed and @is_paused == before.is_paused and @direction() == before.direction()
+}
+
+spec fn Player.within_ends(self, position: Duration) -> Int {
+  max(0, min(position.micros(), @animation.end))
 }

@@ -36,6 +36,19 @@ pub fn Playhead.has_passed(self, time: Int, direction: Direction) -> Bool {
   }
 }
 
+// The position in millionths of a tick, with the travel that's carried.
+pub spec fn Playhead.exact(self) -> Int {
+  @position * 1_000_000 + if @direction is :forward { @carry } else { -@carry }
+}
+
+// Says whether the playhead is just at a time, and would cross it whichever way it left.
+pub spec fn Playhead.is_on(self, time: Int) -> Bool {
+  @exact() == time * 1_000_000
+    and @position == time
+    and not @has_passed(time, :forward)
+    and not @has_passed(time, :backward)
+}
+
 pub fn Playhead.face(edit self, direction: Direction) {
   if direction != @direction { @carry = 0 }
   @direction = direction
