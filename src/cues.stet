@@ -1,5 +1,8 @@
 // Finds each time that a cue occurs in a window of time.
 
+part laws/cues
+
+import ./in_order { any_stable_sort_agrees, filter_in_order, in_order }
 import ./ticks { Ticks }
 import ./time_map { TimeMap, Window }
 
@@ -11,17 +14,60 @@ pub data Clip<Cue: Owned> { start: Ticks, map: TimeMap, schedule: Frozen<Schedul
 // `is_backward` says that the cue's own timeline runs against the one that `time` is in.
 pub data Occurrence<Cue: Owned> { cue: Cue, time: Int, is_backward: Bool }
 
+// Every cue of every pass, in the order that forward playback meets them.
+pub spec fn Schedule.occurrences(self) -> [Occurrence<Cue>] {
+  match self {
+    :cue(cue) => [Occurrence { cue, time: 0, is_backward: false }]
+    :clips(clips) => in_order(
+      clips.flat_map(clip => clip.all_passes(clip.schedule.occurrences())),
+      occurrence => occurrence.time,
+    )
+  }
+}
+
+spec fn Clip.all_passes(self, inner: [Occurrence<Cue>]) -> List<Occurrence<Cue>> {
+  range_list(0, @map.passes).flat_map(pass => @one_pass(pass, during(inner, 0, @map.content + 1)))
+}
+
+spec fn Clip.one_pass(self, pass: Int, inner: [Occurrence<Cue>]) -> List<Occurrence<Cue>> {
+  (if @map.is_backward(pass) { inner.reversed() } else { inner }).map(
+    occurrence => @played(pass, occurrence)
+  )
+}
+
+spec fn Clip.played(self, pass: Int, inner: Occurrence<Cue>) -> Occurrence<Cue> {
+  Occurrence {
+    cue: inner.cue,
+    time: @start + @map.due(pass, inner.time),
+    is_backward: inner.is_backward != @map.is_backward(pass),
+  }
+}
+
+pub spec fn during<Cue: Owned>(all: [Occurrence<Cue>], from: Int, to: Int) -> [Occurrence<Cue>] {
+  all.filter(occurrence => from <= occurrence.time < to)
+}
+
 // Returns the occurrences in the order that forward playback meets them. That order doesn't depend
 // on the window, so cutting a window in two just cuts the list in two.
 pub fn Schedule.within<Cue: Owned + Copy>(self, window: Window) -> List<Occurrence<Cue>> {
+  claim identical(result, during(@occurrences(), window.from, window.to))
+
   var found = List<Occurrence<Cue>>()
   match self {
     :cue(cue) => if window.has(0) { found.push(Occurrence { cue, time: 0, is_backward: false }) }
     :clips(clips) => {
-      for clip in clips { clip.collect(window, edit found) }
+      for done, clip in clips {
+        invariant identical(found, during(unsorted(clips[..done]), window.from, window.to))
+
+        clip.collect(window, edit found)
+        proof one_more_clip(clips, done, window)
+      }
+
+      spec collected = found
 
       // The sort is stable, so cues at one instant stay in order of their clips and passes.
       found.sort_by_int(occurrence => occurrence.time)
+      proof sorted_window(clips, window, collected, found)
     }
   }
 
@@ -29,13 +75,22 @@ pub fn Schedule.within<Cue: Owned + Copy>(self, window: Window) -> List<Occurren
 }
 
 fn Clip.collect<Cue: Owned + Copy>(self, outer: Window, edit found: List<Occurrence<Cue>>) {
+  spec all = @schedule.occurrences()
+  claim identical(found, old found + during(@all_passes(all), outer.from, outer.to))
+
   window = Window { from: outer.from - @start, to: outer.to - @start }
   passes = @map.passes_in(window)
+  proof @skip_passes(outer, 0, passes.from)
   for pass in passes.from..passes.to {
+    invariant identical(found, old found + @heard(outer, pass))
+
     is_backward = @map.is_backward(pass)
     var inner = @schedule.within(@map.content_window(pass, window))
     if is_backward { inner.reverse() }
-    for occurrence in take inner {
+    spec (before, met) = (found, inner)
+    for done, occurrence in take inner {
+      invariant identical(found, before + met[..done].map(each => @played(pass, each)))
+
       time = @start + @map.clip_time(pass, occurrence.time)
       found.push(Occurrence {
         cue: take occurrence.cue,
@@ -43,5 +98,9 @@ fn Clip.collect<Cue: Owned + Copy>(self, outer: Window, edit found: List<Occurre
         is_backward: occurrence.is_backward != is_backward,
       })
     }
+
+    proof @one_more_pass(outer, pass, @map.content_window(pass, window))
   }
+
+  proof @skip_passes(outer, passes.to, @map.passes)
 }

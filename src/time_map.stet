@@ -18,8 +18,12 @@ pub data Timing {
   pass_length: Length? = none,  // Stretches or squeezes the content to last this long.
 }
 
-pub type TimeMap { content: Ticks, pass_length: Ticks, passes: PassCount, course: Course }
-  where pass_length * passes <= 2 * endless
+pub type TimeMap {
+  pub readonly content: Ticks,
+  pub readonly pass_length: Ticks,
+  pub readonly passes: PassCount,
+  course: Course,
+} where pass_length * passes <= 2 * endless
 
 // The times from `from` up to `to`, which is left out.
 pub data Window { from: Int, to: Int }
@@ -145,11 +149,26 @@ pub fn TimeMap.content_time(self, time: Int) -> Ticks {
   @shrink(if is_backward { @pass_length - offset } else { offset })
 }
 
+// What `clip_time` returns, for claims about lists of times.
+pub spec fn TimeMap.due(self, pass: Int, content_time: Int) -> Int {
+  opaque
+
+  claim 0 <= result <= 2 * endless
+  claim if 0 <= pass < @passes and 0 <= content_time <= @content {
+    pass * @pass_length <= result <= (pass + 1) * @pass_length
+  }
+
+  if not (0 <= pass < @passes and 0 <= content_time <= @content) { return 0 }
+  offset = if @content == 0 { 0 } else { (content_time * @pass_length).ceil_div(@content) }
+  pass * @pass_length + if @is_backward(pass) { @pass_length - offset } else { offset }
+}
+
 // Returns when a pass reaches a time of the content.
 pub fn TimeMap.clip_time(self, pass: Int, content_time: Ticks) -> Int {
   require 0 <= pass < @passes and content_time <= @content
 
   claim pass * @pass_length <= result <= (pass + 1) * @pass_length
+  claim result == @due(pass, content_time)
 
   // It's as far through its pass as it is through the content, rounded up to a tick. A backward
   // pass counts that from its end.
