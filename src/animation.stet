@@ -1,6 +1,6 @@
 // A timeline that has been built. It has no playhead, so what it shows depends on the time alone.
 
-import ./cues { Schedule }
+import ./cues { Occurrence, Schedule, during }
 import ./lane { Lane }
 import ./mark { Mark, Range }
 import ./playhead { Direction }
@@ -62,6 +62,14 @@ pub fn Animation.cues_between<Property: Key + Owned, Value: Owned, Cue: Owned + 
   from: Duration,
   to: Duration,
 ) -> List<Crossing<Cue>> {
+  spec early = min(from, to).micros()
+  spec late = max(from, to).micros()
+  claim reports(
+    result,
+    @occurrences().filter(each => early <= each.time <= late and each.time <= @end),
+    if from <= to { :forward } else { :backward },
+  )
+
   window = Window { from: min(from, to).micros(), to: min(max(from, to).micros(), @end) + 1 }
   @crossings(window, if from <= to { :forward } else { :backward })
 }
@@ -71,6 +79,8 @@ internal fn Animation.crossings<Property: Key + Owned, Value: Owned, Cue: Owned 
   window: Window,
   direction: Direction,
 ) -> List<Crossing<Cue>> {
+  claim reports(result, during(@occurrences(), window.from, window.to), direction)
+
   schedule = @schedule else return []
   var occurrences = schedule.within(window)
   if direction is :backward { occurrences.reverse() }
@@ -83,6 +93,25 @@ internal fn Animation.crossings<Property: Key + Owned, Value: Owned, Cue: Owned 
       :backward
     },
   })
+}
+
+// Every cue of every pass, in the order that forward playback meets them.
+internal spec fn Animation.occurrences(self) -> [Occurrence<Cue>] {
+  if @schedule is some(schedule) { schedule.occurrences() } else { [] }
+}
+
+// Says that there's one crossing for each occurrence, in the order that `direction` meets them.
+internal spec fn reports<Cue: Owned>(
+  crossings: [Crossing<Cue>],
+  occurrences: [Occurrence<Cue>],
+  direction: Direction,
+) -> Bool {
+  crossings.size == occurrences.size and every index, crossing in crossings {
+    met = occurrences[if direction is :forward { index } else { occurrences.size - 1 - index }]
+    identical(crossing.cue, met.cue)
+      and crossing.at.micros() == met.time
+      and (crossing.direction != direction) == met.is_backward
+  }
 }
 
 // Returns the whole animation repeated, reversed or stretched. Its marks are in the first pass.

@@ -1,6 +1,7 @@
 // Plays an animation. It reads no clock: the caller says how much time each frame took.
 
-import ./animation { Animation, Crossing }
+import ./animation { Animation, Crossing, reports }
+import ./cues { Occurrence }
 import ./playhead { Direction, Playhead, Speed }
 import ./ticks { Length, Ticks }
 
@@ -43,18 +44,22 @@ pub fn Player.advance<Property: Key + Owned + Copy, Value: Owned + Copy, Cue: Ow
   interpolate: fn(Value, Value, F64) -> Value,
 ) -> Frame<Property, Value, Cue> {
   claim identical(result.values, @animation.values_at(@position(), interpolate))
+  claim reports(result.cues, @passed_since(old @playhead, @direction()), @direction())
   claim @keeps_settings(old self) and identical(@animation, old @animation)
 
   // It moves by just the time times the speed, to a millionth of a tick, until an end stops it.
   spec is_still = old @is_paused or old @speed == 0
   spec travel = elapsed.micros() * (old @speed).units
   claim if is_still {
-    @playhead == old @playhead and result.cues.is_empty()
+    @playhead == old @playhead
   } else if @direction() is :forward {
     @playhead.exact() == min((old @playhead).exact() + travel, @animation.end * 1_000_000)
   } else {
     @playhead.exact() == max((old @playhead).exact() - travel, 0)
   }
+
+  // A cue that the frame lands on isn't held over for the next.
+  claim is_still or @playhead.has_passed(@playhead.position, @direction())
 
   if @is_paused or @speed == 0 { return Frame { values: @values(interpolate), cues: [] } }
   window = @playhead.advance(ticks.of(elapsed), @speed, @animation.end)
@@ -67,14 +72,17 @@ pub fn Player.scrub<Property: Key + Owned + Copy, Value: Owned + Copy, Cue: Owne
   position: Duration,
   interpolate: fn(Value, Value, F64) -> Value,
 ) -> Frame<Property, Value, Cue> {
+  spec way = if position > (old self).position() { Direction.forward } else { :backward }
   claim identical(result.values, @animation.values_at(@position(), interpolate))
+  claim reports(result.cues, @passed_since(old @playhead, way), way)
   claim @keeps_settings(old self) and identical(@animation, old @animation)
 
   // Holding the playhead still changes nothing, and any other scrub leaves no trace of the past.
   claim if position == (old self).position() {
-    @playhead == old @playhead and result.cues.is_empty()
+    @playhead == old @playhead
   } else {
     @playhead.exact() == @within_ends(position) * 1_000_000
+      and @playhead.has_passed(@playhead.position, way)
   }
 
   if position == @position() { return Frame { values: @values(interpolate), cues: [] } }
@@ -152,4 +160,12 @@ spec fn Player.keeps_settings(self, before: Player<Property, Value, Cue>) -> Boo
 
 spec fn Player.within_ends(self, position: Duration) -> Int {
   max(0, min(position.micros(), @animation.end))
+}
+
+// The occurrences of cues that are behind the playhead now, and weren't when it was at `before`.
+spec fn Player.passed_since(self, before: Playhead, direction: Direction) -> [Occurrence<Cue>] {
+  @animation.occurrences().filter(
+    each => @playhead.has_passed(each.time, direction)
+      and not before.has_passed(each.time, direction)
+  )
 }
