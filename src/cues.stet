@@ -16,6 +16,10 @@ pub data Occurrence<Cue: Owned> { cue: Cue, time: Int, is_backward: Bool }
 
 // Every cue of every pass, in the order that forward playback meets them.
 pub spec fn Schedule.occurrences(self) -> [Occurrence<Cue>] {
+  claim every j in 0..result.size {
+    every i in 0..j { result[i].time <= result[j].time }
+  }
+
   match self {
     :cue(cue) => [Occurrence { cue, time: 0, is_backward: false }]
     :clips(clips) => in_order(

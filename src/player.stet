@@ -1,5 +1,7 @@
 // Plays an animation. It reads no clock: the caller says how much time each frame took.
 
+part laws/player
+
 import ./animation { Animation, Crossing, reports }
 import ./cues { Occurrence }
 import ./playhead { Direction, Playhead, Speed }
@@ -162,10 +164,18 @@ spec fn Player.within_ends(self, position: Duration) -> Int {
   max(0, min(position.micros(), @animation.end))
 }
 
-// The occurrences of cues that are behind the playhead now, and weren't when it was at `before`.
 spec fn Player.passed_since(self, before: Playhead, direction: Direction) -> [Occurrence<Cue>] {
-  @animation.occurrences().filter(
-    each => @playhead.has_passed(each.time, direction)
-      and not before.has_passed(each.time, direction)
+  passed(@animation.occurrences(), before, @playhead, direction)
+}
+
+// The occurrences of cues that are behind the playhead `after` a move, and weren't `before` it.
+spec fn passed<Cue: Owned>(
+  all: [Occurrence<Cue>],
+  before: Playhead,
+  after: Playhead,
+  direction: Direction,
+) -> [Occurrence<Cue>] {
+  all.filter(
+    each => after.has_passed(each.time, direction) and not before.has_passed(each.time, direction)
   )
 }
