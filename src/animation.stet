@@ -39,6 +39,18 @@ pub fn Animation.values_at<Property: Key + Owned + Copy, Value: Owned + Copy, Cu
   position: Duration,
   interpolate: fn(Value, Value, F64) -> Value,
 ) -> Map<Property, Value> {
+  claim every property, _ in result { @lanes.has(property) }
+  claim every property, _ in @lanes { result.has(property) }
+
+  // While any of a property's tracks is running, the value is that of the one that started last.
+  spec within_ends = max(0, min(position.micros(), @end))
+  claim every property, lane in @lanes {
+    if lane.leader(within_ends) is some(leader) {
+      result.get(property) is some(value)
+        and identical(value, leader.curve.value_at(leader.time, interpolate))
+    }
+  }
+
   time = @nearest_time(position)
   var values = Map<Property, Value>()
   for property, lane in @lanes { values[property] = lane.value_at(time, interpolate) }

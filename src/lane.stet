@@ -1,5 +1,7 @@
 // A lane has all of a timeline's tracks for one property.
 
+part laws/lane
+
 import ./contest { Lull, Span, Standing }
 import ./ticks { Ticks, endless }
 import ./time_map { TimeMap }
@@ -14,6 +16,49 @@ pub data Clip<Value: Owned> { start: Ticks, map: TimeMap, lane: Frozen<Lane<Valu
 
 // The track that controls a lane, and the track's own time.
 type Control<Value: Owned> { curve: Frozen<Curve<Value>>, time: Ticks, standing: Standing }
+
+// A track that's running, with its own time, and when it first starts and last ends.
+pub spec data Runner<Value: Owned> {
+  curve: Frozen<Curve<Value>>,
+  time: Ticks,
+  start: Int,
+  end: Int,
+}
+
+// The running track that has the property, or none if no track is running.
+pub spec fn Lane.leader(self, time: Ticks) -> Runner<Value>? {
+  match @source {
+    :curve(curve) => Runner { curve, time, start: @extent.start, end: @extent.end }
+    :rivals(clips) => latest(
+      clips.map(clip => clip.running(time, clip.lane.leader(clip.map.shown(time - clip.start))))
+    )
+  }
+}
+
+// A clip is running from its first instant to its last, whenever its content is.
+spec fn Clip.running(self, time: Int, inner: Runner<Value>?) -> Runner<Value>? {
+  if not (0 <= time - @start <= @map.passes * @map.pass_length) { return none }
+  runner = try inner
+  last = @map.passes - 1
+  Runner {
+    ..runner,
+    start: min(@start + min(@map.due(0, runner.start), @map.due(0, runner.end)), endless),
+    end: min(@start + max(@map.due(last, runner.start), @map.due(last, runner.end)), endless),
+  }
+}
+
+// The one that starts last, or on a tie the one that was added last.
+spec fn latest<Value: Owned>(runners: [Runner<Value>?]) -> Runner<Value>? {
+  // A running track never loses to one that started before it, or to one that isn't running.
+  claim every each in runners {
+    if each is some(runner) { result is some(leader) and runner.start <= leader.start }
+  }
+
+  if runners.size == 0 { return none }
+  best = latest(runners[..runners.size - 1])
+  last = runners[runners.size - 1] else return best
+  if best is some(other) and other.start > last.start { best } else { last }
+}
 
 pub fn Lane.of_curve(take curve: Curve<Value>) -> Lane<Value> {
   Lane { extent: Span { start: 0, end: curve.length() }, source: :curve(Frozen.of(curve)) }
@@ -36,6 +81,10 @@ pub fn Lane.value_at<Value: Owned + Copy>(
   time: Ticks,
   interpolate: fn(Value, Value, F64) -> Value,
 ) -> Value {
+  claim if @leader(time) is some(leader) {
+    identical(result, leader.curve.value_at(leader.time, interpolate))
+  }
+
   control = @control(time)
   control.curve.value_at(control.time, interpolate)
 }
@@ -43,12 +92,21 @@ pub fn Lane.value_at<Value: Owned + Copy>(
 // A lane settles its own contests in its own time, and sends only the winner up. That's why a clip
 // that's reversed shows just what it would if it were played backward.
 fn Lane.control(self, time: Ticks) -> Control<Value> {
+  claim identical(result.runner(), @leader(time))
+
   match @source {
     :curve(curve) => Control { curve, time, standing: Standing { span: @extent, lull: none } }
     :rivals(clips) => {
       var controls = clips.map(clip => clip.control(time))
       standings = controls.map(control => control.standing)
-      var control = controls.swap_remove(contest.winner(standings))
+      spec runners = controls.map(control => control.runner())
+      prove identical(
+        runners,
+        clips.map(clip => clip.running(time, clip.lane.leader(clip.map.shown(time - clip.start)))),
+      )
+      winner = contest.winner(standings)
+      proof latest_is(runners, winner)
+      var control = controls.swap_remove(winner)
 
       // The winner stopped last, but another track may be the next to run.
       if edit control.standing.lull is some(lull) {
@@ -62,6 +120,8 @@ fn Lane.control(self, time: Ticks) -> Control<Value> {
 
 // Both `time` and the result's standing are in the time of the timeline that holds the clip.
 fn Clip.control(self, time: Ticks) -> Control<Value> {
+  claim identical(result.runner(), @running(time, @lane.leader(@map.shown(time - @start))))
+
   var control = @lane.control(@map.content_time(time - @start))
   Standing { span, lull } = control.standing
   control.standing = Standing { span: @span_of(span), lull: @lull_at(time, lull) }

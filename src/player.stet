@@ -28,7 +28,11 @@ pub fn Player.new(take animation: Animation<Property, Value, Cue>) -> Player<Pro
   Player { animation: Frozen.of(animation), playhead: Playhead.new(), speed: 1, is_paused: false }
 }
 
-pub fn Player.position(self) -> Duration { ticks.duration(@playhead.position) }
+pub fn Player.position(self) -> Duration {
+  claim result.micros() == @playhead.position
+
+  ticks.duration(@playhead.position)
+}
 
 pub fn Player.direction(self) -> Direction { @playhead.direction }
 

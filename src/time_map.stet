@@ -109,9 +109,25 @@ pub fn TimeMap.pass_at(self, time: Int) -> Int {
   }
 }
 
+// What `content_time` returns while the clip plays, for claims about nested clips.
+pub spec fn TimeMap.shown(self, time: Int) -> Int {
+  opaque
+
+  claim 0 <= result <= @content
+
+  if time < 0 or time >= @pass_length * @passes {
+    return if @is_backward(@passes - 1) { 0 } else { @content }
+  }
+
+  into = time % @pass_length
+  played = if @is_backward(time / @pass_length) { @pass_length - into } else { into }
+  played * @content / @pass_length
+}
+
 // Returns the time of the content that's shown. Outside the clip, that's its nearest edge.
 pub fn TimeMap.content_time(self, time: Int) -> Ticks {
   claim result <= @content
+  claim if time >= 0 { result == @shown(time) }
 
   // Before the clip it shows where the first pass begins, and after it where the last one ends.
   claim if time < 0 {
