@@ -1,5 +1,7 @@
 // Works out when each entry of a timeline starts, from how they're placed by one another.
 
+part laws/placement
+
 import ./mark { Range }
 import ./problem { BuildError, Reason }
 import ./ticks { Ticks, endless }
@@ -33,8 +35,51 @@ type Anchor =
 
 type Edges { start: Anchor, end: Anchor }
 
+// Says whether an entry starts just where it asked to, given where the others are.
+spec fn is_placed(requests: [Request], slots: [Slot], entry: Int) -> Bool {
+  require slots.size == requests.size and 0 <= entry < requests.size
+
+  time = slots[entry].start - requests[entry].offset.micros()
+  previous = previous_clip(requests, entry)
+  match requests[entry].place {
+    :after_previous => time == if previous is some(clip) { slots[clip].end } else { 0 }
+    :with_previous => time == if previous is some(clip) { slots[clip].start } else { 0 }
+    :after_all => time == latest_end(slots[..entry])
+    :start_of(name) => any owner, request in requests {
+      any range in request.ranges {
+        range.name == name and time == slots[owner].start + range.start
+      }
+    }
+    :end_of(name) => any owner, request in requests {
+      any range in request.ranges {
+        range.name == name and time == slots[owner].start + range.end
+      }
+    }
+    :time(at) => time == at.micros()
+  }
+}
+
+spec fn previous_clip(requests: [Request], entry: Int) -> Int? {
+  claim if result is some(clip) { 0 <= clip < min(entry, requests.size) }
+
+  if not (0 < entry <= requests.size) { return none }
+  if requests[entry - 1].is_clip { entry - 1 } else { previous_clip(requests, entry - 1) }
+}
+
+spec fn latest_end(slots: [Slot]) -> Int {
+  last = slots.last() else return 0
+  max(latest_end(slots[..slots.size - 1]), last.end)
+}
+
 // Returns a slot for each request.
 pub fn resolve(requests: [Request]) -> List<Slot> fails BuildError {
+  claim if succeeds {
+    result.size == requests.size and every entry, slot in result {
+      is_placed(requests, result, entry)
+        and slot.end == min(slot.start + requests[entry].length, endless)
+    }
+  }
+
   anchors = find_anchors(requests)
   var slots = List<Slot?>.filled(requests.size, none)
   var has_waited = List.filled(requests.size, false)
@@ -46,8 +91,12 @@ pub fn resolve(requests: [Request]) -> List<Slot> fails BuildError {
   // can be as long as the timeline.
   var waiting = List<Size>()
   for first in 0..requests.size {
+    invariant is_settled(requests, anchors, slots, latest_ends) and latest_ends.size == first + 1
+
     if slots[first] is none { waiting.push(first) }
     while waiting.last() is some(entry) {
+      invariant is_settled(requests, anchors, slots, latest_ends)
+
       match look_up(anchors[entry], slots, latest_ends) {
         :known(time) => {
           slots[entry] = slot_at(time, requests[entry]) catch reason {
@@ -69,7 +118,12 @@ pub fn resolve(requests: [Request]) -> List<Slot> fails BuildError {
     latest_ends.push(max(latest_ends[first], slot.end))
   }
 
-  slots.map(slot => slot else panic("every entry was placed"))
+  placed = slots.map(slot => slot else panic("every entry was placed"))
+  prove every entry in 0..requests.size { is_placed(requests, placed, entry) } by {
+    settled_is_placed(requests, anchors, slots, latest_ends, placed, entry)
+  }
+
+  placed
 }
 
 type Lookup = known(Int) | needs(Size)
@@ -106,9 +160,19 @@ fn slot_at(anchor_time: Int, request: Request) -> Slot fails Reason {
 }
 
 fn find_anchors(requests: [Request]) -> List<Anchor> fails BuildError {
+  claim if succeeds {
+    result.size == requests.size
+      and every entry, anchor in result { means(requests, entry, anchor) }
+  }
+
   named = index_names(requests)
   var anchors = List<Anchor>(), previous = Edges { start: :fixed(0), end: :fixed(0) }
   for entry, request in requests {
+    invariant anchors.size == entry
+      and every done, anchor in anchors { means(requests, done, anchor) }
+    invariant is_previous(requests, entry, previous.start, false)
+    invariant is_previous(requests, entry, previous.end, true)
+
     anchors.push(match request.place {
       :after_previous => previous.end
       :with_previous => previous.start
@@ -126,9 +190,17 @@ fn find_anchors(requests: [Request]) -> List<Anchor> fails BuildError {
 }
 
 fn index_names(requests: [Request]) -> Map<Text, Edges> fails BuildError {
+  claim if succeeds {
+    every name, found in result { are_edges_of(requests, name, found) }
+  }
+
   var named = Map<Text, Edges>()
   for entry, request in requests {
+    invariant every name, found in named { are_edges_of(requests, name, found) }
+
     for range in request.ranges {
+      invariant every name, found in named { are_edges_of(requests, name, found) }
+
       if named.has(range.name) { fail error(requests, entry, :duplicate_name(range.name)) }
       named[range.name] = edges(entry, range.start, range.end)
     }
