@@ -64,7 +64,6 @@ pub fn Schedule.within<Cue: Owned + Copy>(self, window: Window) -> List<Occurren
         invariant identical(found, during(unsorted(clips[..done]), window.from, window.to))
 
         clip.collect(window, edit found)
-        proof one_more_clip(clips, done, window)
       }
 
       spec collected = found

@@ -103,6 +103,5 @@ pub proof fn filter_in_order<T: Exact>(items: [T], key: fn(T) -> Int, keep: fn(T
     filter_join(rest[..at] + [last], rest[at..], keep)
     prove every item in low { key(item) <= key(last) }
     prove every item in high { key(item) > key(last) }
-    prove place(low + high, key(last), key) == low.size
   }
 }

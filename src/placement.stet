@@ -168,8 +168,6 @@ fn find_anchors(requests: [Request]) -> List<Anchor> fails BuildError {
   named = index_names(requests)
   var anchors = List<Anchor>(), previous = Edges { start: :fixed(0), end: :fixed(0) }
   for entry, request in requests {
-    invariant anchors.size == entry
-      and every done, anchor in anchors { means(requests, done, anchor) }
     invariant is_previous(requests, entry, previous.start, false)
     invariant is_previous(requests, entry, previous.end, true)
 
@@ -196,11 +194,7 @@ fn index_names(requests: [Request]) -> Map<Text, Edges> fails BuildError {
 
   var named = Map<Text, Edges>()
   for entry, request in requests {
-    invariant every name, found in named { are_edges_of(requests, name, found) }
-
     for range in request.ranges {
-      invariant every name, found in named { are_edges_of(requests, name, found) }
-
       if named.has(range.name) { fail error(requests, entry, :duplicate_name(range.name)) }
       named[range.name] = edges(entry, range.start, range.end)
     }

@@ -6,16 +6,6 @@ spec fn unsorted<Cue: Owned>(clips: [Clip<Cue>]) -> [Occurrence<Cue>] {
   clips.flat_map(clip => clip.all_passes(clip.schedule.occurrences()))
 }
 
-proof fn one_more_clip<Cue: Owned>(clips: [Clip<Cue>], done: Int, window: Window) {
-  require 0 <= done < clips.size
-
-  spec next = clips[done].all_passes(clips[done].schedule.occurrences())
-  claim identical(
-    during(unsorted(clips[..done + 1]), window.from, window.to),
-    during(unsorted(clips[..done]), window.from, window.to) + during(next, window.from, window.to),
-  )
-}
-
 proof fn sorted_window<Cue: Owned>(
   clips: [Clip<Cue>],
   window: Window,
@@ -96,7 +86,6 @@ proof fn Clip.one_more_pass(self, window: Window, pass: Int, inner: Window) {
     @heard(window, pass) + @one_pass(pass, during(@schedule.occurrences(), inner.from, inner.to)),
   )
 
-  @next_pass(window, pass)
   @pass_in_window(window, pass, inner, @schedule.occurrences())
 }
 
@@ -120,11 +109,8 @@ proof fn Clip.pass_in_window(
   if all.last() is some(last) {
     earlier = all[..all.size - 1]
     @pass_in_window(window, pass, inner, earlier)
-    before = @one_pass(pass, during(earlier, 0, @map.content + 1))
     @one_more_cue(pass, during(earlier, 0, @map.content + 1), last)
     @one_more_cue(pass, during(earlier, inner.from, inner.to), last)
-    filter_join(before, [@played(pass, last)], each => window.from <= each.time < window.to)
-    filter_join([@played(pass, last)], before, each => window.from <= each.time < window.to)
   }
 }
 

@@ -20,9 +20,5 @@ proof fn latest_is<Value: Owned>(runners: [Runner<Value>?], best: Int) {
   claim identical(latest(runners), runners[best])
 
   earlier = runners[..runners.size - 1]
-  if best < earlier.size { latest_is(earlier, best) } else { latest_is_one_of(earlier) }
-}
-
-proof fn latest_is_one_of<Value: Owned>(runners: [Runner<Value>?]) {
-  claim latest(runners) is none or any each in runners { identical(each, latest(runners)) }
+  if best < earlier.size { latest_is(earlier, best) }
 }

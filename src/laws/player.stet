@@ -25,9 +25,6 @@ pub proof fn cues_join<Property: Key + Owned, Value: Owned, Cue: Owned>(
   claim identical(all, early + late)
 
   spans_join(end.animation.occurrences(), start.playhead, middle.playhead, end.playhead, way)
-  prove all.size == early.size + late.size
-  prove every i in 0..early.size { identical(all[i], early[i]) }
-  prove every i in 0..late.size { identical(all[early.size + i], late[i]) }
 }
 
 proof fn spans_join<Cue: Owned>(
@@ -56,6 +53,8 @@ proof fn spans_join<Cue: Owned>(
   if all.last() is some(last) {
     earlier = all[..all.size - 1]
     spans_join(earlier, start, middle, end, way)
+
+    // The list is sorted, so if the last occurrence belongs with the earlier times, they all do.
     if way is :forward and middle.has_passed(last.time, way) {
       prove passed(earlier, middle, end, way).size == 0
     }

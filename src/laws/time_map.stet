@@ -9,10 +9,7 @@ pub proof fn loops_never_drift(map: TimeMap, time: Ticks, later: Ticks, cycles: 
   claim map.content_time(later) == map.content_time(time)
 
   pass = map.pass_at(time)
-  prove map.pass_length > 0 and time < map.length()
-  prove (pass + 2 * cycles) * map.pass_length <= later < (pass + 2 * cycles + 1) * map.pass_length
   prove map.pass_at(later) == pass + 2 * cycles
-  prove map.is_backward(map.pass_at(later)) == map.is_backward(pass)
   prove later - map.pass_at(later) * map.pass_length == time - pass * map.pass_length
 }
 
