@@ -25,6 +25,7 @@
 - A cue that a frame lands on is reported in that frame. Turning around there crosses it again, the other way.
 - A cue at the very position of a seek is reported by the next move, in either direction. A new player's first frame forward reports the cues at 0.
 - A speed of 0 acts as a pause.
-- Switching animations crosses no cues. One that the change moved behind the playhead isn't reported, and one that it moved ahead is reported when it's reached, even if it was before.
+- A custom easing may overshoot, and the interpolation function then gets a progress below 0 or above 1.
+- Switching animations keeps the speed, the pause and the direction, and crosses no cues. One that the change moved behind the playhead isn't reported, and one that it moved ahead is reported when it's reached, even if it was before.
 - Nothing can be placed after an endless clip, and an endless timeline can't be repeated, reversed or stretched. Something that takes no time can't repeat forever.
 - Names inside a nested timeline refer to its first pass, and are hidden if it has no name. Only a timeline's own entries can be moved or retimed.

@@ -77,10 +77,23 @@ An `Animation` can also be read with no player, by `values_at`, `value_at`, `cue
 A frame's cost grows with the number of tracks and cues, and with the crossings that it reports, but not with the position. With 10,000 tracks and as many cues, a frame took about 1.3 ms. A frame's cues come as one list, so use `seek` to skip hours of a fast loop.
 
 ## What's proved
-- A move of the playhead covers exactly the instants that it has newly passed. Cutting a frame in two covers the same instants, once each, and ends in the same place. While it plays one way, no time is lost to rounding, at any speed.
-- For one clip, whatever its repeats, reversal and stretch, a span of time selects exactly the passes that it touches and the moments of the content that fall in it. While the clip plays, its content reaches a moment just when a cue there is due.
-- Among the tracks that are found to be running, the latest start wins. If none is, the winner stopped no earlier than any other.
+Of an animation that has been built:
+- **A frame shows its position.** The values from `advance` and `scrub` are those of `values_at` for where the playhead ends up, however it got there.
+- **A frame reports just the cues that it newly passed,** once for each pass and in order, with the right time and direction, through any nesting, repeats, reversal and stretch. So does a scrub, and `cues_between` does the same for its two positions. Cutting a frame in two gives the same cues, and leaves the player in the same state.
+- **The later start wins.** While any of a property's tracks is running, `values_at` gives the value of the one that started last, at that track's own time. Nested timelines settle their own overlaps first, as described above.
+- **Playback doesn't drift.** A frame moves the playhead by exactly its time times the speed, until an end stops it. A seek, or a scrub to another position, puts it exactly there, or at the nearest end. `switch_to` keeps the speed, the pause and the direction, and leaves the playhead alone unless it's past the new end.
 
-Putting these together is only tested: which passes run backward, where in its pass a cue is due, which tracks are running and when they started, the order of cues, nesting, and the player. The tests compare random nested animations, and random playing, scrubbing and seeking, with a frame-by-frame model, which also checks that values depend on the position alone. Placements are tested against a model of their own. Easing, labels and retiming are tested by examples.
+Of the parts that it's built from:
+- **A clip has the timing that was asked for,** and only timing that has no meaning or is too long is refused. While it plays, its content reaches a moment just when a cue there is due. A loop is at the same moment of its content any even number of passes later. A single backward pass that takes some time mirrors the forward one.
+- **If placements are resolved, each entry starts just where its `at:` and `offset:` say.**
 
-A negative length or speed, or a count of passes or steps below 1, is a caller's mistake. It's checked at run time, and panics.
+The generic code is proved for `Int` and for the demo's types, and for the interpolation functions that this project passes. The claims cover calls that return.
+
+## What's only tested
+- **Building.** No proof follows `Timeline`'s methods, `build` or `with_timing` from your calls to the clips and placements above, or says that a placement is only refused for a good reason. Random timelines, with moves and retimings, are compared with a plain model of placement, and each refusal has to name an entry that's at fault. Random nested animations are compared with a frame-by-frame model, as are endless loops a trillion passes in.
+- **The value that stays while no track is running,** and that a whole reversed animation mirrors the original. These are tested on the same random animations.
+- **A track's value between keyframes.** The proofs stop at which track is read, and at what time. Random tracks are compared with a plain model, and the easings are also tested by examples.
+- **Long runs of calls.** Random playing, pausing, turning, scrubbing, seeking and switching, at whole and fractional speeds, are compared with a model of the player.
+- `labels`, the marks inside a reversed or stretched timeline, duplicate names and the wording of errors are tested by examples.
+
+A negative length or speed, or a count of passes or steps below 1, is a caller's mistake. It's checked at run time, and panics. Some indexes and sums are also checked at run time, and a test of times at the edge of a Duration's range looks for a panic there.
