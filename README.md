@@ -81,7 +81,7 @@ Of an animation that has been built:
 - **A frame shows its position.** The values from `advance` and `scrub` are those of `values_at` for where the playhead ends up, however it got there.
 - **A frame reports just the cues that it newly passed,** once for each pass and in order, with the right time and direction, through any nesting, repeats, reversal and stretch. So does a scrub, and `cues_between` does the same for its two positions. Cutting a frame in two gives the same cues, and leaves the player in the same state.
 - **The later start wins.** While any of a property's tracks is running, `values_at` gives the value of the one that started last, at that track's own time. Nested timelines settle their own overlaps first, as described above.
-- **Playback doesn't drift.** A frame moves the playhead by exactly its time times the speed, until an end stops it. A seek, or a scrub to another position, puts it exactly there, or at the nearest end. `switch_to` keeps the speed, the pause and the direction, and leaves the playhead alone unless it's past the new end.
+- **Playback doesn't drift.** Unless it's paused, a frame moves the playhead by exactly its time times the speed, until an end stops it. Turning around drops less than a microsecond. A seek, or a scrub to another position, puts it exactly there, or at the nearest end. `switch_to` keeps the speed, the pause and the direction, and leaves the playhead alone unless it's past the new end.
 
 Of the parts that it's built from:
 - **A clip has the timing that was asked for,** and only timing that has no meaning or is too long is refused. While it plays, its content reaches a moment just when a cue there is due. A loop is at the same moment of its content any even number of passes later. A single backward pass that takes some time mirrors the forward one.
