@@ -47,3 +47,12 @@ test "an endless timeline can be nested, but not reversed or followed" {
   scene.wait(1s)
   expect scene.build() fails BuildError { entry: 1, reason: :after_endless, .. }
 }
+
+test "a timeline that opens with a jump doesn't make it before it starts, and undoes it backward" {
+  var pop = Scene.new()
+  pop.add(ramp(0, 0).to(5.0, 0s).hold(1s))
+  var scene = Scene.new()
+  scene.nest(pop.build(), at: :time(1s), timing: Timing { passes: :times(2), course: :alternate })
+  scene.wait(1s)
+  expect each_second(scene.build(), 4) == [0, 5, 5, 5, 0]
+}

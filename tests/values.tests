@@ -54,3 +54,9 @@ test "a track that's longer than a Duration can hold is refused" {
   scene.add(ramp(0, 0).hold(1_000_000_000_000 * 1s).hold(1_000_000_000_000 * 1s))
   expect scene.build() fails BuildError { reason: :too_long, .. }
 }
+
+test "a track that opens with a jump doesn't make it before it starts" {
+  var scene = Scene.new()
+  scene.add(Track.new("x", 0.0).to(1.0, 0s), at: :time(2s))
+  expect each_second(scene.build(), 3) == [0, 0, 1, 1]
+}
