@@ -12,11 +12,7 @@ pub const properties = 2
 pub fn draw(edit rng: random.Rng, depth: Int = 2) -> List<Clip> {
   List.filled_by(1 + rng.below(4), _ => {
     node: Node = match rng.below(if depth > 0 { 10 } else { 6 }) {
-      0..=2 => :track(Ramp {
-        property: rng.below(properties),
-        from: 10 * rng.below(1000),
-        length: rng.below(5),
-      })
+      0..=2 => :track(draw_ramp(edit rng))
       3 | 4 => :cue(rng.below(1000))
       5 => :wait(rng.below(4))
       else => :group(draw(edit rng, depth - 1))
@@ -34,6 +30,18 @@ pub fn draw(edit rng: random.Rng, depth: Int = 2) -> List<Clip> {
   })
 }
 
+fn draw_ramp(edit rng: random.Rng) -> Ramp {
+  from = 10 * rng.below(1000)
+  first = if rng.below(3) == 0 { from - 1 } else { from }
+  Ramp { property: rng.below(properties), first, from, length: rng.below(5) }
+}
+
+fn track(ramp: Ramp) -> Track<Int, F64> {
+  var opened = Track<Int, F64>.new(ramp.property, F64(ramp.first))
+  if ramp.first != ramp.from { opened = opened.to(F64(ramp.from), 0s) }
+  opened.to(F64(ramp.from + ramp.length), ramp.length * 1us)
+}
+
 pub fn build(clips: [Clip]) -> Drawn {
   var scene = Timeline<Int, F64, Int>.new()
   for clip in clips {
@@ -45,11 +53,7 @@ pub fn build(clips: [Clip]) -> Drawn {
 
     start = clip.start * 1us
     match clip.node {
-      :track(Ramp { property, from, length }) => scene.add(
-        Track<Int, F64>.new(property, F64(from)).to(F64(from + length), length * 1us),
-        at: :time(start),
-        timing: timing,
-      )
+      :track(ramp) => scene.add(track(ramp), at: :time(start), timing: timing)
       :cue(cue) => scene.cue(cue, at: :time(start))
       :wait(length) => scene.wait(length * 1us, at: :time(start))
       :group(inner) => scene.nest(build(inner), at: :time(start), timing: timing)

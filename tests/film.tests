@@ -10,8 +10,10 @@ pub data Clip {
   node: Node,
 }
 
-// A track's value starts at `from` and rises by 1 each microsecond.
-pub data Ramp { property: Int, from: Int, length: Int }
+fn Clip.is_backward(self, pass: Int) -> Bool { @starts_backward != (@alternates and pass % 2 == 1) }
+
+// A track's value starts at `first`, jumps at once to `from`, and rises by 1 each microsecond.
+pub data Ramp { property: Int, first: Int, from: Int, length: Int }
 pub type Node = track(Ramp) | cue(Int) | wait(Int) | group(List<Clip>)
 
 pub data Frame {
@@ -24,8 +26,17 @@ pub data Frame {
 
 pub data Event { cue: Int, time: Int, is_backward: Bool }
 
-// It has no frames if it has no track for the property.
-pub data Film { length: Int, frames: List<Frame>, edges: List<Int>, events: List<Event> }
+// What a film shows before it starts and after it ends.
+pub data Stills { opening: Frame, closing: Frame }
+
+// It has no frames or stills if it has no track for the property.
+pub data Film {
+  length: Int,
+  frames: List<Frame>,
+  stills: Stills? = none,
+  edges: List<Int>,
+  events: List<Event>,
+}
 
 pub fn shoot(node: Node, property: Int) -> Film {
   match node {
@@ -42,7 +53,12 @@ pub fn shoot(node: Node, property: Int) -> Film {
         ahead: [],
       })
 
-      Film { length: ramp.length, frames, edges, events: [] }
+      stills = Stills {
+        opening: Frame { ..frames[0], value: ramp.first },
+        closing: frames[ramp.length],
+      }
+
+      Film { length: ramp.length, frames, stills, edges, events: [] }
     }
 
     :group(clips) => overlaid(clips, property)
@@ -56,31 +72,23 @@ fn overlaid(clips: [Clip], property: Int) -> Film {
   strips = List.filled_by(clips.size, n => played(contents[n], clips[n]))
   length = List.filled_by(clips.size, n => clips[n].start + strips[n].length).max() else 0
 
-  var film = blank(length), rivals = List.filled(length + 1, List<Frame>())
+  // There's one more frame at each end, for the stills.
+  var film = blank(length), rivals = List.filled(length + 3, List<Frame>())
   for n, clip in clips {
     strip = moved(strips[n], time => time + clip.start)
     film.edges += strip.edges
     film.events += strip.events
-    if strip.frames.is_empty() { continue }
-
     content = contents[n]
-    opening = content.frames[if clip.starts_backward { content.length } else { 0 }]
-    own_edges = moved(
-      played(Film { ..content, frames: List.filled(content.length + 1, opening) }, clip),
-      time => time + clip.start,
-    ).frames[0].own_edges
-    for time in 0..=length {
-      rivals[time].push(
+    Stills { opening, closing } = content.stills else continue
+    before = resting(if clip.is_backward(0) { closing } else { opening }, content, clip)
+    after =
+      resting(if clip.is_backward(clip.passes - 1) { opening } else { closing }, content, clip)
+    for time in -1..=length + 1 {
+      rivals[time + 1].push(
         if time < clip.start {
-          Frame {
-            value: opening.value,
-            is_running: false,
-            own_edges,
-            behind: [],
-            ahead: strip.edges,
-          }
+          Frame { ..before, ahead: strip.edges }
         } else if time > clip.start + strip.length {
-          Frame { ..strip.frames[strip.length], is_running: false, behind: strip.edges, ahead: [] }
+          Frame { ..after, behind: strip.edges }
         } else {
           strip.frames[time - clip.start]
         }
@@ -89,13 +97,23 @@ fn overlaid(clips: [Clip], property: Int) -> Film {
   }
 
   film.events.sort_by(event => event.time)
-  film.frames = rivals.filter(frames => not frames.is_empty()).map(frames => Frame {
+  if rivals[0].is_empty() { return film }
+  shown = rivals.map(frames => Frame {
     ..chosen(frames),
     behind: frames.flat_map(frame => frame.behind),
     ahead: frames.flat_map(frame => frame.ahead),
   })
 
+  film.frames = copy shown[1..length + 2]
+  film.stills = Stills { opening: shown[0], closing: shown[length + 2] }
   film
+}
+
+// Returns one of a content's stills, with its track's edges where the clip plays them.
+fn resting(still: Frame, content: Film, clip: Clip) -> Frame {
+  strip = played(Film { ..content, frames: List.filled(content.length + 1, still) }, clip)
+  own_edges = strip.frames[0].own_edges.map(time => time + clip.start)
+  Frame { value: still.value, is_running: false, own_edges, behind: [], ahead: [] }
 }
 
 fn chosen(frames: [Frame]) -> Frame {
@@ -120,9 +138,8 @@ fn played(content: Film, clip: Clip) -> Film {
   // A pass that takes no time shows where it ends, whichever way it runs.
   backward = if forward.length == 0 { stretched(reversed(content), 0) } else { reversed(forward) }
   passes = List.filled_by(clip.passes, pass => {
-    is_backward = clip.starts_backward != (clip.alternates and pass % 2 == 1)
     moved(
-      if is_backward { copy backward } else { copy forward },
+      if clip.is_backward(pass) { copy backward } else { copy forward },
       time => time + pass * forward.length,
     )
   })
@@ -133,13 +150,11 @@ fn played(content: Film, clip: Clip) -> Film {
     film.events += pass.events
     _ = film.frames.pop()  // A pass's last frame gives way to the next one's first.
     for at, frame in pass.frames {
-      is_backward = clip.starts_backward != (clip.alternates and n % 2 == 1)
       film.frames.push(Frame {
         ..frame,
         own_edges: List
           .filled_by(clip.passes, other => {
-            is_mirrored =
-              is_backward != (clip.starts_backward != (clip.alternates and other % 2 == 1))
+            is_mirrored = clip.is_backward(n) != clip.is_backward(other)
             passes[other].frames[if is_mirrored { forward.length - at } else { at }].own_edges
           })
           .flat_map(edges => edges),

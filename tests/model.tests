@@ -46,10 +46,10 @@ test "a reversed animation shows what the original does when it's played backwar
 test "grouping clips into a nested timeline changes nothing" (seed: u32) {
   var rng = random.new(seed)
   first = draw(edit rng, 0)
-  middle = draw(edit rng, 0)
+  middle = draw(edit rng, rng.below(2))
   last = draw(edit rng, 0)
   group = Clip {
-    start: 0,
+    start: rng.below(4),
     passes: 1,
     starts_backward: false,
     alternates: false,
@@ -57,7 +57,7 @@ test "grouping clips into a nested timeline changes nothing" (seed: u32) {
     node: :group(middle),
   }
 
-  flat = build(first + middle + last)
+  flat = build(first + middle.map(clip => Clip { ..clip, start: clip.start + group.start }) + last)
   nested = build(first + [group] + last)
   expect nested.cues_between(0s, 1s) == flat.cues_between(0s, 1s)
   for time in 0..50 {
