@@ -3,7 +3,7 @@
 part laws/lane
 
 import ./contest { Lull, Span, Standing }
-import ./ticks { Ticks, endless }
+import ./ticks { Instant, Ticks, endless }
 import ./time_map { TimeMap }
 import ./track { Curve }
 
@@ -15,18 +15,18 @@ type Source<Value: Owned> = curve(Frozen<Curve<Value>>) | rivals(List<Clip<Value
 pub data Clip<Value: Owned> { start: Ticks, map: TimeMap, lane: Frozen<Lane<Value>> }
 
 // The track that controls a lane, and the track's own time.
-type Control<Value: Owned> { curve: Frozen<Curve<Value>>, time: Ticks, standing: Standing }
+type Control<Value: Owned> { curve: Frozen<Curve<Value>>, time: Instant, standing: Standing }
 
 // A track that's running, with its own time, and when it first starts and last ends.
 pub spec data Runner<Value: Owned> {
   curve: Frozen<Curve<Value>>,
-  time: Ticks,
+  time: Instant,
   start: Int,
   end: Int,
 }
 
 // The running track that has the property, or none if no track is running.
-pub spec fn Lane.leader(self, time: Ticks) -> Runner<Value>? {
+pub spec fn Lane.leader(self, time: Instant) -> Runner<Value>? {
   match @source {
     :curve(curve) => Runner { curve, time, start: @extent.start, end: @extent.end }
     :rivals(clips) => latest(
@@ -91,7 +91,7 @@ pub fn Lane.value_at<Value: Owned + Copy>(
 
 // A lane settles its own contests in its own time, and sends only the winner up. That's why a clip
 // that's reversed shows just what it would if it were played backward.
-fn Lane.control(self, time: Ticks) -> Control<Value> {
+fn Lane.control(self, time: Instant) -> Control<Value> {
   claim identical(result.runner(), @leader(time))
 
   match @source {
@@ -119,7 +119,7 @@ fn Lane.control(self, time: Ticks) -> Control<Value> {
 }
 
 // Both `time` and the result's standing are in the time of the timeline that holds the clip.
-fn Clip.control(self, time: Ticks) -> Control<Value> {
+fn Clip.control(self, time: Instant) -> Control<Value> {
   claim identical(result.runner(), @running(time, @lane.leader(@map.shown(time - @start))))
 
   var control = @lane.control(@map.content_time(time - @start))
@@ -129,7 +129,7 @@ fn Clip.control(self, time: Ticks) -> Control<Value> {
 }
 
 // `inner` is the content's own lull, at the time of it that's shown.
-fn Clip.lull_at(self, time: Ticks, inner: Lull?) -> Lull? {
+fn Clip.lull_at(self, time: Instant, inner: Lull?) -> Lull? {
   if time < @start {
     return Lull { since: none, until: @span_of(@lane.extent).start }
   }

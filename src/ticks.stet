@@ -5,6 +5,10 @@ pub const endless = 1 << 60
 
 pub type Ticks = Int where 0 <= it <= endless
 
+// A time that may be a tick before the start, or a tick after an end that comes. A value can jump
+// at the very first or last tick, so those don't say what's shown before and after.
+pub type Instant = Int where -1 <= it <= endless
+
 // How long something takes.
 pub type Length = Duration where it >= 0s
 

@@ -4,7 +4,7 @@
 part laws/time_map
 
 import ./problem { Reason }
-import ./ticks { Length, Ticks, endless }
+import ./ticks { Instant, Length, Ticks, endless }
 
 pub type PassCount = Int where it >= 1
 pub type Passes = times(PassCount) | forever
@@ -124,18 +124,17 @@ pub spec fn TimeMap.shown(self, time: Int) -> Int {
   played * @content / @pass_length
 }
 
-// Returns the time of the content that's shown. Outside the clip, that's its nearest edge.
-pub fn TimeMap.content_time(self, time: Int) -> Ticks {
-  claim result <= @content
-  claim if time >= 0 { result == @shown(time) }
+// Returns the time of the content that's shown. Outside the clip, that's outside the content too.
+pub fn TimeMap.content_time(self, time: Int) -> Instant {
+  claim if 0 <= time <= @pass_length * @passes { result == @shown(time) }
 
-  // Before the clip it shows where the first pass begins, and after it where the last one ends.
+  // Before the clip the first pass has yet to begin, and after it the last one is over.
   claim if time < 0 {
-    result == if @is_backward(0) { @content } else { 0 }
+    result == if @is_backward(0) { @content + 1 } else { -1 }
   }
 
-  claim if time >= @pass_length * @passes {
-    result == if @is_backward(@passes - 1) { 0 } else { @content }
+  claim if time > @pass_length * @passes {
+    result == if @is_backward(@passes - 1) { -1 } else { @content + 1 }
   }
 
   // Values keep in step with cues: the content has got to a time just when its cues are due.
@@ -154,11 +153,15 @@ pub fn TimeMap.content_time(self, time: Int) -> Ticks {
   pass = @pass_at(time)
   is_backward = @is_backward(pass)
   if time < 0 {
-    return if is_backward { @content } else { 0 }
+    return if is_backward { @content + 1 } else { -1 }
   }
 
   offset = time - pass * @pass_length
-  if offset >= @pass_length {
+  if offset > @pass_length {
+    return if is_backward { -1 } else { @content + 1 }
+  }
+
+  if offset == @pass_length {
     return if is_backward { 0 } else { @content }
   }
 

@@ -4,15 +4,15 @@ fn shown(content: Ticks, timing: Timing) -> List<Int> {
   List.filled_by(map.length() + 3, index => Int(map.content_time(index - 1)))
 }
 
-expect shown(2, Timing {}) == [0, 0, 1, 2, 2]
-expect shown(2, Timing { course: :backward }) == [2, 2, 1, 0, 0]
-expect shown(2, Timing { passes: :times(2) }) == [0, 0, 1, 0, 1, 2, 2]
-expect shown(2, Timing { passes: :times(2), course: :alternate }) == [0, 0, 1, 2, 1, 0, 0]
-expect shown(2, Timing { passes: :times(2), course: :alternate_from_end }) == [2, 2, 1, 0, 1, 2, 2]
-expect shown(2, Timing { pass_length: 4us }) == [0, 0, 0, 1, 1, 2, 2]
-expect shown(6, Timing { pass_length: 2us }) == [0, 0, 3, 6, 6]
-expect shown(6, Timing { pass_length: 0s }) == [0, 6, 6]
-expect shown(0, Timing { passes: :times(3) }) == [0, 0, 0]
+expect shown(2, Timing {}) == [-1, 0, 1, 2, 3]
+expect shown(2, Timing { course: :backward }) == [3, 2, 1, 0, -1]
+expect shown(2, Timing { passes: :times(2) }) == [-1, 0, 1, 0, 1, 2, 3]
+expect shown(2, Timing { passes: :times(2), course: :alternate }) == [-1, 0, 1, 2, 1, 0, -1]
+expect shown(2, Timing { passes: :times(2), course: :alternate_from_end }) == [3, 2, 1, 0, 1, 2, 3]
+expect shown(2, Timing { pass_length: 4us }) == [-1, 0, 0, 1, 1, 2, 3]
+expect shown(6, Timing { pass_length: 2us }) == [-1, 0, 3, 6, 7]
+expect shown(6, Timing { pass_length: 0s }) == [-1, 6, 7]
+expect shown(0, Timing { passes: :times(3) }) == [-1, 0, 1]
 
 test "an endless loop is still exact after thousands of years" {
   map = TimeMap.new(1_000_003, Timing { passes: :forever, course: :alternate })

@@ -1,7 +1,7 @@
 // A track says how one property changes over time.
 
 import ./easing { Easing }
-import ./ticks { Length, Ticks, endless }
+import ./ticks { Instant, Length, Ticks, endless }
 
 // The easing is for the way to this keyframe from the one before.
 type Keyframe<Value: Owned> { time: Ticks, value: Value, easing: Easing }
@@ -46,9 +46,10 @@ pub fn Curve.length(self) -> Ticks { @keyframes[@keyframes.size - 1].time }
 // Where the answer is a keyframe's own value, `interpolate` isn't called, so it can't round it.
 pub fn Curve.value_at<Value: Owned + Copy>(
   self,
-  time: Ticks,
+  time: Instant,
   interpolate: fn(Value, Value, F64) -> Value,
 ) -> Value {
+  if time < 0 { return @keyframes[0].value }
   reached = @keyframes.partition_point(keyframe => keyframe.time <= time)
   from = @keyframes[reached - 1]
   to = @keyframes.get(reached) else return from.value
