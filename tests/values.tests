@@ -1,4 +1,4 @@
-import timeline { BuildError, Timing, Track, lerp }
+import timeline { BuildError, Course, Timing, Track, lerp }
 import ./helpers { Scene, each_second, ramp }
 
 test "an empty timeline takes no time and shows nothing" {
@@ -59,4 +59,13 @@ test "a track that opens with a jump doesn't make it before it starts" {
   var scene = Scene.new()
   scene.add(Track.new("x", 0.0).to(1.0, 0s), at: :time(2s))
   expect each_second(scene.build(), 3) == [0, 0, 1, 1]
+}
+
+test "a track with one keyframe runs for all of the time that it's stretched to" {
+  var scene = Scene.new()
+  course = each(Course.all)
+  scene.add(Track.new("x", 7.0), timing: Timing { pass_length: 4s, course })
+  scene.add(ramp(20, 1), at: :time(1s))
+  scene.wait(2s, at: :after_all)
+  expect each_second(scene.build(), 6) == [7, 20, 21, 7, 7, 7, 7]
 }
