@@ -158,6 +158,11 @@ fn Clip.lull_at(self, time: Instant, inner: Lull?) -> Lull? {
 
 // Returns when a span of the content first starts and last ends.
 fn Clip.span_of(self, span: Span) -> Span {
+  // Whatever the timing, a track that fills its clip starts when the clip does, and ends with it.
+  claim if span.start == 0 and span.end == @map.content {
+    result.start == @start and result.end == min(@start + @map.length(), endless)
+  }
+
   Span { start: @span_in_pass(0, span).start, end: @span_in_pass(@map.last_pass(), span).end }
 }
 

@@ -1,0 +1,44 @@
+// Checks who wins a property against the plain times at which each clip starts and ends. The film
+// and the claims both work those out from a track's own time, so they could share a mistake.
+
+import random
+import ./drawn { build, draw, properties, whole_lerp }
+import ./film { Clip }
+
+data Rival { clip: Clip, start: Int, end: Int }
+
+fn rivals_for(property: Int, clips: [Clip]) -> List<Rival> {
+  clips.filter_map(clip => {
+    :track(ramp) = clip.node else return none
+    if ramp.property != property { return none }
+    end = clip.start + clip.passes * (clip.pass_length else ramp.length)
+    Rival { clip, start: clip.start, end }
+  })
+}
+
+// They're in the order that they were added, and the last to be added wins a tie.
+fn winner(rivals: [Rival], time: Int) -> Rival? {
+  last_first = rivals.reversed()
+  started = last_first.filter(rival => rival.start <= time)
+  if started.is_empty() { return copy last_first.min_by(rival => rival.start) }
+  copy started.min_by(rival => (-min(rival.end, time), -rival.start))
+}
+
+test "a property shows the running track that started last, or else the last one to stop" {
+  var rng = random.new(each(0..4))
+  for _ in 0..500 {
+    clips = draw(edit rng, 0) + draw(edit rng, 0)
+    together = build(clips)
+    length = together.length() else panic("it's finite")
+    wait = Clip { ..clips[0], start: 0, passes: 1, pass_length: none, node: :wait(length.micros()) }
+    for property in 0..properties {
+      rivals = rivals_for(property, clips)
+      for time in 0..=length.micros() {
+        rival = winner(rivals, time) else continue
+        alone = build([rival.clip, wait])
+        expect together.value_at(property, time * 1us, whole_lerp)
+          == alone.value_at(property, time * 1us, whole_lerp)
+      }
+    }
+  }
+}
