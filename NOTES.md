@@ -21,6 +21,7 @@
 - A position past either end means that end. A player that has reached an end stays unpaused, so reversing it plays on.
 - A track is running at both its first and last instant. Where two passes meet, the later one is shown, and the cues of both are reported.
 - A jump at a track's first instant is made when the track starts, and not before. A pass that runs backward undoes it just after its last instant.
+- Stretching something that takes no time holds it: its tracks run for the whole of each pass, and its cues and marks are where a forward pass starts, or a backward one ends.
 - Each pass of a nested timeline looks the same, so its values go back to their first ones when it comes around.
 - Cues at one instant come in the order that they were added, and in the opposite order backward.
 - A cue that a frame lands on is reported in that frame. Turning around there crosses it again, the other way.

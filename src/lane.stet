@@ -39,6 +39,10 @@ pub spec fn Lane.leader(self, time: Instant) -> Runner<Value>? {
 spec fn Clip.running(self, time: Int, inner: Runner<Value>?) -> Runner<Value>? {
   if not (0 <= time - @start <= @map.passes * @map.pass_length) { return none }
   runner = try inner
+  if @map.content == 0 {
+    return Runner { ..runner, start: @start, end: min(@start + @map.length(), endless) }
+  }
+
   last = @map.passes - 1
   Runner {
     ..runner,
@@ -167,6 +171,12 @@ fn Clip.span_of(self, span: Span) -> Span {
 }
 
 fn Clip.span_in_pass(self, pass: Int, span: Span) -> Span {
+  // Content that takes no time is there for all of the pass that it's stretched to.
+  if @map.content == 0 {
+    start = @start + pass * @map.pass_length
+    return Span { start: min(start, endless), end: min(start + @map.pass_length, endless) }
+  }
+
   a = @time_of(pass, span.start)
   b = @time_of(pass, span.end)
   Span { start: min(a, b), end: max(a, b) }

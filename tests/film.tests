@@ -180,10 +180,16 @@ fn stretched(film: Film, length: Int) -> Film {
     sources.map(source => film.frames[source])
   }
 
-  moved(
+  strip = moved(
     Film { ..film, length, frames },
     time => sources.find_where(source => source >= time) else panic("the end is reached"),
   )
+
+  if film.length > 0 or frames.is_empty() { return strip }
+
+  // A single frame that's held starts at one end of the strip, and stops at the other.
+  edges: List<Int> = [0, length]
+  Film { ..strip, edges, frames: strip.frames.map(frame => Frame { ..frame, own_edges: edges }) }
 }
 
 fn reversed(film: Film) -> Film {
