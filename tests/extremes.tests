@@ -1,4 +1,4 @@
-import timeline { Course, Passes, Player, Timing, Track, lerp }
+import timeline { BuildError, Course, Passes, Player, Timing, Track, lerp }
 import ./helpers { Scene }
 
 const longest = 1 << 60
@@ -38,4 +38,20 @@ test "times at the edge of a Duration's range are refused or played, and never p
       player.reverse()
     }
   }
+}
+
+test "an entry that's placed too late is told so, and isn't blamed on an endless clip" {
+  var scene = Scene.new()
+  scene.cue("never", at: :time(Duration.from_ms(Int.max_value())))
+  expect scene.build() fails BuildError { entry: 0, reason: :too_long, .. }
+}
+
+test "so is one that's placed by a late label, though that's inside an endless timeline" {
+  var inner = Scene.new()
+  inner.label("late", at: :time((longest - 1) * 1us))
+  inner.add(Track.new("x", 0.0).hold(1s), timing: Timing { passes: :forever })
+  var scene = Scene.new()
+  scene.nest(inner.build(), offset: 1s, name: "loop")
+  scene.cue("never", at: :start_of("loop/late"))
+  expect scene.build() fails BuildError { entry: 1, reason: :too_long, .. }
 }
