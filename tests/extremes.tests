@@ -1,4 +1,4 @@
-import timeline { BuildError, Course, Passes, Player, Timing, Track, lerp }
+import timeline { BuildError, Course, Passes, Player, Reason, Timing, Track, lerp }
 import ./helpers { Scene }
 
 const longest = 1 << 60
@@ -11,8 +11,25 @@ type Level { start: Time, length: Time, count: Count, course: Course, pass_lengt
 
 fn time(choice: Time) -> Duration { times[choice] * 1us }
 
+// Returns all that's wrong with a level. `content` is none if what it nests never ends.
+fn faults(level: Level, timing: Timing, content: Duration?) -> List<Reason> {
+  var found = List<Reason>(), end = i128(times[level.start])
+  if content is some(length) {
+    pass = (timing.pass_length else length).micros()
+    match timing.passes {
+      :times(passes) => end += i128(pass) * passes
+      :forever => if pass == 0 { found.push(:empty_loop) }
+    }
+  } else if timing != Timing {} {
+    found.push(:endless_content)
+  }
+
+  if end >= longest or times[level.length] >= longest { found.push(:too_long) }
+  found
+}
+
 // Each level holds a track, a cue and the last level that could be built.
-test "times at the edge of a Duration's range are refused or played, and never panic" (
+test "times at the edge of a Duration's range are played, or refused for a true reason" (
   levels: List<Level>,
 ) {
   var animation = Scene.new().build()
@@ -27,8 +44,13 @@ test "times at the edge of a Duration's range are refused or played, and never p
     scene.nest(animation, at: :time(time(level.start)), name: "inner", timing: timing)
     scene.add(Track.new("x", 0.0).to(1.0, time(level.length)), at: :time(0s))
     scene.cue("cue", at: :with_previous, name: "cue")
-    animation = scene.build() catch _ { continue }
+    reasons = faults(level, timing, animation.length())
+    animation = scene.build() catch error {
+      expect reasons.has(error.reason)
+      continue
+    }
 
+    expect reasons.is_empty()
     var player = Player.new(animation)
     for position in times {
       player.seek(position * 1us)
