@@ -106,6 +106,7 @@ pub fn resolve(requests: [Request]) -> List<Slot> fails BuildError {
           _ = waiting.pop()
         }
 
+        :endless => fail error(requests, entry, :after_endless)
         :needs(other) => {
           has_waited[entry] = true
           if has_waited[other] { fail error(requests, entry, :circular) }
@@ -126,18 +127,19 @@ pub fn resolve(requests: [Request]) -> List<Slot> fails BuildError {
   placed
 }
 
-type Lookup = known(Int) | needs(Size)
+// An anchor is `endless` if it's the end of something that never ends.
+type Lookup = known(Int) | endless | needs(Size)
 
 fn look_up(anchor: Anchor, slots: [Slot?], latest_ends: [Ticks]) -> Lookup {
   match anchor {
     :fixed(time) => :known(time)
     :within(entry, delay) => if slots[entry] is some(slot) {
-      :known(min(slot.start + delay, endless))
+      if delay == endless { :endless } else { :known(slot.start + delay) }
     } else {
       :needs(entry)
     }
     :end_of_first(count) => if count < latest_ends.size {
-      :known(latest_ends[count])
+      if latest_ends[count] == endless { :endless } else { :known(latest_ends[count]) }
     } else {
       :needs(latest_ends.size - 1)
     }
@@ -150,7 +152,7 @@ fn slot_at(anchor_time: Int, request: Request) -> Slot fails Reason {
     result.end == if request.length == endless { endless } else { result.start + request.length }
   }
 
-  if anchor_time == endless { fail :after_endless }
+  if anchor_time >= endless { fail :too_long }
   start = anchor_time + request.offset.micros()
   if start < 0 { fail :before_start }
   if start >= endless { fail :too_long }
