@@ -64,6 +64,14 @@ pub fn Animation.value_at<Property: Key + Owned, Value: Owned + Copy, Cue: Owned
   position: Duration,
   interpolate: fn(Value, Value, F64) -> Value,
 ) -> Value? {
+  claim (result is none) == not @lanes.has(property)
+
+  // As in `values_at`, the running track that started last gives the value.
+  spec within_ends = max(0, min(position.micros(), @end))
+  claim if @lanes.get(property) is some(lane) and lane.leader(within_ends) is some(leader) {
+    result is some(value) and identical(value, leader.curve.value_at(leader.time, interpolate))
+  }
+
   (try @lanes.get(property)).value_at(@nearest_time(position), interpolate)
 }
 

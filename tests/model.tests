@@ -20,6 +20,19 @@ test "the value at every position is the one on the film" {
   }
 }
 
+test "one property reads as it does among them all, and past an end as at that end" (seed: u32) {
+  var rng = random.new(seed)
+  animation = build(draw(edit rng))
+  length = animation.length() else panic("it's finite")
+  for time in -3..=length.micros() + 3 {
+    all = animation.values_at(time.clamp(0, length.micros()) * 1us, whole_lerp)
+    expect animation.values_at(time * 1us, whole_lerp) == all
+    for property in 0..properties {
+      expect animation.value_at(property, time * 1us, whole_lerp) == all.get(property)
+    }
+  }
+}
+
 test "the cues between any two positions are the ones on the film" (seed: u32) {
   var rng = random.new(seed)
   clips = draw(edit rng)
