@@ -24,6 +24,8 @@ pub data Frame<Property: Key + Owned, Value: Owned, Cue: Owned> {
 // The player is at the start, and is playing forward at normal speed.
 pub fn Player.new(take animation: Animation<Property, Value, Cue>) -> Player<Property, Value, Cue> {
   claim result.playhead.exact() == 0 and not result.playhead.has_passed(0, :forward)
+  claim result.speed == 1 and not result.is_paused and result.direction() is :forward
+  claim identical(result.animation, old animation)
 
   Player { animation: Frozen.of(animation), playhead: Playhead.new(), speed: 1, is_paused: false }
 }
@@ -132,17 +134,26 @@ pub fn Player.switch_to(edit self, take animation: Animation<Property, Value, Cu
   @animation = Frozen.of(animation)
 }
 
-pub fn Player.play(edit self) { @is_paused = false }
+pub fn Player.play(edit self) {
+  claim not @is_paused and @speed == old @speed and @keeps_place(old self)
 
-pub fn Player.pause(edit self) { @is_paused = true }
+  @is_paused = false
+}
 
-pub fn Player.set_speed(edit self, speed: Speed) { @speed = speed }
+pub fn Player.pause(edit self) {
+  claim @is_paused and @speed == old @speed and @keeps_place(old self)
+
+  @is_paused = true
+}
+
+pub fn Player.set_speed(edit self, speed: Speed) {
+  claim @speed == speed and @is_paused == old @is_paused and @keeps_place(old self)
+
+  @speed = speed
+}
 
 pub fn Player.set_direction(edit self, direction: Direction) {
-  claim @direction() == direction and @playhead.position == old @playhead.position
-  claim every time: Ticks, way: Direction {
-    @playhead.has_passed(time, way) == (old @playhead).has_passed(time, way)
-  }
+  claim @direction() == direction and @has_only_turned(old self)
 
   // Only a real turn drops the part of a tick that was carried.
   claim if direction == (old self).direction() {
@@ -155,13 +166,28 @@ pub fn Player.set_direction(edit self, direction: Direction) {
 }
 
 pub fn Player.reverse(edit self) {
-  claim @direction() != (old self).direction() and @playhead.position == old @playhead.position
+  claim @direction() != (old self).direction() and @has_only_turned(old self)
 
   @set_direction(if @direction() is :forward { :backward } else { :forward })
 }
 
 spec fn Player.keeps_settings(self, before: Player<Property, Value, Cue>) -> Bool {
   @speed == before.speed and @is_paused == before.is_paused and @direction() == before.direction()
+}
+
+spec fn Player.keeps_place(self, before: Player<Property, Value, Cue>) -> Bool {
+  @playhead == before.playhead and identical(@animation, before.animation)
+}
+
+// It plays the same thing in the same way, from the same position, and no cue is lost or due again.
+spec fn Player.has_only_turned(self, before: Player<Property, Value, Cue>) -> Bool {
+  identical(@animation, before.animation)
+    and @speed == before.speed
+    and @is_paused == before.is_paused
+    and @playhead.position == before.playhead.position
+    and every time: Ticks, way: Direction {
+      @playhead.has_passed(time, way) == before.playhead.has_passed(time, way)
+    }
 }
 
 spec fn Player.within_ends(self, position: Duration) -> Int {
