@@ -49,3 +49,14 @@ pub fn cutting_a_frame_changes_nothing(
   proof cues_join(start, middle, halves, early.cues, late.cues, all.cues)
   proof_only(identical(whole, halves) and all.cues == early.cues + late.cues)
 }
+
+// If a frame moves the playhead, dragging it there instead reports the same cues, in the same
+// order.
+pub fn playing_and_dragging_agree(start: Player<Int, Int, Int>, elapsed: Length) -> Bool {
+  claim result
+
+  var played = copy start, dragged = copy start
+  frame = played.advance(elapsed, blend)
+  if played.position() == start.position() { return true }
+  dragged.scrub(played.position(), blend).cues == frame.cues
+}
