@@ -56,3 +56,17 @@ test "a timeline that opens with a jump doesn't make it before it starts, and un
   scene.wait(1s)
   expect each_second(scene.build(), 4) == [0, 5, 5, 5, 0]
 }
+
+test "a timeline that's squeezed to no time and stretched again is held, though it ends at rest" {
+  var burst = Scene.new()
+  burst.add(ramp(10, 1))
+  burst.wait(3s)
+  var scene = Scene.new()
+  scene.nest(burst.build().with_timing(Timing { pass_length: 0s }), timing: Timing {
+    pass_length: 4s,
+  })
+
+  scene.add(ramp(30, 1), at: :time(1s))
+  scene.wait(2s, at: :after_all)
+  expect each_second(scene.build(), 6) == [11, 30, 31, 11, 11, 11, 11]
+}
