@@ -185,11 +185,18 @@ fn stretched(film: Film, length: Int) -> Film {
     time => sources.find_where(source => source >= time) else panic("the end is reached"),
   )
 
-  if film.length > 0 or frames.is_empty() { return strip }
+  if film.length > 0 or length == 0 or frames.is_empty() { return strip }
 
-  // A single frame that's held starts at one end of the strip, and stops at the other.
+  // A single frame that's held starts at one end of the strip, and lasts until the other.
   edges: List<Int> = [0, length]
-  Film { ..strip, edges, frames: strip.frames.map(frame => Frame { ..frame, own_edges: edges }) }
+  held = List.filled_by(length + 1, time => Frame {
+    ..frames[0],
+    own_edges: edges,
+    behind: [time],
+    ahead: [time],
+  })
+
+  Film { ..strip, edges, frames: held }
 }
 
 fn reversed(film: Film) -> Film {

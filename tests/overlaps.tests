@@ -42,3 +42,30 @@ test "a property shows the running track that started last, or else the last one
     }
   }
 }
+
+test "once shorter clips are over, a held timeline shows what it would alone" (seed: u32) {
+  var rng = random.new(seed)
+  held = Clip {
+    start: 0,
+    passes: 1 + rng.below(2),
+    starts_backward: false,
+    alternates: false,
+    pass_length: 100,
+    node: :group([]),
+  }
+
+  squeezed = Clip { ..held, passes: 1, pass_length: 0, node: :group(draw(edit rng, 1)) }
+  end = held.passes * 100
+  wait = Clip { ..held, start: end, pass_length: none, node: :wait(1) }
+
+  own: List<Clip> = [Clip { ..held, node: :group([squeezed]) }, wait]
+  alone = build(own)
+  together = build(own + draw(edit rng, 0))
+
+  // The drawn clips are all over within 50us.
+  for time in 50..=end + 1 {
+    for property, value in alone.values_at(time * 1us, whole_lerp) {
+      expect together.value_at(property, time * 1us, whole_lerp) == value
+    }
+  }
+}
