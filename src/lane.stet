@@ -143,6 +143,10 @@ fn Clip.lull_at(self, time: Instant, inner: Lull?) -> Lull? {
   }
 
   lull = try inner
+
+  // Content that takes no time lasts until its clip ends, so it has always only just stopped.
+  if @map.content == 0 and @map.pass_length > 0 { return Lull { since: time, until: time } }
+
   pass = @map.pass_at(time - @start)
   (behind, ahead) = if @map.is_backward(pass) {
     (lull.until, lull.since)
