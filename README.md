@@ -74,24 +74,27 @@ A speed is an exact decimal. To make one from a float, use `Multiple.from_float(
 
 An `Animation` can also be read with no player, by `values_at`, `value_at`, `cues_between`, `length`, `labels` and `mark(name)`.
 
-A frame's cost grows with the number of tracks and cues, and with the crossings that it reports, but not with the position. With 10,000 tracks and as many cues, a frame took about 1.3 ms. A frame's cues come as one list, so use `seek` to skip hours of a fast loop.
+A frame's cost grows with the number of tracks and cues, and with the crossings that it reports, but not with the position. With 10,000 tracks and as many cues, a frame took about 1.3 ms. A nested timeline's tracks count each time that it's nested. A frame's cues come as one list, so use `seek` to skip hours of a fast loop.
+
+Each `with_timing` adds a level of nesting, and a few hundred thousand levels overflow a native stack. So to follow a slider, apply it to the original animation, and not to the last result. `move` and `retime` search the entries for their name, so moving every one of 20,000 took about a second.
 
 ## What's proved
 Of an animation that has been built:
 - **A frame shows its position.** The values from `advance` and `scrub` are those of `values_at` for where the playhead ends up, however it got there.
-- **A frame reports just the cues that it newly passed,** once for each pass and in order, with the right time and direction, through any nesting, repeats, reversal and stretch. So does a scrub, and `cues_between` does the same for its two positions. Cutting a frame in two gives the same cues, and leaves the player in the same state.
-- **The later start wins.** While any of a property's tracks is running, `values_at` gives the value of the one that started last, at that track's own time. Nested timelines settle their own overlaps first, as described above.
+- **A frame reports just the cues that it newly passed,** once for each pass and in order, with the right time and direction, through any nesting, repeats, reversal and stretch. So does a scrub, and `cues_between` does the same for its two positions. Cutting a frame in two gives the same cues, and leaves the player in the same state. If a frame moves the playhead, scrubbing there instead gives the same cues.
+- **The later start wins.** While any of a property's tracks is running, `values_at` and `value_at` give the value of the one that started last, at that track's own time. A track that loops started with its first pass. Nested timelines settle their own overlaps first, in their own time, so inside a reversed one the winner is the track that starts last going forward.
 - **Playback doesn't drift.** Unless it's paused, a frame moves the playhead by exactly its time times the speed, until an end stops it. Turning around drops less than a microsecond. A seek, or a scrub to another position, puts it exactly there, or at the nearest end. `switch_to` keeps the speed, the pause and the direction, and leaves the playhead alone unless it's past the new end.
+- **Each control changes just its own setting.** `play`, `pause`, `set_speed`, `set_direction` and `reverse` leave the position alone, and don't change which cues have been passed.
 
 Of the parts that it's built from:
-- **A clip has the timing that was asked for,** and only timing that has no meaning or is too long is refused. While it plays, its content reaches a moment just when a cue there is due. A loop is at the same moment of its content any even number of passes later. A single backward pass that takes some time mirrors the forward one.
+- **A clip has the timing that was asked for,** and only timing that has no meaning or is too long is refused. While it plays, its content reaches a moment just when a cue there is due. A loop is at the same moment of its content any even number of passes later. A single backward pass that takes some time mirrors the forward one. A track that fills its clip starts and ends with it.
 - **If placements are resolved, each entry starts just where its `at:` and `offset:` say.**
 
-The generic code is proved for `Int` and for the demo's types, and for the interpolation functions that this project passes. The claims cover calls that return.
+The generic code is proved for `Int` and for the demo's types, and for the interpolation functions that this project passes. The claims cover calls that return. `stet prove` lists a few invariants and steps as not proved "since this program doesn't build their code". That line comes with proved.stet's calls of the player. They're still checked, and a false one fails the proof.
 
 ## What's only tested
-- **Building.** No proof follows `Timeline`'s methods, `build` or `with_timing` from your calls to the clips and placements above, or says that a placement is only refused for a good reason. Random timelines, with moves and retimings, are compared with a plain model of placement, and each refusal has to name an entry that's at fault. Random nested animations are compared with a frame-by-frame model, as are endless loops a trillion passes in.
-- **The value that stays while no track is running,** and that a whole reversed animation mirrors the original. These are tested on the same random animations.
+- **Building.** No proof follows `Timeline`'s methods, `build` or `with_timing` from your calls to the clips and placements above, or says that a placement is only refused for a good reason. Random timelines, with moves and retimings, are compared with a plain model of placement, and each refusal has to name an entry that's at fault. With times at the edge of a Duration's range, it has to give a true reason. Random nested animations are compared with a frame-by-frame model, as are endless loops a trillion passes in.
+- **The value that stays while no track is running,** and that a whole reversed animation mirrors the original. These are tested on the same random animations. Overlaps of tracks are also checked against the plain times at which their clips start and end.
 - **A track's value between keyframes.** The proofs stop at which track is read, and at what time. Random tracks are compared with a plain model, and the easings are also tested by examples.
 - **Long runs of calls.** Random playing, pausing, turning, scrubbing, seeking and switching, at whole and fractional speeds, are compared with a model of the player.
 - `labels`, the marks inside a reversed or stretched timeline, duplicate names and the wording of errors are tested by examples.
