@@ -30,3 +30,11 @@ test "an hour of short frames at an awkward speed equals one frame of an hour" {
   expect smooth.position() == jerky.position() and smooth.values(lerp) == frame.values
   expect smooth.position() == 1_200_022_799us and frame.cues.size == 3 * 1714 + 1
 }
+
+test "a hundred thousand waits, each placed by the next to be added, aren't taken for a circle" {
+  var scene = Scene.new()
+  for n in 0..99_999 { scene.wait(1ms, at: :end_of("{n + 1}"), name: "{n}") }
+  scene.wait(1ms, at: :time(0s), name: "99999")
+  animation = scene.build()
+  expect animation.length() == 100s and animation.mark("0")?.start == 99.999s
+}
