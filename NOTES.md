@@ -36,4 +36,5 @@
 - Cues under a playhead that has just jumped are due in either direction. If following an entry spreads them out, they all stay due in the direction that it's playing, and an entry that took no time is ahead in that direction.
 - If a followed timeline never ends in just one of the two animations, the playhead keeps its distance from the start, but goes no further than the entry's new end.
 - Nothing can be placed after an endless clip, and an endless timeline can't be repeated, reversed or stretched. Something that takes no time can't repeat forever.
+- A name inside an endless nested timeline can be later than a Duration can hold. What's placed by it is refused as too long, whatever its offset.
 - Names inside a nested timeline refer to its first pass, and are hidden if it has no name. Only a timeline's own entries can be moved, retimed or followed.

@@ -167,7 +167,10 @@ fn Entry.time_map(self) -> TimeMap fails Reason {
 // entry that has none stay hidden, so that one timeline can be nested many times.
 fn Entry.ranges(self, map: TimeMap) -> List<Range> {
   name = @name else return []
-  var ranges: List<Range> = [Range { name, start: 0, end: map.length(), is_label: @kind is :label }]
+  end = map.length()
+  var ranges: List<Range> = [
+    Range { name, start: 0, end, is_label: @kind is :label, never_ends: end == endless },
+  ]
   for _, inner in @content.ranges {
     ranges.push(Range { ..inner.through(map), name: "{name}/{inner.name}" })
   }

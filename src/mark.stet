@@ -6,7 +6,9 @@ import ./time_map { TimeMap }
 // A label, whose start and end are the same, or an entry that was given a name.
 pub data Mark { name: Text, start: Duration, end: Duration?, is_label: Bool }
 
-pub data Range { name: Text, start: Ticks, end: Ticks, is_label: Bool }
+// Inside an endless timeline, a time that's too late to hold becomes `endless` too. So `end`
+// doesn't say whether a range ever ends.
+pub data Range { name: Text, start: Ticks, end: Ticks, is_label: Bool, never_ends: Bool = false }
 
 // Takes a range of a clip's content to where the clip's first pass plays it.
 pub fn Range.through(self, map: TimeMap) -> Range {

@@ -30,8 +30,8 @@ pub data Slot { start: Ticks, end: Ticks }
 // A Place with its names looked up.
 type Anchor =
   | fixed(Int)
-  | within(Size, Ticks)  // This long after an entry's start.
-  | end_of_first(Size)   // The latest end among this many entries.
+  | within(Size, Ticks?)  // This long after an entry's start, or none for an end that never comes.
+  | end_of_first(Size)    // The latest end among this many entries.
 
 type Edges { start: Anchor, end: Anchor }
 
@@ -107,6 +107,7 @@ pub fn resolve(requests: [Request]) -> List<Slot> fails BuildError {
         }
 
         :endless => fail error(requests, entry, :after_endless)
+        :too_late => fail error(requests, entry, :too_long)
         :needs(other) => {
           has_waited[entry] = true
           if has_waited[other] { fail error(requests, entry, :circular) }
@@ -128,13 +129,14 @@ pub fn resolve(requests: [Request]) -> List<Slot> fails BuildError {
 }
 
 // An anchor is `endless` if it's the end of something that never ends.
-type Lookup = known(Int) | endless | needs(Size)
+type Lookup = known(Int) | endless | too_late | needs(Size)
 
 fn look_up(anchor: Anchor, slots: [Slot?], latest_ends: [Ticks]) -> Lookup {
   match anchor {
     :fixed(time) => :known(time)
     :within(entry, delay) => if slots[entry] is some(slot) {
-      if delay == endless { :endless } else { :known(slot.start + delay) }
+      time = delay else return :endless
+      if time == endless { :too_late } else { :known(slot.start + time) }
     } else {
       :needs(entry)
     }
@@ -152,7 +154,6 @@ fn slot_at(anchor_time: Int, request: Request) -> Slot fails Reason {
     result.end == if request.length == endless { endless } else { result.start + request.length }
   }
 
-  if anchor_time >= endless { fail :too_long }
   start = anchor_time + request.offset.micros()
   if start < 0 { fail :before_start }
   if start >= endless { fail :too_long }
@@ -183,7 +184,9 @@ fn find_anchors(requests: [Request]) -> List<Anchor> fails BuildError {
       :time(time) => :fixed(time.micros())
     })
 
-    if request.is_clip { previous = edges(entry, 0, request.length) }
+    if request.is_clip {
+      previous = edges(entry, 0, request.length, request.length == endless)
+    }
   }
 
   anchors
@@ -198,15 +201,15 @@ fn index_names(requests: [Request]) -> Map<Text, Edges> fails BuildError {
   for entry, request in requests {
     for range in request.ranges {
       if named.has(range.name) { fail error(requests, entry, :duplicate_name(range.name)) }
-      named[range.name] = edges(entry, range.start, range.end)
+      named[range.name] = edges(entry, range.start, range.end, range.never_ends)
     }
   }
 
   named
 }
 
-fn edges(entry: Size, start: Ticks, end: Ticks) -> Edges {
-  Edges { start: :within(entry, start), end: :within(entry, end) }
+fn edges(entry: Size, start: Ticks, end: Ticks, never_ends: Bool) -> Edges {
+  Edges { start: :within(entry, start), end: :within(entry, if never_ends { none } else { end }) }
 }
 
 fn error(requests: [Request], entry: Size, take reason: Reason) -> BuildError {

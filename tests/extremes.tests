@@ -1,4 +1,4 @@
-import timeline { BuildError, Course, Passes, Player, Reason, Timing, Track, lerp }
+import timeline { BuildError, Course, Passes, Place, Player, Reason, Timing, Track, lerp }
 import ./helpers { Scene }
 
 const longest = 1 << 60
@@ -76,4 +76,26 @@ test "so is one that's placed by a late label, though that's inside an endless t
   scene.nest(inner.build(), offset: 1s, name: "loop")
   scene.cue("never", at: :start_of("loop/late"))
   expect scene.build() fails BuildError { entry: 1, reason: :too_long, .. }
+}
+
+test "a name that's out of range in a nested timeline isn't said to be endless" {
+  var inner = Scene.new()
+  inner.wait(1s, at: :time(longest * 1us - 2s), name: "rest")
+  inner.label("late")
+  inner.add(Track.new("x", 0.0).hold(1s), :time(0s), name: "x", timing: Timing { passes: :forever })
+  var middle = Scene.new()
+  middle.nest(inner.build(), offset: 1.5s, name: "in")
+  var scene = Scene.new()
+  scene.nest(middle.build(), name: "mid")
+  scene.label("after", :end_of("mid/in/x"))
+  expect scene.build() fails BuildError { entry: 1, reason: :after_endless, .. }
+
+  scene.move("after", each(Place.start_of("mid/in/late"), Place.end_of("mid/in/rest")))
+  expect scene.build() fails BuildError { entry: 1, reason: :too_long, .. }
+}
+
+test "an entry that its offset brings back into range isn't too late" {
+  var scene = Scene.new()
+  scene.wait(1s, at: :time(longest * 1us), offset: -2s)
+  expect scene.build().length() == longest * 1us - 1s
 }

@@ -2,8 +2,10 @@
 
 part of placement
 
-spec fn is_within(anchor: Anchor, entry: Int, delay: Int) -> Bool {
-  anchor is :within(other, after) and other == entry and after == delay
+spec fn is_within(anchor: Anchor, entry: Int, delay: Int, never_comes: Bool) -> Bool {
+  anchor is :within(other, after)
+    and other == entry
+    and if after is some(time) { time == delay and not never_comes } else { never_comes }
 }
 
 spec fn are_edges_of(requests: [Request], name: Text, found: Edges) -> Bool {
@@ -11,22 +13,27 @@ spec fn are_edges_of(requests: [Request], name: Text, found: Edges) -> Bool {
     and owner < requests.size
     and any range in requests[owner].ranges {
       range.name == name
-        and is_within(found.start, owner, range.start)
-        and is_within(found.end, owner, range.end)
+        and is_within(found.start, owner, range.start, false)
+        and is_within(found.end, owner, range.end, range.never_ends)
     }
 }
 
 spec fn is_previous(requests: [Request], entry: Int, anchor: Anchor, is_end: Bool) -> Bool {
   clip = previous_clip(requests, entry) else return anchor == :fixed(0)
-  is_within(anchor, clip, if is_end { requests[clip].length } else { 0 })
+  delay = if is_end { requests[clip].length } else { 0 }
+  is_within(anchor, clip, delay, delay == endless)
 }
 
 spec fn is_named(requests: [Request], name: Text, anchor: Anchor, is_end: Bool) -> Bool {
-  anchor is :within(owner, delay)
-    and owner < requests.size
-    and any range in requests[owner].ranges {
-      range.name == name and delay == if is_end { range.end } else { range.start }
-    }
+  anchor is :within(owner, _) and owner < requests.size and any range in requests[owner].ranges {
+    range.name == name
+      and is_within(
+        anchor,
+        owner,
+        if is_end { range.end } else { range.start },
+        is_end and range.never_ends,
+      )
+  }
 }
 
 // Says whether an anchor is an entry's place, with its names looked up.
@@ -47,8 +54,8 @@ spec fn is_at(anchor: Anchor, slots: [Slot?], latest_ends: [Ticks], time: Int) -
     :fixed(at) => time == at
     :within(entry, delay) => entry < slots.size
       and slots[entry] is some(slot)
-      and time == slot.start + delay
-      and time < endless
+      and delay is some(after)
+      and time == slot.start + after
     :end_of_first(count) => count < latest_ends.size and time == latest_ends[count]
   }
 }
@@ -71,6 +78,7 @@ spec fn is_settled(
       if each is some(slot) {
         is_at(anchors[entry], slots, latest_ends, slot.start - requests[entry].offset.micros())
           and slot.end == min(slot.start + requests[entry].length, endless)
+          and (slot.end == endless) == (requests[entry].length == endless)
       }
     }
 }
