@@ -1,6 +1,6 @@
 // Works out when each entry of a timeline starts, from how they're placed by one another.
 
-part laws/placement
+part laws/placement, laws/refusal
 
 import ./mark { Range }
 import ./problem { BuildError, Reason }
@@ -80,6 +80,8 @@ pub fn resolve(requests: [Request]) -> List<Slot> fails BuildError {
     }
   }
 
+  claim if fails BuildError(refusal) { is_true_of(requests, refusal) }
+
   anchors = find_anchors(requests)
   var slots = List<Slot?>.filled(requests.size, none)
   var has_waited = List.filled(requests.size, false)
@@ -92,11 +94,25 @@ pub fn resolve(requests: [Request]) -> List<Slot> fails BuildError {
   var waiting = List<Size>()
   for first in 0..requests.size {
     invariant is_settled(requests, anchors, slots, latest_ends) and latest_ends.size == first + 1
+    invariant waiting.is_empty()
+    invariant every other, waited in has_waited { not waited or slots[other] is not none }
 
     if slots[first] is none { waiting.push(first) }
     while waiting.last() is some(entry) {
       invariant is_settled(requests, anchors, slots, latest_ends)
+      invariant is_chain(requests, waiting) and (waiting.is_empty() or waiting[0] == first)
+      invariant every other, waited in has_waited {
+        not waited or slots[other] is not none or waiting.has(other)
+      }
 
+      proof lookup_is_true(
+        requests,
+        anchors,
+        slots,
+        latest_ends,
+        entry,
+        look_up(anchors[entry], slots, latest_ends),
+      )
       match look_up(anchors[entry], slots, latest_ends) {
         :known(time) => {
           slots[entry] = slot_at(time, requests[entry]) catch reason {
@@ -110,7 +126,11 @@ pub fn resolve(requests: [Request]) -> List<Slot> fails BuildError {
         :too_late => fail error(requests, entry, :too_long)
         :needs(other) => {
           has_waited[entry] = true
-          if has_waited[other] { fail error(requests, entry, :circular) }
+          if has_waited[other] {
+            proof closes_circle(requests, waiting, entry, other)
+            fail error(requests, entry, :circular)
+          }
+
           waiting.push(other)
         }
       }
@@ -168,6 +188,8 @@ fn find_anchors(requests: [Request]) -> List<Anchor> fails BuildError {
       and every entry, anchor in result { means(requests, entry, anchor) }
   }
 
+  claim if fails BuildError(refusal) { is_true_of(requests, refusal) }
+
   named = index_names(requests)
   var anchors = List<Anchor>(), previous = Edges { start: :fixed(0), end: :fixed(0) }
   for entry, request in requests {
@@ -197,9 +219,36 @@ fn index_names(requests: [Request]) -> Map<Text, Edges> fails BuildError {
     every name, found in result { are_edges_of(requests, name, found) }
   }
 
+  claim if succeeds {
+    every request in requests {
+      every range in request.ranges { result.has(range.name) }
+    }
+  }
+
+  claim if fails BuildError(refusal) { is_true_of(requests, refusal) }
+
   var named = Map<Text, Edges>()
   for entry, request in requests {
-    for range in request.ranges {
+    invariant every name, _ in named {
+      any other in 0..entry { has_name(requests[other].ranges, name) }
+    }
+
+    invariant every other in 0..entry {
+      every range in requests[other].ranges { named.has(range.name) }
+    }
+
+    for index, range in request.ranges {
+      invariant every name, _ in named {
+        has_name(request.ranges[..index], name)
+          or any other in 0..entry { has_name(requests[other].ranges, name) }
+      }
+
+      invariant every other in 0..entry {
+        every each in requests[other].ranges { named.has(each.name) }
+      }
+
+      invariant every done in 0..index { named.has(request.ranges[done].name) }
+
       if named.has(range.name) { fail error(requests, entry, :duplicate_name(range.name)) }
       named[range.name] = edges(entry, range.start, range.end, range.never_ends)
     }
