@@ -121,21 +121,17 @@ fn Timeline.find(self, name: Str) -> Size fails EditError {
 pub fn Timeline.build<Property: Key + Owned + Copy, Value: Owned, Cue: Owned>(
   self,
 ) -> Animation<Property, Value, Cue> fails BuildError {
-  var maps = List<TimeMap>(), requests = List<Request>()
-  for index, entry in @entries {
-    Entry { at, offset, name, .. } = entry
-    map = entry.time_map() catch reason { fail BuildError { entry: index, name, reason } }
-    maps.push(map)
-    requests.push(Request {
-      name,
-      ranges: entry.ranges(map),
-      place: at,
-      offset,
-      length: map.length(),
-      is_clip: entry.kind.is_clip,
-    })
+  // It adds no refusal of its own to those of the timings and the placements.
+  claim if fails BuildError(refusal) {
+    if @time_maps() returns timed {
+      placement.is_true_of(@requests(timed), refusal)
+    } else {
+      @time_maps() fails refusal
+    }
   }
 
+  maps = @time_maps()
+  requests = @requests(maps)
   var animation = Animation<Property, Value, Cue>.empty(0)
   var rivals = Map<Property, List<lane.Clip<Value>>>(), cued = List<cues.Clip<Cue>>()
   for index, slot in placement.resolve(requests) {
@@ -157,7 +153,43 @@ pub fn Timeline.build<Property: Key + Owned + Copy, Value: Owned, Cue: Owned>(
   animation
 }
 
+fn Timeline.time_maps(self) -> List<TimeMap> fails BuildError {
+  claim if fails BuildError(refusal) {
+    @entries.get(refusal.entry) is some(entry)
+      and entry.time_map() fails reason
+      and reason == refusal.reason
+  }
+
+  var maps = List<TimeMap>()
+  for index, entry in @entries {
+    maps.push(entry.time_map() catch reason {
+      fail BuildError { entry: index, name: entry.name, reason }
+    })
+  }
+
+  maps
+}
+
+fn Timeline.requests(self, maps: [TimeMap]) -> List<Request> {
+  List.filled_by(@entries.size, index => {
+    entry = @entries[index]
+    Request {
+      name: entry.name,
+      ranges: entry.ranges(maps[index]),
+      place: entry.at,
+      offset: entry.offset,
+      length: maps[index].length(),
+      is_clip: entry.kind.is_clip,
+    }
+  })
+}
+
 fn Entry.time_map(self) -> TimeMap fails Reason {
+  claim if fails Reason(reason) {
+    (reason is :too_long and @content.end == endless and @kind is not :nested)
+      or TimeMap.new(@content.end, @timing) fails reason
+  }
+
   // A track or a wait that has reached the limit mustn't be taken for one that never ends.
   if @content.end == endless and @kind is not :nested { fail :too_long }
   TimeMap.new(@content.end, @timing)

@@ -55,6 +55,17 @@ pub fn TimeMap.new(content: Ticks, timing: Timing) -> TimeMap fails Reason {
       asked == 0
     }
 
+  claim if fails Reason(reason) {
+    reason
+      == if content == endless {
+        :endless_content
+      } else if asked == 0 {
+        :empty_loop
+      } else {
+        :too_long
+      }
+  }
+
   course = timing.course
   if content == endless {
     if timing != Timing {} { fail :endless_content }
