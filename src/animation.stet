@@ -1,15 +1,17 @@
 // A timeline that has been built. It has no playhead, so what it shows depends on the time alone.
 
 import ./cues { Occurrence, Schedule, during }
+import ./following { Placed }
 import ./lane { Lane }
 import ./mark { Mark, Range }
 import ./playhead { Direction }
-import ./problem { Reason }
+import ./problem { EditError, Reason }
 import ./ticks { Ticks }
 import ./time_map { TimeMap, Timing, Window }
 
 pub type Animation<Property: Key + Owned, Value: Owned, Cue: Owned> {
   internal end: Ticks,
+  internal entries: List<Placed>,  // The timeline's own, in the order that they were added.
   internal lanes: Map<Property, Frozen<Lane<Value>>>,
   internal ranges: Map<Text, Range>,
   internal schedule: Frozen<Schedule<Cue>>?,
@@ -153,11 +155,15 @@ pub fn Animation.with_timing<Property: Key + Owned + Copy, Value: Owned, Cue: Ow
   timed
 }
 
+internal fn Animation.find_entry(self, name: Str) -> Size fails EditError {
+  @entries.find_where(entry => entry.name == name) else fail :no_entry(name)
+}
+
 // A playhead that's dragged past either end stays at that end.
 internal fn Animation.nearest_time(self, position: Duration) -> Ticks {
   position.micros().clamp(0, @end)
 }
 
 internal fn Animation.empty(end: Ticks) -> Animation<Property, Value, Cue> {
-  Animation { end, lanes: Map(), ranges: Map(), schedule: none }
+  Animation { end, entries: [], lanes: Map(), ranges: Map(), schedule: none }
 }

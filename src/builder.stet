@@ -3,6 +3,7 @@
 
 import ./animation { Animation }
 import ./cues { Schedule }
+import ./following { Placed }
 import ./lane { Lane }
 import ./mark { Range }
 import ./placement { Place, Request }
@@ -137,7 +138,8 @@ pub fn Timeline.build<Property: Key + Owned + Copy, Value: Owned, Cue: Owned>(
   for index, slot in placement.resolve(requests) {
     animation.end = max(animation.end, slot.end)
     for range in requests[index].ranges { animation.ranges[range.name] = range.delayed(slot.start) }
-    content = @entries[index].content
+    Entry { content, name, .. } = @entries[index]
+    animation.entries.push(Placed { name, start: slot.start, map: maps[index] })
     if content.schedule is some(schedule) {
       cued.push(cues.Clip { start: slot.start, map: maps[index], schedule })
     }

@@ -4,7 +4,9 @@ part laws/player
 
 import ./animation { Animation, Crossing, reports }
 import ./cues { Occurrence }
+import ./following
 import ./playhead { Direction, Playhead, Speed }
+import ./problem { EditError }
 import ./ticks { Length, Ticks }
 
 pub type Player<Property: Key + Owned, Value: Owned, Cue: Owned> {
@@ -134,6 +136,19 @@ pub fn Player.switch_to(edit self, take animation: Animation<Property, Value, Cu
   @animation = Frozen.of(animation)
 }
 
+// Carries on with another animation, from the same place in the story. The playhead goes with the
+// entry called `name`, which has to be one of the timeline's own in both. No cues are reported.
+pub fn Player.switch_following(
+  edit self,
+  take animation: Animation<Property, Value, Cue>,
+  name: Str,
+) fails EditError {
+  was = @animation.entries[@animation.find_entry(name)]
+  now = animation.entries[animation.find_entry(name)]
+  @playhead = following.follow(@playhead, was, now, animation.end)
+  @animation = Frozen.of(animation)
+}
+
 pub fn Player.play(edit self) {
   claim not @is_paused and @speed == old @speed and @keeps_place(old self)
 
@@ -168,7 +183,7 @@ pub fn Player.set_direction(edit self, direction: Direction) {
 pub fn Player.reverse(edit self) {
   claim @direction() != (old self).direction() and @has_only_turned(old self)
 
-  @set_direction(if @direction() is :forward { :backward } else { :forward })
+  @set_direction(@direction().opposite())
 }
 
 spec fn Player.keeps_settings(self, before: Player<Property, Value, Cue>) -> Bool {

@@ -5,6 +5,10 @@ import ./time_map { Window }
 
 pub type Direction = forward | backward
 
+pub fn Direction.opposite(self) -> Direction {
+  if self is :forward { :backward } else { :forward }
+}
+
 // How many times as fast as the clock. It's a decimal so that playback is exact.
 pub type Multiple = Decimal(6)
 pub type Speed = Multiple where it >= 0
@@ -63,6 +67,53 @@ pub fn Playhead.limit(edit self, end: Ticks) {
   if @position > end {
     self = Playhead { ..self, position: end, side: :after, carry: 0 }
   }
+}
+
+// A moment that the playhead should stay on the same side of, with its time in the animation that
+// `was` and in the one that's there `now`.
+pub data Companion { was: Int, now: Int }
+
+// Goes to another time, and keeps its place among the cues at its very position.
+pub fn Playhead.shift(edit self, target: Int, end: Ticks) { @put(target, @side, end) }
+
+// Moves as little as it takes for each companion to be behind it or ahead of it, as it was
+// `before`.
+pub fn Playhead.nudge(edit self, before: Playhead, companions: [Companion], end: Ticks) {
+  // They can't always all be kept, and the last to be seen to wins.
+  @nudge_for(@direction.opposite(), before, companions, end)
+  @nudge_for(@direction, before, companions, end)
+}
+
+fn Playhead.nudge_for(
+  edit self,
+  way: Direction,
+  before: Playhead,
+  companions: [Companion],
+  end: Ticks,
+) {
+  for each in companions {
+    if before.has_passed(each.was, way) and not @has_passed(each.now, way) {
+      @put(each.now, if way is :forward { :after } else { :before }, end)
+    }
+  }
+
+  // These come second, since it's better to repeat a cue than to lose one.
+  for each in companions {
+    if not before.has_passed(each.was, way) and @has_passed(each.now, way) {
+      @put(each.now, :on, end)
+    }
+  }
+}
+
+// A playhead that's put past either end is at that end, and beyond the cues there.
+fn Playhead.put(edit self, target: Int, side: Side, end: Ticks) {
+  @position = target.clamp(0, end)
+  @side = if target < 0 { :before } else if target > end { :after } else { side }
+}
+
+// Drops the part of a tick that was carried, unless it's still where it was `before`.
+pub fn Playhead.drop_carry_if_moved(edit self, before: Playhead) {
+  if @position != before.position { @carry = 0 }
 }
 
 // Plays for `elapsed`, or until it reaches 0 or `end`, and returns the instants that it crossed.

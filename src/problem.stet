@@ -1,4 +1,4 @@
-// Why a timeline can't be built or changed.
+// Why a timeline can't be built, changed or followed.
 
 pub type Reason =
   | duplicate_name(Text)

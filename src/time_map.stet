@@ -120,6 +120,19 @@ pub fn TimeMap.pass_at(self, time: Int) -> Int {
   }
 }
 
+// Returns the time in `other` that's the same share of the same pass, or its end if that's gone.
+pub fn TimeMap.same_place(self, time: Ticks, other: TimeMap) -> Int {
+  require @pass_length > 0 and time <= @length()
+
+  // A pass that never ends has no shares.
+  if @content == endless or other.content == endless { return min(time, other.length()) }
+
+  pass = @pass_at(time)
+  if pass >= other.passes { return other.length() }
+  into = other.pass_length.mul_div(time - pass * @pass_length, @pass_length, :floor) else never
+  pass * other.pass_length + into
+}
+
 // What `content_time` returns while the clip plays, for claims about nested clips.
 pub spec fn TimeMap.shown(self, time: Int) -> Int {
   opaque

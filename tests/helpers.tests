@@ -1,7 +1,8 @@
-import timeline { Animation, Crossing, Timeline, Track, lerp }
+import timeline { Animation, Crossing, Length, Player, Timeline, Timing, Track, lerp }
 
 pub type Scene = Timeline<Text, F64, Text>
 pub type Built = Animation<Text, F64, Text>
+pub type Playing = Player<Text, F64, Text>
 
 // A track for x that rises by 1 each second, so a value tells which track it's from, and when.
 pub fn ramp(from: Int, seconds: Int) -> Track<Text, F64> {
@@ -34,4 +35,26 @@ pub fn three_cues() -> Built {
   scene.cue("a", at: :with_previous)
   scene.cue("b", at: :with_previous, offset: 1s)
   scene.build()
+}
+
+// "bounce" has three passes of 1s, each with the cue "thud" this far in.
+pub fn bouncing(thud: Duration) -> Scene {
+  var bounce = Scene.new()
+  bounce.wait(1s)
+  bounce.cue("thud", at: :time(thud))
+  var scene = Scene.new()
+  scene.nest(bounce.build(), name: "bounce", timing: Timing { passes: :times(3) })
+  scene
+}
+
+// Returns a new player that has played one frame.
+pub fn played(scene: Scene, elapsed: Length) -> Playing {
+  var player = Player.new(scene.build())
+  _ = player.advance(elapsed, lerp)
+  player
+}
+
+// Plays one frame, and returns its cues.
+pub fn heard(edit player: Playing, elapsed: Length) -> Text {
+  written(player.advance(elapsed, lerp).cues)
 }
