@@ -11,7 +11,7 @@ import ./time_map { TimeMap, Timing, Window }
 
 pub type Animation<Property: Key + Owned, Value: Owned, Cue: Owned> {
   internal end: Ticks,
-  internal entries: List<Placed>,  // The timeline's own, in the order that they were added.
+  internal entries: List<Placed<Cue>>,  // The timeline's own, in the order that they were added.
   internal lanes: Map<Property, Frozen<Lane<Value>>>,
   internal ranges: Map<Text, Range>,
   internal schedule: Frozen<Schedule<Cue>>?,

@@ -139,7 +139,13 @@ pub fn Timeline.build<Property: Key + Owned + Copy, Value: Owned, Cue: Owned>(
     animation.end = max(animation.end, slot.end)
     for range in requests[index].ranges { animation.ranges[range.name] = range.delayed(slot.start) }
     Entry { content, name, .. } = @entries[index]
-    animation.entries.push(Placed { name, start: slot.start, map: maps[index] })
+    animation.entries.push(Placed {
+      name,
+      start: slot.start,
+      map: maps[index],
+      schedule: content.schedule,
+    })
+
     if content.schedule is some(schedule) {
       cued.push(cues.Clip { start: slot.start, map: maps[index], schedule })
     }

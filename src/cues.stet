@@ -3,6 +3,7 @@
 part laws/cues
 
 import ./in_order { any_stable_sort_agrees, filter_in_order, in_order }
+import ./playhead { Direction }
 import ./ticks { Ticks }
 import ./time_map { TimeMap, Window }
 
@@ -106,4 +107,41 @@ fn Clip.collect<Cue: Owned + Copy>(self, outer: Window, edit found: List<Occurre
   }
 
   proof @skip_passes(outer, passes.to, @map.passes)
+}
+
+// A cue of a clip, as the pass that it's in and its time in the content.
+pub data Spot { pass: Int, time: Ticks }
+
+// Returns the time of the first cue in a window that's met going in `direction`. Unlike `within`,
+// it doesn't visit the rest, so the window may hold any number of passes.
+pub fn Schedule.first_met(self, window: Window, direction: Direction) -> Int? {
+  match self {
+    :cue(_) => if window.has(0) { 0 } else { none }
+    :clips(clips) => {
+      times = clips.filter_map(clip => {
+        spot = try clip.first_met(window, direction, clip.map.passes)
+        clip.start + clip.map.clip_time(spot.pass, spot.time)
+      })
+
+      if direction is :forward { times.min() } else { times.max() }
+    }
+  }
+}
+
+// The same for one clip, of which only the first `pass_count` passes are looked at.
+pub fn Clip.first_met(self, outer: Window, direction: Direction, pass_count: Int) -> Spot? {
+  window = Window { from: outer.from - @start, to: outer.to - @start }
+  touched = @map.passes_in(window)
+  count = min(touched.to, pass_count) - touched.from
+
+  // Each whole pass has a cue, so this ends within a few of them.
+  for step in 0..count {
+    pass = touched.from + if direction is :forward { step } else { count - 1 - step }
+    way = if @map.is_backward(pass) { direction.opposite() } else { direction }
+    if @schedule.first_met(@map.content_window(pass, window), way) is some(time) {
+      return Spot { pass, time }
+    }
+  }
+
+  none
 }

@@ -22,7 +22,7 @@ pub type TimeMap {
   pub readonly content: Ticks,
   pub readonly pass_length: Ticks,
   pub readonly passes: PassCount,
-  course: Course,
+  pub readonly course: Course,
 } where pass_length * passes <= 2 * endless
 
 // The times from `from` up to `to`, which is left out.

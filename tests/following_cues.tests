@@ -1,0 +1,84 @@
+// The cues that go with a followed entry stay behind the playhead or ahead of it.
+
+import timeline { Direction, Player, Timing, lerp }
+import ./helpers { Playing, Scene, bouncing, heard, played }
+
+// "verse" lasts 3s, and has a cue at each of these times, which is also the cue's name.
+fn verse(times: [Duration], timing: Timing = Timing {}) -> Scene {
+  var inner = Scene.new()
+  inner.wait(3s)
+  for time in times { inner.cue("{time}", at: :time(time)) }
+  var scene = Scene.new()
+  scene.nest(inner.build(), name: "verse", timing: timing)
+  scene
+}
+
+const squeezed = Timing { pass_length: 1s }
+
+fn jumped(scene: Scene, position: Duration, direction: Direction) -> Playing {
+  var player = Player.new(scene.build())
+  player.seek(position)
+  player.set_direction(direction)
+  player
+}
+
+test "rounding doesn't repeat a cue that was just reported" {
+  var player = Player.new(verse([1s]).build())
+  expect heard(edit player, 1s) == "1s>1s"
+  player.switch_following(verse([1s], squeezed).build(), "verse")
+  expect player.position() == 333_334us and heard(edit player, 9s) == ""
+}
+
+test "rounding doesn't lose a cue that was about to be reported" {
+  var player = played(verse([1s]), 999_999us)
+  player.switch_following(verse([1s], squeezed).build(), "verse")
+  expect heard(edit player, 9s) == "1s>{333_334us}"
+}
+
+test "the playhead isn't nudged for a cue that's gone, or that runs another way" {
+  var player = played(verse([1s]), 1s)
+  changed = each(verse([2s], squeezed), verse([1s], Timing { ..squeezed, course: :alternate }))
+  player.switch_following(changed.build(), "verse")
+  expect player.position() == 333_333us
+}
+
+test "a cue under a playhead that has just jumped is still due either way" {
+  var player = jumped(verse([1s]), 1s, each(Direction.all))
+  player.switch_following(verse([1s], squeezed).build(), "verse")
+  player.set_direction(each(Direction.all))
+  expect player.position() == 333_334us and player.advance(9s, lerp).cues.size == 1
+}
+
+test "if two such cues come apart, both are due the way that it's playing" {
+  times = [1s + 1us, 1s + 2us]
+  direction = each(Direction.all)
+  var player = jumped(verse(times, squeezed), 333_334us, direction)
+  player.switch_following(verse(times).build(), "verse")
+  expect player.position() == if direction is :forward { times[0] } else { times[1] }
+  expect player.advance(9s, lerp).cues.size == 2
+}
+
+test "an unreported cue still comes when it's squeezed onto a reported one" {
+  times = [1s, 1s + 1us]
+  var player = played(verse(times), 1s)
+  player.switch_following(verse(times, squeezed).build(), "verse")
+  player.set_direction(each(Direction.all))
+  expect player.position() == 333_334us and player.advance(9s, lerp).cues.size == 2
+}
+
+test "adding passes doesn't lose the last cue, if it's still due under the playhead" {
+  var scene = bouncing(1s)
+  var player = jumped(scene, 3s, :forward)
+  scene.retime("bounce", Timing { passes: :times(4) })
+  player.switch_following(scene.build(), "bounce")
+  expect heard(edit player, 9s) == "thud>3s thud>4s"
+}
+
+test "a loop that's over doesn't repeat its cues when it's slowed and made endless" {
+  var scene = bouncing(0.5s)
+  scene.wait(5s, at: :time(0s))
+  var player = played(scene, 4s)
+  scene.retime("bounce", Timing { passes: :forever, pass_length: 2s })
+  player.switch_following(scene.build(), "bounce")
+  expect player.position() == 5s and heard(edit player, 2s) == "thud>7s"
+}
