@@ -1,7 +1,7 @@
 // A timeline that has been built. It has no playhead, so what it shows depends on the time alone.
 
 import ./cues { Occurrence, Schedule, during }
-import ./following { Placed }
+import ./following { Placed, Version }
 import ./lane { Lane }
 import ./mark { Mark, Range }
 import ./playhead { Direction }
@@ -155,8 +155,9 @@ pub fn Animation.with_timing<Property: Key + Owned + Copy, Value: Owned, Cue: Ow
   timed
 }
 
-internal fn Animation.find_entry(self, name: Str) -> Size fails EditError {
-  @entries.find_where(entry => entry.name == name) else fail :no_entry(name)
+internal fn Animation.following(self, name: Str) -> Version<Cue> fails EditError {
+  followed = @entries.find_where(entry => entry.name == name) else fail :no_entry(name)
+  Version { entries: @entries, followed }
 }
 
 // A playhead that's dragged past either end stays at that end.

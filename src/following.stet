@@ -37,13 +37,21 @@ fn Placed.region(self, playhead: Playhead) -> Region {
   }
 }
 
-// Returns the playhead for an animation that ends at `end`, in which the entry that `was` is `now`.
+// A timeline's entries, and which of them is followed.
+pub data Version<Cue: Owned> { entries: [Placed<Cue>], followed: Size }
+  where followed < entries.size
+
+fn Version.entry(self) -> read Placed<Cue> { @entries[@followed] }
+
+// Returns where a playhead goes when its timeline changes to one that ends at `end`.
 pub fn follow<Cue: Owned>(
   playhead: Playhead,
-  was: Placed<Cue>,
-  now: Placed<Cue>,
+  before: Version<Cue>,
+  after: Version<Cue>,
   end: Ticks,
 ) -> Playhead {
+  was = before.entry()
+  now = after.entry()
   region = was.region(playhead)
   var moved = copy playhead
   moved.shift(destination(playhead.position, region, was, now), end)
@@ -58,7 +66,8 @@ pub fn follow<Cue: Owned>(
   // Elsewhere the playhead has kept its distance from the entry, just as the cues have.
   is_at_end = playhead.position == was.end() and was.map.length() > 0
   if region is :within or (region is :after and (is_at_end or now.end() == endless)) {
-    moved.nudge(playhead, own_cues(playhead.position, was, now), end)
+    cues = own_cues(playhead.position, was, now) + other_cues(moved.position, before, after)
+    moved.nudge(playhead, cues, end)
   }
 
   moved.drop_carry_if_moved(playhead)
@@ -104,4 +113,80 @@ fn own_cues<Cue: Owned>(position: Ticks, was: Placed<Cue>, now: Placed<Cue>) -> 
       now: now.start + now.map.clip_time(pass, time),
     }
   })
+}
+
+// Returns the nearest cue that keeps its distance before the entry's start, and one that stays at
+// its end. The playhead is going to `target`, which isn't past that end, so no others can matter.
+fn other_cues<Cue: Owned>(
+  target: Ticks,
+  before: Version<Cue>,
+  after: Version<Cue>,
+) -> List<Companion> {
+  was = before.entry()
+  now = after.entry()
+  var found = List<Companion>()
+  leading = Window { from: was.start - max(now.start - target, 0), to: was.start + 1 }
+  if last_shifted(leading, now.start - was.start, before, after) is some(cue) { found.push(cue) }
+
+  if was.end() == endless or now.end() == endless { return found }
+  at_end = Window { from: was.end(), to: was.end() + 1 }
+  if last_shifted(at_end, now.end() - was.end(), before, after) is some(cue) { found.push(cue) }
+  found
+}
+
+// Returns the last of the other entries' cues in a window that the change has made `shift` later.
+fn last_shifted<Cue: Owned>(
+  window: Window,
+  shift: Int,
+  before: Version<Cue>,
+  after: Version<Cue>,
+) -> Companion? {
+  // Cues can't be compared, so they're recognized by their times. But if the entries are the same
+  // ones, it's known that an entry that has only moved, and by some other amount, has no such cue.
+  strays = if before.lines_up_with(after) {
+    List.filled_by(before.entries.size, index => {
+      was = before.entries[index]
+      now = after.entries[index]
+      was.map == now.map and now.start - was.start != shift
+    })
+  } else {
+    List.filled(max(before.entries.size, after.entries.size), false)
+  }
+
+  old_cues = before.cues_of_others(strays)
+  new_cues = after.cues_of_others(strays)
+  var to = window.to
+  loop {
+    was = try old_cues.first_met(Window { from: window.from, to }, :backward)
+    now = try new_cues.first_met(
+      Window { from: window.from + shift, to: was + shift + 1 },
+      :backward,
+    )
+    if now == was + shift { return Companion { was, now } }
+    to = now - shift + 1
+  }
+}
+
+// Says whether the two have the same entries in the same order, as far as can be told.
+fn Version.lines_up_with(self, other: Version<Cue>) -> Bool {
+  if @entries.size != other.entries.size { return false }
+  for index, own in @entries {
+    theirs = other.entries[index]
+    if own.name != theirs.name or (own.schedule is none) != (theirs.schedule is none) {
+      return false
+    }
+  }
+
+  true
+}
+
+fn Version.cues_of_others(self, is_left_out: [Bool]) -> Schedule<Cue> {
+  var clips = List<Clip<Cue>>()
+  for index, entry in @entries {
+    if index != @followed and not is_left_out[index] and entry.cues() is some(clip) {
+      clips.push(clip)
+    }
+  }
+
+  :clips(clips)
 }

@@ -143,9 +143,8 @@ pub fn Player.switch_following(
   take animation: Animation<Property, Value, Cue>,
   name: Str,
 ) fails EditError {
-  was = @animation.entries[@animation.find_entry(name)]
-  now = animation.entries[animation.find_entry(name)]
-  @playhead = following.follow(@playhead, was, now, animation.end)
+  before = @animation.following(name)
+  @playhead = following.follow(@playhead, before, animation.following(name), animation.end)
   @animation = Frozen.of(animation)
 }
 

@@ -1,7 +1,7 @@
 // The cues that go with a followed entry stay behind the playhead or ahead of it.
 
 import timeline { Direction, Player, Timing, lerp }
-import ./helpers { Playing, Scene, bouncing, heard, played }
+import ./helpers { Playing, Scene, bouncing, heard, played, ramp }
 
 // "verse" lasts 3s, and has a cue at each of these times, which is also the cue's name.
 fn verse(times: [Duration], timing: Timing = Timing {}) -> Scene {
@@ -81,4 +81,53 @@ test "a loop that's over doesn't repeat its cues when it's slowed and made endle
   scene.retime("bounce", Timing { passes: :forever, pass_length: 2s })
   player.switch_following(scene.build(), "bounce")
   expect player.position() == 5s and heard(edit player, 2s) == "thud>7s"
+}
+
+test "the cue after an entry still comes when the playhead lands on it and on a reported one" {
+  var scene = bouncing(1s)
+  scene.cue("done")
+  var player = played(scene, 1.75s)
+  scene.retime("bounce", Timing {})
+
+  // With one more entry, the two timelines can only be compared by their times.
+  if each(false, true) { scene.label("new") }
+  player.switch_following(scene.build(), "bounce")
+  expect heard(edit player, 9s) == "thud>1s done>1s"
+}
+
+test "cues at fixed times aren't taken for one that has moved with the entry's end" {
+  var scene = bouncing(1s)
+  if each(false, true) {
+    for second in 1..=3 { scene.cue("beat", at: :time(second * 1s)) }
+  } else {
+    scene.nest(bouncing(1s).build(), at: :time(0s))
+  }
+
+  var player = played(scene, 1.75s)
+  scene.retime("bounce", Timing {})
+  player.switch_following(scene.build(), "bounce")
+  expect player.position() == 1s and heard(edit player, 1us) == ""
+}
+
+test "a reported cue at an entry's start isn't repeated when the entry is squeezed to nothing" {
+  var scene = Scene.new()
+  scene.cue("open")
+  scene.add(ramp(0, 2), name: "rise")
+  var player = played(scene, 1s)
+  scene.retime("rise", Timing { pass_length: 0s })
+  player.switch_following(scene.build(), "rise")
+  expect player.is_finished() and heard(edit player, 1s) == ""
+}
+
+test "a cue that leads up to an entry isn't repeated when that's moved later and made endless" {
+  var scene = bouncing(0.5s)
+  scene.move("bounce", :time(1s))
+  scene.add(ramp(0, 1), at: :time(1s), name: "rise")
+  scene.cue("ready", at: :start_of("rise"), offset: -0.75s)
+  var player = played(scene, 3s)
+  scene.move("rise", :time(9s))
+  scene.retime("rise", Timing { passes: :forever })
+  if each(false, true) { scene.label("new", at: :time(0s)) }
+  player.switch_following(scene.build(), "rise")
+  expect player.position() == 8.25s and heard(edit player, 9s) == ""
 }
