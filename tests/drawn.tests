@@ -1,7 +1,7 @@
 // Draws small random animations, and builds them with the package.
 
 import random
-import timeline { Animation, Course, Crossing, Timeline, Timing, Track }
+import timeline { Animation, Course, Crossing, Place, Timeline, Timing, Track }
 import ./film { Clip, Event, Node, Ramp }
 
 pub type Drawn = Animation<Int, F64, Int>
@@ -42,25 +42,31 @@ fn track(ramp: Ramp) -> Track<Int, F64> {
   opened.to(F64(ramp.from + ramp.length), ramp.length * 1us)
 }
 
-pub fn build(clips: [Clip]) -> Drawn {
-  var scene = Timeline<Int, F64, Int>.new()
-  for clip in clips {
-    timing = Timing {
-      passes: :times(clip.passes),
-      course: course(clip.starts_backward, clip.alternates),
-      pass_length: clip.pass_length.map(length => length * 1us),
-    }
+pub fn build(clips: [Clip]) -> Drawn { compose(clips).build() }
 
-    start = clip.start * 1us
+// The clip at the index `named` is called "it".
+pub fn compose(clips: [Clip], named: Int? = none) -> Timeline<Int, F64, Int> {
+  var scene = Timeline<Int, F64, Int>.new()
+  for index, clip in clips {
+    at = Place.time(clip.start * 1us)
+    name: Text? = if index == named { "it" } else { none }
     match clip.node {
-      :track(ramp) => scene.add(track(ramp), at: :time(start), timing: timing)
-      :cue(cue) => scene.cue(cue, at: :time(start))
-      :wait(length) => scene.wait(length * 1us, at: :time(start))
-      :group(inner) => scene.nest(build(inner), at: :time(start), timing: timing)
+      :track(ramp) => scene.add(track(ramp), at, 0s, name, timing_of(clip))
+      :cue(cue) => scene.cue(cue, at, 0s, name)
+      :wait(length) => scene.wait(length * 1us, at, 0s, name)
+      :group(inner) => scene.nest(build(inner), at, 0s, name, timing_of(clip))
     }
   }
 
-  scene.build()
+  scene
+}
+
+pub fn timing_of(clip: Clip) -> Timing {
+  Timing {
+    passes: :times(clip.passes),
+    course: course(clip.starts_backward, clip.alternates),
+    pass_length: clip.pass_length.map(length => length * 1us),
+  }
 }
 
 pub table course(starts_backward: Bool, alternates: Bool) -> Course {
