@@ -155,6 +155,10 @@ pub fn Animation.with_timing<Property: Key + Owned + Copy, Value: Owned, Cue: Ow
   timed
 }
 
+internal spec fn Animation.has_entry(self, name: Str) -> Bool {
+  any entry in @entries { entry.name == name }
+}
+
 internal fn Animation.following(self, name: Str) -> Version<Cue> fails EditError {
   followed = @entries.find_where(entry => entry.name == name) else fail :no_entry(name)
   Version { entries: @entries, followed }

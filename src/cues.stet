@@ -115,6 +115,8 @@ pub data Spot { pass: Int, time: Ticks }
 // Returns the time of the first cue in a window that's met going in `direction`. Unlike `within`,
 // it doesn't visit the rest, so the window may hold any number of passes.
 pub fn Schedule.first_met(self, window: Window, direction: Direction) -> Int? {
+  claim if result is some(time) { window.has(time) }
+
   match self {
     :cue(_) => if window.has(0) { 0 } else { none }
     :clips(clips) => {
@@ -130,6 +132,12 @@ pub fn Schedule.first_met(self, window: Window, direction: Direction) -> Int? {
 
 // The same for one clip, of which only the first `pass_count` passes are looked at.
 pub fn Clip.first_met(self, outer: Window, direction: Direction, pass_count: Int) -> Spot? {
+  claim if result is some(spot) {
+    0 <= spot.pass < min(pass_count, @map.passes)
+      and spot.time <= @map.content
+      and outer.has(@start + @map.due(spot.pass, spot.time))
+  }
+
   window = Window { from: outer.from - @start, to: outer.to - @start }
   touched = @map.passes_in(window)
   count = min(touched.to, pass_count) - touched.from

@@ -50,6 +50,16 @@ pub fn follow<Cue: Owned>(
   after: Version<Cue>,
   end: Ticks,
 ) -> Playhead {
+  claim result.position <= end and result.direction == playhead.direction
+  claim if identical(before, after) and playhead.position <= end { result == playhead }
+
+  // Away from the entry, the playhead keeps its distance, and its place among the cues under it.
+  spec lead = after.entry().start - before.entry().start
+  claim if playhead.position < before.entry().start { result.has_shifted(playhead, lead, end) }
+  claim if playhead.position > before.entry().end() and after.entry().end() < endless {
+    result.has_shifted(playhead, after.entry().end() - before.entry().end(), end)
+  }
+
   was = before.entry()
   now = after.entry()
   region = was.region(playhead)

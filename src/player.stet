@@ -143,6 +143,22 @@ pub fn Player.switch_following(
   take animation: Animation<Property, Value, Cue>,
   name: Str,
 ) fails EditError {
+  spec is_in_both = (old @animation).has_entry(name) and (old animation).has_entry(name)
+  claim if is_in_both {
+    succeeds and @keeps_settings(old self) and identical(@animation, old animation)
+  } else {
+    fails :no_entry(refused) and refused == name and identical(self, old self)
+  }
+
+  // With nothing changed, nothing changes.
+  claim if identical(old @animation, old animation) { identical(self, old self) }
+
+  claim if @playhead.position == old @playhead.position {
+    @playhead.exact() == (old @playhead).exact()
+  } else {
+    @playhead.exact() == @playhead.position * 1_000_000
+  }
+
   before = @animation.following(name)
   @playhead = following.follow(@playhead, before, animation.following(name), animation.end)
   @animation = Frozen.of(animation)

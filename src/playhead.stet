@@ -53,6 +53,15 @@ pub spec fn Playhead.is_on(self, time: Int) -> Bool {
     and not @has_passed(time, :backward)
 }
 
+// Says whether the playhead is `shift` later than it was, or at the nearest end, and has every
+// instant that moved as far on the same side of it.
+pub spec fn Playhead.has_shifted(self, before: Playhead, shift: Int, end: Ticks) -> Bool {
+  @position == max(0, min(before.position + shift, end)) and every time in 0..=end {
+    @has_passed(time, :forward) == before.has_passed(time - shift, :forward)
+      and @has_passed(time, :backward) == before.has_passed(time - shift, :backward)
+  }
+}
+
 pub fn Playhead.face(edit self, direction: Direction) {
   if direction != @direction { @carry = 0 }
   @direction = direction
@@ -73,12 +82,37 @@ pub fn Playhead.limit(edit self, end: Ticks) {
 // `was` and in the one that's there `now`.
 pub data Companion { was: Int, now: Int }
 
+// Says whether a companion is on the same side of both playheads, whichever way one looks.
+pub spec fn Companion.is_kept(self, before: Playhead, after: Playhead) -> Bool {
+  before.has_passed(@was, :forward) == after.has_passed(@now, :forward)
+    and before.has_passed(@was, :backward) == after.has_passed(@now, :backward)
+}
+
 // Goes to another time, and keeps its place among the cues at its very position.
 pub fn Playhead.shift(edit self, target: Int, end: Ticks) { @put(target, @side, end) }
 
 // Moves as little as it takes for each companion to be behind it or ahead of it, as it was
 // `before`.
 pub fn Playhead.nudge(edit self, before: Playhead, companions: [Companion], end: Ticks) {
+  require @position <= end
+
+  spec way = old @direction
+  claim @position <= end and @direction == old @direction and @carry == old @carry
+
+  // No cue is lost, and one is repeated only to wait for another that's no further on.
+  claim every each in companions {
+    if 0 <= each.now <= end and @has_passed(each.now, way) != before.has_passed(each.was, way) {
+      before.has_passed(each.was, way) and any other in companions {
+        not before.has_passed(other.was, way)
+          and if way is :forward { other.now <= each.now } else { other.now >= each.now }
+      }
+    }
+  }
+
+  claim if (every each in companions { each.is_kept(before, old self) }) { self == old self }
+  claim @position == old @position
+    or any each in companions { @position == max(0, min(each.now, end)) }
+
   // They can't always all be kept, and the last to be seen to wins.
   @nudge_for(@direction.opposite(), before, companions, end)
   @nudge_for(@direction, before, companions, end)

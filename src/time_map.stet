@@ -124,6 +124,19 @@ pub fn TimeMap.pass_at(self, time: Int) -> Int {
 pub fn TimeMap.same_place(self, time: Ticks, other: TimeMap) -> Int {
   require @pass_length > 0 and time <= @length()
 
+  claim if self == other { result == time }
+
+  // It's as far through its pass as it was, rounded down to a tick.
+  spec was_in = time / @pass_length
+  claim if time < @length() and max(@content, other.content) < endless {
+    if was_in < other.passes {
+      result
+        == was_in * other.pass_length + (time % @pass_length) * other.pass_length / @pass_length
+    } else {
+      result == other.length()
+    }
+  }
+
   // A pass that never ends has no shares.
   if @content == endless or other.content == endless { return min(time, other.length()) }
 
