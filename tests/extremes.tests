@@ -1,5 +1,7 @@
-import timeline { BuildError, Course, Passes, Place, Player, Reason, Timing, Track, lerp }
-import ./helpers { Scene }
+import timeline {
+  BuildError, Course, Direction, Passes, Place, Player, Reason, Timing, Track, lerp,
+}
+import ./helpers { Built, Scene }
 
 const longest = 1 << 60
 const times: List<Int> = [0, 1, 7, 1_000_003, longest / 3, longest / 2, longest - 1, longest]
@@ -10,6 +12,14 @@ type Count = Int where 0 <= it < 5
 type Level { start: Time, length: Time, count: Count, course: Course, pass_length: Time? }
 
 fn time(choice: Time) -> Duration { times[choice] * 1us }
+
+fn timing_of(level: Level) -> Timing {
+  Timing {
+    passes: counts[level.count],
+    course: level.course,
+    pass_length: level.pass_length.map(time),
+  }
+}
 
 // Returns all that's wrong with a level. `content` is none if what it nests never ends.
 fn faults(level: Level, timing: Timing, content: Duration?) -> List<Reason> {
@@ -34,12 +44,7 @@ test "times at the edge of a Duration's range are played, or refused for a true 
 ) {
   var animation = Scene.new().build()
   for level in levels.first_items(6) {
-    timing = Timing {
-      passes: counts[level.count],
-      course: level.course,
-      pass_length: level.pass_length.map(time),
-    }
-
+    timing = timing_of(level)
     var scene = Scene.new()
     scene.nest(animation, at: :time(time(level.start)), name: "inner", timing: timing)
     scene.add(Track.new("x", 0.0).to(1.0, time(level.length)), at: :time(0s))
@@ -60,6 +65,42 @@ test "times at the edge of a Duration's range are played, or refused for a true 
       player.reverse()
     }
   }
+}
+
+// Returns none if the level can't be built.
+fn with_cues(level: Level) -> Built? {
+  var inner = Scene.new()
+  inner.cue("first")
+  inner.cue("last", at: :time(time(level.length)))
+  var scene = Scene.new()
+  scene.nest(
+    inner.build() catch _ { return none },
+    :time(time(level.start)),
+    name: "inner",
+    timing: timing_of(level),
+  )
+  scene.cue("start", at: :with_previous)
+  if counts[level.count] is :times(_) { scene.cue("end") }
+  scene.build() catch _ { none }
+}
+
+test "an entry can be followed at such times, and following it again changes nothing" (
+  before: Level,
+  after: Level,
+  position: Time,
+  direction: Direction,
+) {
+  var player = Player.new(with_cues(before) else return)
+  animation = with_cues(after) else return
+  player.seek(time(position))
+  player.set_direction(direction)
+  player.switch_following(animation, "inner")
+  expect player.position() <= (animation.length() else longest * 1us)
+
+  var again = copy player
+  again.switch_following(animation, "inner")
+  expect again.position() == player.position()
+  expect again.advance(2us, lerp).cues == player.advance(2us, lerp).cues
 }
 
 test "an entry that's placed too late is told so, and isn't blamed on an endless clip" {

@@ -1,12 +1,12 @@
 // The cues that go with a followed entry stay behind the playhead or ahead of it.
 
-import timeline { Direction, Player, Timing, lerp }
+import timeline { Direction, Length, Player, Timing, lerp }
 import ./helpers { Playing, Scene, bouncing, heard, played, ramp }
 
-// "verse" lasts 3s, and has a cue at each of these times, which is also the cue's name.
-fn verse(times: [Duration], timing: Timing = Timing {}) -> Scene {
+// "verse" has a cue at each of these times, which is also the cue's name.
+fn verse(times: [Duration], timing: Timing = Timing {}, length: Length = 3s) -> Scene {
   var inner = Scene.new()
-  inner.wait(3s)
+  inner.wait(length)
   for time in times { inner.cue("{time}", at: :time(time)) }
   var scene = Scene.new()
   scene.nest(inner.build(), name: "verse", timing: timing)
@@ -35,9 +35,13 @@ test "rounding doesn't lose a cue that was about to be reported" {
   expect heard(edit player, 9s) == "1s>{333_334us}"
 }
 
-test "the playhead isn't nudged for a cue that's gone, or that runs another way" {
+test "the playhead isn't nudged for a cue whose content or course has changed" {
   var player = played(verse([1s]), 1s)
-  changed = each(verse([2s], squeezed), verse([1s], Timing { ..squeezed, course: :alternate }))
+  changed = each(
+    verse([2s], squeezed),
+    verse([1s], squeezed, 2s),
+    verse([1s], Timing { ..squeezed, course: :alternate }),
+  )
   player.switch_following(changed.build(), "verse")
   expect player.position() == 333_333us
 }
@@ -119,11 +123,22 @@ test "a reported cue at an entry's start isn't repeated when the entry is squeez
   expect player.is_finished() and heard(edit player, 1s) == ""
 }
 
+test "nor is one that ends the clip before, which was retimed in the same change" {
+  var scene = bouncing(1s)
+  scene.add(ramp(0, 2), name: "rise")
+  var player = played(scene, 4s)
+  scene.retime("bounce", Timing { passes: :times(2) })
+  scene.retime("rise", Timing { pass_length: 0s })
+  player.switch_following(scene.build(), "rise")
+  expect player.position() == 2s and heard(edit player, 1s) == ""
+}
+
 test "a cue that leads up to an entry isn't repeated when that's moved later and made endless" {
   var scene = bouncing(0.5s)
   scene.move("bounce", :time(1s))
   scene.add(ramp(0, 1), at: :time(1s), name: "rise")
   scene.cue("ready", at: :start_of("rise"), offset: -0.75s)
+  scene.cue("fixed", at: :time(0.25s + each(1us, 0.5s)))
   var player = played(scene, 3s)
   scene.move("rise", :time(9s))
   scene.retime("rise", Timing { passes: :forever })
