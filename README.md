@@ -67,7 +67,8 @@ Each entry takes `at:`, `offset:` and `name:`. A name may be used before it's ad
 | `scrub(position, interpolate)` | Drags the playhead, and returns the same. |
 | `seek(position)` | Jumps, without reporting the cues on the way. |
 | `play()`, `pause()`, `reverse()`, `set_direction(d)`, `set_speed(1.5)` | Changes how it plays from here on. |
-| `switch_to(animation)` | Carries on from the same position in a timeline that you changed and built again. |
+| `switch_to(animation)` | Carries on from the same position in a timeline that you changed and built again. Use it to keep time with a soundtrack. |
+| `switch_following(animation, name)` | Carries on from the same place in the story, by following the entry with that name. |
 | `position()`, `direction()`, `is_finished()`, `values(interpolate)` | Says where it is. |
 
 A speed is an exact decimal. To make one from a float, use `Multiple.from_float(x, :half_even)`.
@@ -78,25 +79,54 @@ A frame's cost grows with the number of tracks and cues, and with the crossings 
 
 Each `with_timing` adds a level of nesting, and a few hundred thousand levels overflow a native stack. So to follow a slider, apply it to the original animation, and not to the last result. `move` and `retime` search the entries for their name, so moving every one of 20,000 took about a second.
 
+## Following an entry
+To retime a clip while it plays and keep the viewer's place, follow the entry that you changed:
+```stet
+scene.retime("fade", Timing { pass_length: 4s })
+player.switch_following(scene.build(), "fade")
+```
+
+| If the playhead was | It goes |
+|-|-|
+| Before the entry's start | As far before its new start. |
+| From its start until its end | To the same share of the same pass, or to the entry's new end if that pass is gone. In a nested timeline that never ends, it keeps its distance from the start. |
+| From its end on | As far after its new end. If the entry is now endless, it keeps its time. |
+
+An entry that took no time is ahead of the playhead or behind it just as a cue there would be, and a position past either end of the animation means that end. The switch reports no cues, and keeps the speed, the pause and the direction. The name has to be one of the timeline's own entries in both animations, so not one inside a nested timeline, and an animation from `with_timing` has none. Otherwise the call fails with `EditError.no_entry(name)`, and the player is left as it was.
+
+**The cues that go with the entry are still reported once for each pass, in order.** They're those that keep their distance before its start or after its end, and, if its content and course are unchanged, its own, in the passes that both timings have. The playhead is nudged as little as it takes for each to stay behind it or ahead of it. That's usually just rounding, but it can be further, as when a loop that's over is slowed and made endless.
+
+The limits are these:
+- **Other cues can be skipped or repeated,** as with `switch_to`. That includes one at a fixed time, one in a pass that was added or removed, and the entry's own if its content or course changed.
+- If the change puts a reported cue and an unreported one on the same microsecond, both come.
+- Cues right under a playhead that has just jumped are due either way. If the change spreads them out, they all stay due only in the direction that it's playing.
+- Cues are never compared, but are recognized by their entries and times. If one change also adds, removes or retimes other entries, an unrelated cue can be taken for one that goes with the entry, which can nudge the playhead or repeat a cue on that microsecond. If you write the timeline afresh, keep its unnamed entries in the same order, and their content the same. Otherwise a cue at the followed entry's edge can be lost or repeated when another lands on the same microsecond.
+
+Following takes time in proportion to the number of entries: about 2 ms with 10,000 tracks and as many cues. It doesn't grow with the number of passes, except that when an entry that's over is both moved later and made endless, it may look at each of the other cues that it moved past.
+
 ## What's proved
 Of an animation that has been built:
 - **A frame shows its position.** The values from `advance` and `scrub` are those of `values_at` for where the playhead ends up, however it got there.
 - **A frame reports just the cues that it newly passed,** once for each pass and in order, with the right time and direction, through any nesting, repeats, reversal and stretch. So does a scrub, and `cues_between` does the same for its two positions. Cutting a frame in two gives the same cues, and leaves the player in the same state. If a frame moves the playhead, scrubbing there instead gives the same cues.
 - **The later start wins.** While any of a property's tracks is running, `values_at` and `value_at` give the value of the one that started last, at that track's own time. A track that loops started with its first pass. Nested timelines settle their own overlaps first, in their own time, so inside a reversed one the winner is the track that starts last going forward.
 - **Playback doesn't drift.** Unless it's paused, a frame moves the playhead by exactly its time times the speed, until an end stops it. Turning around drops less than a microsecond. A seek, or a scrub to another position, puts it exactly there, or at the nearest end. `switch_to` keeps the speed, the pause and the direction, and leaves the playhead alone unless it's past the new end.
+- **Following an entry that hasn't changed, in the same animation, changes nothing.** `switch_following` keeps the speed, the pause and the direction, and drops the carried part of a microsecond just when the playhead moves. It's refused just when the name isn't among either animation's entries, and then changes nothing.
 - **Each control changes just its own setting.** `play`, `pause`, `set_speed`, `set_direction` and `reverse` leave the position alone, and don't change which cues have been passed.
 
 Of the parts that it's built from:
 - **A clip has the timing that was asked for,** and only timing that has no meaning or is too long is refused. While it plays, its content reaches a moment just when a cue there is due. A loop is at the same moment of its content any even number of passes later. A single backward pass that takes some time mirrors the forward one. A track that fills its clip starts and ends with it.
 - **If placements are resolved, each entry starts just where its `at:` and `offset:` say.**
+- **A placement is refused only for a reason that's true** of the entry that's named: it really is in a circle, its name really is unknown or taken, and so on, however large the timeline. `build` refuses nothing but those placements and timings.
+- **A playhead that's before a followed entry, or past the end of one that still ends, keeps its distance from it,** and every moment that moves as far stays on its side. A share of a pass is worked out exactly, and rounded down. Of the cues that a nudge is given, it loses none in the direction of play, and repeats one only to wait for another. Finding those cues is only tested.
 
 The generic code is proved for `Int` and for the demo's types, and for the interpolation functions that this project passes. The claims cover calls that return. `stet prove` lists a few invariants and steps as not proved "since this program doesn't build their code". That line comes with proved.stet's calls of the player. They're still checked, and a false one fails the proof.
 
 ## What's only tested
-- **Building.** No proof follows `Timeline`'s methods, `build` or `with_timing` from your calls to the clips and placements above, or says that a placement is only refused for a good reason. Random timelines, with moves and retimings, are compared with a plain model of placement, and each refusal has to name an entry that's at fault. With times at the edge of a Duration's range, it has to give a true reason. Random nested animations are compared with a frame-by-frame model, as are endless loops a trillion passes in.
+- **Building.** No proof follows `Timeline`'s methods, `build` or `with_timing` from your calls to the clips, placements and entries above. Random timelines, with moves and retimings, are compared with a plain model of placement, and each refusal has to name an entry that's at fault. With times at the edge of a Duration's range, it has to give a true reason. Random nested animations are compared with a frame-by-frame model, as are endless loops a trillion passes in.
 - **The value that stays while no track is running,** and that a whole reversed animation mirrors the original. These are tested on the same random animations. Overlaps of tracks are also checked against the plain times at which their clips start and end.
 - **A track's value between keyframes.** The proofs stop at which track is read, and at what time. Random tracks are compared with a plain model, and the easings are also tested by examples.
-- **Long runs of calls.** Random playing, pausing, turning, scrubbing, seeking and switching, at whole and fractional speeds, are compared with a model of the player.
+- **Following an entry from its start to its end, or one that has become endless.** Random moves and retimings are compared with a plain model, which lists every cue that goes with the entry and finds the nearest place that keeps them on their sides, in both directions. Nested timelines that never end, and changes of content, are tested by examples.
+- **Long runs of calls.** Random playing, pausing, turning, scrubbing, seeking and `switch_to`, at whole and fractional speeds, are compared with a model of the player.
 - `labels`, the marks inside a reversed or stretched timeline, duplicate names and the wording of errors are tested by examples.
 
 A negative length or speed, or a count of passes or steps below 1, is a caller's mistake. It's checked at run time, and panics. Some indexes and sums are also checked at run time, and a test of times at the edge of a Duration's range looks for a panic there.
