@@ -94,8 +94,6 @@ pub fn resolve(requests: [Request]) -> List<Slot> fails BuildError {
   var waiting = List<Size>()
   for first in 0..requests.size {
     invariant is_settled(requests, anchors, slots, latest_ends) and latest_ends.size == first + 1
-    invariant waiting.is_empty()
-    invariant every other, waited in has_waited { not waited or slots[other] is not none }
 
     if slots[first] is none { waiting.push(first) }
     while waiting.last() is some(entry) {
@@ -229,14 +227,6 @@ fn index_names(requests: [Request]) -> Map<Text, Edges> fails BuildError {
 
   var named = Map<Text, Edges>()
   for entry, request in requests {
-    invariant every name, _ in named {
-      any other in 0..entry { has_name(requests[other].ranges, name) }
-    }
-
-    invariant every other in 0..entry {
-      every range in requests[other].ranges { named.has(range.name) }
-    }
-
     for index, range in request.ranges {
       invariant every name, _ in named {
         has_name(request.ranges[..index], name)

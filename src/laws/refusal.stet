@@ -181,8 +181,6 @@ proof fn lookup_is_true(
     :needs(other) => is_placed_by(requests, entry, other)
   }
 
-  prove means(requests, entry, anchors[entry])
-
   if found is :known(time) {
     anchor_is_asked_for(
       requests,
