@@ -2,6 +2,7 @@
 
 ## Open questions about the spec
 - **When an entry that's over becomes endless, does the playhead keep its time even if that repeats a cue?** The ticket says that it keeps its time, and also that the entry's cues stay behind it. Those clash if the loop was also slowed or moved later: at 4s, after three passes of 1s with a cue at 0.5s, endless passes of 2s put the third cue at 5s. Here rule 7 wins, so the playhead goes to 5s, just past that cue. With no such cue, it keeps its time.
+- **Which cue of the new animation is the same one as in the old?** A cue can be of any type, so cues aren't compared. If both timelines have the same names in the same order, their entries are paired off. Otherwise cues are matched by time alone. So rule 7 is exact when just the followed entry, and what's placed by it, has changed. README.md gives the limits for larger changes. The alternative is to require cues that have `==`.
 
 ## Rules that must always hold
 1. The picture at a playhead position is the same however I got there.

@@ -110,13 +110,13 @@ Of an animation that has been built:
 - **A frame reports just the cues that it newly passed,** once for each pass and in order, with the right time and direction, through any nesting, repeats, reversal and stretch. So does a scrub, and `cues_between` does the same for its two positions. Cutting a frame in two gives the same cues, and leaves the player in the same state. If a frame moves the playhead, scrubbing there instead gives the same cues.
 - **The later start wins.** While any of a property's tracks is running, `values_at` and `value_at` give the value of the one that started last, at that track's own time. A track that loops started with its first pass. Nested timelines settle their own overlaps first, in their own time, so inside a reversed one the winner is the track that starts last going forward.
 - **Playback doesn't drift.** Unless it's paused, a frame moves the playhead by exactly its time times the speed, until an end stops it. Turning around drops less than a microsecond. A seek, or a scrub to another position, puts it exactly there, or at the nearest end. `switch_to` keeps the speed, the pause and the direction, and leaves the playhead alone unless it's past the new end.
-- **Following an entry that hasn't changed, in the same animation, changes nothing.** `switch_following` keeps the speed, the pause and the direction, and drops the carried part of a microsecond just when the playhead moves. It's refused just when the name isn't among either animation's entries, and then changes nothing.
+- **Following an entry that hasn't changed, in the same animation, changes nothing.** `switch_following` keeps the speed, the pause and the direction, and drops the carried part of a microsecond just when the playhead moves. It's refused just when either animation has no entry with the name, and then changes nothing.
 - **Each control changes just its own setting.** `play`, `pause`, `set_speed`, `set_direction` and `reverse` leave the position alone, and don't change which cues have been passed.
 
 Of the parts that it's built from:
 - **A clip has the timing that was asked for,** and only timing that has no meaning or is too long is refused. While it plays, its content reaches a moment just when a cue there is due. A loop is at the same moment of its content any even number of passes later. A single backward pass that takes some time mirrors the forward one. A track that fills its clip starts and ends with it.
 - **If placements are resolved, each entry starts just where its `at:` and `offset:` say.**
-- **A placement is refused only for a reason that's true** of the entry that's named: it really is in a circle, its name really is unknown or taken, and so on, however large the timeline. `build` refuses nothing but those placements and timings.
+- **A placement is refused only for a reason that's true** of the entry that's named: it really is in a circle, its name really is unknown or taken, and so on, however large the timeline. `build` refuses only such placements, and clips that are too long or whose timing has no meaning.
 - **A playhead that's before a followed entry, or past the end of one that still ends, keeps its distance from it,** and every moment that moves as far stays on its side. A share of a pass is worked out exactly, and rounded down. Of the cues that a nudge is given, it loses none in the direction of play, and repeats one only to wait for another. Finding those cues is only tested.
 
 The generic code is proved for `Int` and for the demo's types, and for the interpolation functions that this project passes. The claims cover calls that return. `stet prove` lists a few invariants and steps as not proved "since this program doesn't build their code". That line comes with proved.stet's calls of the player. They're still checked, and a false one fails the proof.
