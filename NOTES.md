@@ -1,23 +1,29 @@
 # Notes
 
 ## Open questions about the spec
-- **When an entry that's over becomes endless, does the playhead keep its time even if that repeats a cue?** The ticket says that it keeps its time, and also that the entry's cues stay behind it. Those clash if the loop was also slowed or moved later: at 4s, after three passes of 1s with a cue at 0.5s, endless passes of 2s put the third cue at 5s. Here rule 7 wins, so the playhead goes to 5s, just past that cue. With no such cue, it keeps its time.
-- **Which cue of the new animation is the same one as in the old?** A cue can be of any type, so cues aren't compared. If both timelines have the same names in the same order, their entries are paired off. Otherwise cues are matched by time alone. So rule 7 is exact when just the followed entry, and what's placed by it, has changed. README.md gives the limits for larger changes. The alternative is to require cues that have `==`.
+- **Should a reversed timeline that has ended keep its own fixed value under an open first keyframe?** Say that it has a fixed track and an open one over it, and that both start at its 0. Once it has run backward past that instant, neither has started in its own time. The open one shows, and "a track that hasn't started is beneath nothing", so it follows what's outside the timeline, which can be a jump. A loop does the same in a rest before its first track. The alternative is to put the fixed track's first value beneath it.
 
 ## Rules that must always hold
 1. The picture at a playhead position is the same however I got there.
 2. Each cue that the playhead crosses is reported once for each pass, and in order, however the time was cut into frames.
 3. Where tracks for one property overlap, the one that starts later wins.
 4. Every clip starts where I placed it, or I'm told truly why it can't. A placement is refused only for a reason that's true.
-5. A clip that's reversed shows just what it would if I played it backward.
+5. A clip that's reversed shows just what it would if I played it backward, except in what it takes from outside itself.
 6. Parts never drift apart, however long they loop and at whatever speed.
 7. When I follow an entry, the cues that go with it are still reported once for each pass, in order. If the change puts a reported cue and an unreported one on the same microsecond, the unreported one still comes, even if the other repeats.
 8. Following an entry that hasn't changed, in the same animation, changes nothing.
+9. Once a track that it would beat has started in its own timeline, a track that's on an open keyframe with no function changes nothing that this timeline shows. So it takes over and hands back without a jump.
 
 ## Other rules
 - A later track wins only while it runs. Then the earlier one, if it's still running, takes the property back, so a track with one keyframe shows over it for just a microsecond.
 - A loop's pass isn't a new start. A track's start is the first time that it plays.
 - Reversing never changes who wins. Inside a reversed timeline, the later track is the one that starts later when it runs forward.
+- An open keyframe stands for what's beneath its track at the moment being shown, with its function applied. A hold after it goes on doing so, as does a track that has stopped on it. It changes no winner, placement, length or cue.
+- Beneath a track is the one that would win without it: running tracks first, then stopped ones, the last to stop on top. One that hasn't started is beneath nothing. A nested timeline's tracks stay together, in the order of its own time, at its winner's place. A pass doesn't build on the pass before.
+- With nothing beneath, the written first value of the property's first track stands in, without that keyframe's function. That's the track that starts first, or on a tie the one added first. If it's in a nested timeline, it's that timeline's first by its own time. A first track supplies this value at every position, even while rule 9 says that its keyframe changes nothing.
+- A nested timeline has started once one of its tracks has played. If its own time is then before all of its tracks, in a later pass or after running backward, it still shows the first keyframe of the first to come, over what's beneath the timeline, and that's beneath whatever beats it.
+- Before any track has started, a reversed timeline that shows is at its own end, so its tracks are stacked as they are there.
+- With open keyframes, a frame's cost may grow a little faster than the number of tracks, but not with its square. Without them, it pays nothing for them.
 - "Retimed" covers the player's speed, stretching a clip, and both ways to switch animations.
 - Times are whole microseconds, and speeds are whole millionths. Stretching rounds a content's time down.
 - Frames carry any part of a microsecond over to the next. That part is dropped when the playhead turns around, is put somewhere by a seek or a scrub, is moved by a switch, or is stopped by an end. A scrub to where it already is changes nothing.
@@ -34,6 +40,8 @@
 - A custom easing may overshoot, and the interpolation function then gets a progress below 0 or above 1.
 - Either way of switching animations keeps the speed, the pause and the direction, and crosses no cues. Unless it goes with a followed entry, a cue that the change moved behind the playhead isn't reported, and one that it moved ahead is reported when it's reached, even if it was before.
 - Following an entry rounds the playhead's share of a pass down, before any nudge. A nudge is as long as the cues need: if passes are added while the entry's last cue is still due under the playhead, it stays with that cue.
+- When a followed entry that's over becomes endless, not repeating its cues comes before keeping the time. The playhead goes just past the last cue that would repeat.
+- Following matches cues by entry and time, so they needn't be comparable. If both timelines have the same names in the same order, their entries are paired off. Otherwise cues are matched by time alone.
 - Cues under a playhead that has just jumped are due in either direction. If following an entry spreads them out, they all stay due in the direction that it's playing, and an entry that took no time is ahead in that direction.
 - If a followed timeline never ends in just one of the two animations, the playhead keeps its distance from the start, but goes no further than the entry's new end.
 - Nothing can be placed after an endless clip, and an endless timeline can't be repeated, reversed or stretched. Something that takes no time can't repeat forever.
