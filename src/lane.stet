@@ -86,11 +86,11 @@ pub fn Lane.value_at<Value: Owned + Copy>(
   interpolate: fn(Value, Value, F64) -> Value,
 ) -> Value {
   claim if @leader(time) is some(leader) {
-    identical(result, leader.curve.value_at(leader.time, interpolate))
+    identical(result, leader.curve.sample(leader.time).value(interpolate))
   }
 
   control = @control(time)
-  control.curve.value_at(control.time, interpolate)
+  control.curve.sample(control.time).value(interpolate)
 }
 
 // A lane settles its own contests in its own time, and sends only the winner up. That's why a clip

@@ -43,18 +43,26 @@ pub fn Track.hold<Property: Owned, Value: Owned + Copy>(
 
 pub fn Curve.length(self) -> Ticks { @keyframes[@keyframes.size - 1].time }
 
-// Where the answer is a keyframe's own value, `interpolate` isn't called, so it can't round it.
-pub fn Curve.value_at<Value: Owned + Copy>(
-  self,
-  time: Instant,
-  interpolate: fn(Value, Value, F64) -> Value,
-) -> Value {
-  if time < 0 { return @keyframes[0].value }
+// Where a track is at one moment. It's on `from` if `progress` is 0, and then `to` is the same.
+pub type Sample<Value: Owned> { from: read Value, to: read Value, progress: F64 }
+
+pub fn Curve.sample(self, time: Instant) -> Sample<Value> {
+  if time < 0 { return @keyframes[0].sample() }
   reached = @keyframes.partition_point(keyframe => keyframe.time <= time)
   from = @keyframes[reached - 1]
-  to = @keyframes.get(reached) else return from.value
-  if time == from.time { return from.value }
+  to = @keyframes.get(reached) else return from.sample()
+  if time == from.time { return from.sample() }
 
   progress = to.easing.progress(time - from.time, to.time - from.time)
-  if progress == 0.0 { from.value } else { interpolate(from.value, to.value, progress) }
+  if progress == 0.0 { from.sample() } else { Sample { from: from.value, to: to.value, progress } }
+}
+
+fn Keyframe.sample(self) -> Sample<Value> { Sample { from: @value, to: @value, progress: 0.0 } }
+
+// Where the answer is a keyframe's own value, `interpolate` isn't called, so it can't round it.
+pub fn Sample.value<Value: Owned + Copy>(
+  self,
+  interpolate: fn(Value, Value, F64) -> Value,
+) -> Value {
+  if @progress == 0.0 { @from } else { interpolate(@from, @to, @progress) }
 }

@@ -1,6 +1,6 @@
 fn samples(track: Track<Text, F64>, times: [Ticks]) -> List<F64> {
   times.map(
-    time => track.curve.value_at(time, (from, to, progress) => from + (to - from) * progress)
+    time => track.curve.sample(time).value((from, to, progress) => from + (to - from) * progress)
   )
 }
 
@@ -19,6 +19,6 @@ fn describe(from: Text, to: Text, progress: F64) -> Text { "{from} to {to} at {p
 
 test "a value of any type is shown untouched at a keyframe and during a hold" {
   track = Track<Text, Text>.new("caption", "a").hold(2us).to("b", 2us)
-  shown = [0, 1, 2, 3, 4].map(time => track.curve.value_at(time, describe))
+  shown = [0, 1, 2, 3, 4].map(time => track.curve.sample(time).value(describe))
   expect shown == ["a", "a", "a", "a to b at 0.5", "b"]
 }
