@@ -17,6 +17,7 @@ import ./src/track
 
 // What changes, and how.
 pub type Track<Property: Owned, Value: Owned> = track.Track<Property, Value>
+pub type Adjust<Value: Owned> = track.Adjust<Value>
 pub type Easing = easing.Easing
 pub type StepCount = easing.StepCount
 pub type Length = ticks.Length

@@ -48,8 +48,7 @@ pub fn Animation.values_at<Property: Key + Owned + Copy, Value: Owned + Copy, Cu
   spec within_ends = max(0, min(position.micros(), @end))
   claim every property, lane in @lanes {
     if lane.leader(within_ends) is some(leader) {
-      result.get(property) is some(value)
-        and identical(value, leader.curve.sample(leader.time).value(interpolate))
+      result.get(property) is some(value) and leader.gives(value, interpolate)
     }
   }
 
@@ -71,7 +70,7 @@ pub fn Animation.value_at<Property: Key + Owned, Value: Owned + Copy, Cue: Owned
   // As in `values_at`, the running track that started last gives the value.
   spec within_ends = max(0, min(position.micros(), @end))
   claim if @lanes.get(property) is some(lane) and lane.leader(within_ends) is some(leader) {
-    result is some(value) and identical(value, leader.curve.sample(leader.time).value(interpolate))
+    result is some(value) and leader.gives(value, interpolate)
   }
 
   (try @lanes.get(property)).value_at(@nearest_time(position), interpolate)

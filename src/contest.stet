@@ -11,6 +11,8 @@ pub data Lull { since: Ticks?, until: Ticks? }
 // A track is running if it has no lull.
 pub data Standing { span: Span, lull: Lull? }
 
+pub fn Standing.has_started(self) -> Bool { @lull is none or @lull?.since is not none }
+
 // Returns the position of the rival that has control. They're in the order that they were added.
 pub fn winner(rivals: [Standing]) -> Size {
   require rivals.size >= 1
@@ -44,8 +46,20 @@ pub fn winner(rivals: [Standing]) -> Size {
   best
 }
 
+// Returns the standing that rivals have together, which is the one that their winner earns.
+pub fn joint_standing(rivals: [Standing], winner: Size) -> Standing {
+  var standing = rivals[winner]
+
+  // The winner stopped last, but another track may be the next to run.
+  if edit standing.lull is some(lull) {
+    lull.until = rivals.filter_map(rival => (try rival.lull).until).min()
+  }
+
+  standing
+}
+
 // A track that's running outranks one that has stopped, which outranks one that has yet to start.
-fn rank(standing: Standing) -> (Int, Int, Int) {
+pub fn rank(standing: Standing) -> (Int, Int, Int) {
   lull = standing.lull else return (2, 0, standing.span.start)
   if lull.since is some(since) { return (1, since, standing.span.start) }
   (0, -standing.span.start, 0)

@@ -3,6 +3,7 @@
 part laws/lane
 
 import ./contest { Lull, Span, Standing }
+import ./stack { Stack }
 import ./ticks { Instant, Ticks, endless }
 import ./time_map { TimeMap }
 import ./track { Curve }
@@ -23,6 +24,17 @@ pub spec data Runner<Value: Owned> {
   time: Instant,
   start: Int,
   end: Int,
+}
+
+// Says that a value is the track's own, with its open keyframes standing for one value beneath it.
+pub spec fn Runner.gives<Value: Owned + Copy>(
+  self,
+  value: Value,
+  interpolate: fn(Value, Value, F64) -> Value,
+) -> Bool {
+  any beneath: Value {
+    identical(value, @curve.sample(@time).value_over(beneath, interpolate))
+  }
 }
 
 // The running track that has the property, or none if no track is running.
@@ -85,12 +97,39 @@ pub fn Lane.value_at<Value: Owned + Copy>(
   time: Ticks,
   interpolate: fn(Value, Value, F64) -> Value,
 ) -> Value {
-  claim if @leader(time) is some(leader) {
-    identical(result, leader.curve.sample(leader.time).value(interpolate))
-  }
+  claim if @leader(time) is some(leader) { leader.gives(result, interpolate) }
 
+  // The losers are only put in order when the winner needs them.
   control = @control(time)
-  control.curve.sample(control.time).value(interpolate)
+  control.curve.sample(control.time).fixed_value(interpolate)
+    else @stack(time).value_over(@first_value(), interpolate)
+}
+
+// Returns the written first value of the track that starts first, or on a tie was added first.
+fn Lane.first_value(self) -> read Value {
+  match @source {
+    :curve(curve) => curve.first_value()
+    :rivals(clips) => {
+      first =
+        clips.min_by(clip => clip.span_of(clip.lane.extent).start) else panic("a lane has a clip")
+      first.lane.first_value()
+    }
+  }
+}
+
+// Like `control`, but it keeps the tracks that are beneath the winner. Each is visited just once,
+// however deeply it's nested.
+fn Lane.stack(self, time: Instant) -> Stack<Value> {
+  match @source {
+    :curve(curve) => Stack.of_track(curve.sample(time), Standing { span: @extent, lull: none })
+    :rivals(clips) => Stack.of_rivals(clips.map(clip => clip.stack(time)))
+  }
+}
+
+fn Clip.stack(self, time: Instant) -> Stack<Value> {
+  var stack = @lane.stack(@map.content_time(time - @start))
+  stack.standing = @standing(time, stack.standing)
+  stack
 }
 
 // A lane settles its own contests in its own time, and sends only the winner up. That's why a clip
@@ -111,12 +150,7 @@ fn Lane.control(self, time: Instant) -> Control<Value> {
       winner = contest.winner(standings)
       proof latest_is(runners, winner)
       var control = controls.swap_remove(winner)
-
-      // The winner stopped last, but another track may be the next to run.
-      if edit control.standing.lull is some(lull) {
-        lull.until = standings.filter_map(standing => (try standing.lull).until).min()
-      }
-
+      control.standing = contest.joint_standing(standings, winner)
       control
     }
   }
@@ -127,9 +161,13 @@ fn Clip.control(self, time: Instant) -> Control<Value> {
   claim identical(result.runner(), @running(time, @lane.leader(@map.shown(time - @start))))
 
   var control = @lane.control(@map.content_time(time - @start))
-  Standing { span, lull } = control.standing
-  control.standing = Standing { span: @span_of(span), lull: @lull_at(time, lull) }
+  control.standing = @standing(time, control.standing)
   control
+}
+
+// `inner` is the content's own standing, at the time of it that's shown.
+fn Clip.standing(self, time: Instant, inner: Standing) -> Standing {
+  Standing { span: @span_of(inner.span), lull: @lull_at(time, inner.lull) }
 }
 
 // `inner` is the content's own lull, at the time of it that's shown.
