@@ -47,7 +47,7 @@ pub fn winner(rivals: [Standing]) -> Size {
 }
 
 // Returns the standing that rivals have together, which is the one that their winner earns.
-pub fn joint_standing(rivals: [Standing], winner: Size) -> Standing {
+pub inline fn joint_standing(rivals: [Standing], winner: Size) -> Standing {
   var standing = rivals[winner]
 
   // The winner stopped last, but another track may be the next to run.

@@ -166,7 +166,7 @@ fn Clip.control(self, time: Instant) -> Control<Value> {
 }
 
 // `inner` is the content's own standing, at the time of it that's shown.
-fn Clip.standing(self, time: Instant, inner: Standing) -> Standing {
+inline fn Clip.standing(self, time: Instant, inner: Standing) -> Standing {
   Standing { span: @span_of(inner.span), lull: @lull_at(time, inner.lull) }
 }
 

@@ -305,5 +305,6 @@ fn TimeMap.stretch(self, content_time: Ticks) -> Ticks {
   require content_time <= @content
 
   if @content == 0 { return 0 }
+  if @pass_length == @content { return content_time }  // Most clips can skip the slow division.
   @pass_length.mul_div(content_time, @content, :ceiling) else never
 }

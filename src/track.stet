@@ -93,7 +93,7 @@ pub fn Curve.first_value(self) -> read Value {
 // Where a track is at one moment. It's on `from` if `progress` is 0, and then `to` is the same.
 pub type Sample<Value: Owned> { from: read Target<Value>, to: read Target<Value>, progress: F64 }
 
-pub fn Curve.sample(self, time: Instant) -> Sample<Value> {
+pub inline fn Curve.sample(self, time: Instant) -> Sample<Value> {
   if time < 0 { return @keyframes[0].sample() }
   reached = @keyframes.partition_point(keyframe => keyframe.time <= time)
   from = @keyframes[reached - 1]
