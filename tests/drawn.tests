@@ -1,8 +1,8 @@
 // Draws small random animations, and builds them with the package.
 
 import random
-import timeline { Animation, Course, Crossing, Place, Timeline, Timing, Track }
-import ./film { Clip, Event, Node, Ramp }
+import timeline { Animation, Course, Crossing, Length, Place, Timeline, Timing, Track }
+import ./film { Clip, Event, Node, Ramp, Style, mix }
 
 pub type Drawn = Animation<Int, F64, Int>
 
@@ -36,10 +36,54 @@ fn draw_ramp(edit rng: random.Rng) -> Ramp {
   Ramp { property: rng.below(properties), first, from, length: rng.below(5) }
 }
 
+// If `is_open`, it opens most of the keyframes, and moves most tracks to one property to stack
+// them.
+pub fn opened(clips: [Clip], is_open: Bool, edit rng: random.Rng) -> List<Clip> {
+  if not is_open { return clips }
+  clips.map(clip => match clip.node {
+    :group(inner) => Clip { ..clip, node: :group(opened(inner, true, edit rng)) }
+    :track(ramp) => {
+      var styles = [draw_style(edit rng), draw_style(edit rng), draw_style(edit rng)]
+      if ramp.first == ramp.from { styles[1] = styles[0] }
+      property = if rng.below(2) == 0 { 0 } else { ramp.property }
+      Clip { ..clip, node: :track(Ramp { ..ramp, property, styles }) }
+    }
+
+    :cue(_) | :wait(_) => clip
+  })
+}
+
+fn draw_style(edit rng: random.Rng) -> Style {
+  match rng.below(5) {
+    0 => :fixed
+    1 => :open
+    else => :mixed
+  }
+}
+
 fn track(ramp: Ramp) -> Track<Int, F64> {
-  var opened = Track<Int, F64>.new(ramp.property, F64(ramp.first))
-  if ramp.first != ramp.from { opened = opened.to(F64(ramp.from), 0s) }
-  opened.to(F64(ramp.from + ramp.length), ramp.length * 1us)
+  Ramp { property, first, from, length, styles } = ramp
+  var begun: Track<Int, F64> = match styles[0] {
+    :fixed => Track.new(property, F64(first))
+    :open => Track.open(property, F64(first))
+    :mixed => Track.open(property, F64(first), mix(_, first))
+  }
+
+  if first != from { begun = extended(begun, styles[1], from, 0s) }
+  extended(begun, styles[2], from + length, length * 1us)
+}
+
+fn extended(
+  take begun: Track<Int, F64>,
+  style: Style,
+  number: Int,
+  length: Length,
+) -> Track<Int, F64> {
+  match style {
+    :fixed => begun.to(F64(number), length)
+    :open => begun.to_open(length)
+    :mixed => begun.to_open(length, adjust: mix(_, number))
+  }
 }
 
 pub fn build(clips: [Clip]) -> Drawn { compose(clips).build() }

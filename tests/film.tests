@@ -12,22 +12,57 @@ pub data Clip {
 
 fn Clip.is_backward(self, pass: Int) -> Bool { @starts_backward != (@alternates and pass % 2 == 1) }
 
-// A track's value starts at `first`, jumps at once to `from`, and rises by 1 each microsecond.
-pub data Ramp { property: Int, first: Int, from: Int, length: Int }
+// An open keyframe ignores its number, and a mixed one is open with `mix` as its function.
+pub type Style = fixed | open | mixed
+
+// The order in which two of these are applied shows in the result.
+pub fn mix(beneath: F64, number: Int) -> F64 { (3.0 * beneath + F64(number)) % 100_003.0 }
+
+fn Style.over(self, beneath: F64, number: Int) -> F64 {
+  match self {
+    :fixed => F64(number)
+    :open => beneath
+    :mixed => mix(beneath, number)
+  }
+}
+
+// A track's value starts at `first`, jumps at once to `from`, and rises by 1 each microsecond,
+// unless those three keyframes have other styles.
+pub data Ramp {
+  property: Int,
+  first: Int,
+  from: Int,
+  length: Int,
+  styles: [Style; 3] = [:fixed; 3],
+}
+
 pub type Node = track(Ramp) | cue(Int) | wait(Int) | group(List<Clip>)
 
+// A track at one of its own times, which is -1 before it starts.
+pub data Pose { ramp: Ramp, time: Int }
+
+fn Pose.over(self, beneath: F64) -> F64 {
+  Ramp { first, from, length, styles, .. } = @ramp
+  if @time < 0 { return styles[0].over(beneath, first) }
+  start = styles[1].over(beneath, from)
+  end = styles[2].over(beneath, from + length)
+  if @time == length { end } else { (start + (end - start) * (F64(@time) / F64(length))).round() }
+}
+
 pub data Frame {
-  value: Int,
+  poses: List<Pose>,  // The track that's shown, and then each one beneath it.
   is_running: Bool,
   own_edges: List<Int>,  // Each time that the track that's shown starts or stops.
   behind: List<Int>,     // The same for all of the tracks, up to this frame.
   ahead: List<Int>,
 }
 
+pub fn Frame.has_started(self) -> Bool { @is_running or not @behind.is_empty() }
+
 pub data Event { cue: Int, time: Int, is_backward: Bool }
 
-// What a film shows before it starts and after it ends.
-pub data Stills { opening: Frame, closing: Frame }
+// What a film shows before it starts and after it ends, and its first track's written first value.
+pub data Stills { opening: Frame, closing: Frame, first_value: Int }
 
 // It has no frames or stills if it has no track for the property.
 pub data Film {
@@ -38,6 +73,12 @@ pub data Film {
   events: List<Event>,
 }
 
+pub fn Film.value_at(self, time: Int) -> F64? {
+  var value = F64((try @stills).first_value)
+  for pose in (try @frames.get(time)).poses.reversed() { value = pose.over(value) }
+  value
+}
+
 pub fn shoot(node: Node, property: Int) -> Film {
   match node {
     :wait(length) => blank(length)
@@ -46,7 +87,7 @@ pub fn shoot(node: Node, property: Int) -> Film {
     :track(ramp) => {
       edges: List<Int> = [0, ramp.length]
       frames = List.filled_by(ramp.length + 1, time => Frame {
-        value: ramp.from + time,
+        poses: [Pose { ramp, time }],
         is_running: true,
         own_edges: edges,
         behind: [],
@@ -54,8 +95,9 @@ pub fn shoot(node: Node, property: Int) -> Film {
       })
 
       stills = Stills {
-        opening: Frame { ..frames[0], value: ramp.first },
+        opening: Frame { ..frames[0], poses: [Pose { ramp, time: -1 }] },
         closing: frames[ramp.length],
+        first_value: ramp.first,
       }
 
       Film { length: ramp.length, frames, stills, edges, events: [] }
@@ -74,12 +116,19 @@ fn overlaid(clips: [Clip], property: Int) -> Film {
 
   // There's one more frame at each end, for the stills.
   var film = blank(length), rivals = List.filled(length + 3, List<Frame>())
+  var first_start = length + 1, first_value = 0
   for n, clip in clips {
     strip = moved(strips[n], time => time + clip.start)
     film.edges += strip.edges
     film.events += strip.events
     content = contents[n]
-    Stills { opening, closing } = content.stills else continue
+    Stills { opening, closing, first_value: own_first } = content.stills else continue
+    start = strip.edges.min() else panic("a track has edges")
+    if start < first_start {
+      first_start = start
+      first_value = own_first
+    }
+
     before = resting(if clip.is_backward(0) { closing } else { opening }, content, clip)
     after =
       resting(if clip.is_backward(clip.passes - 1) { opening } else { closing }, content, clip)
@@ -99,13 +148,14 @@ fn overlaid(clips: [Clip], property: Int) -> Film {
   film.events.sort_by(event => event.time)
   if rivals[0].is_empty() { return film }
   shown = rivals.map(frames => Frame {
-    ..chosen(frames),
+    ..frames[chosen(frames)],
+    poses: stacked(frames),
     behind: frames.flat_map(frame => frame.behind),
     ahead: frames.flat_map(frame => frame.ahead),
   })
 
   film.frames = copy shown[1..length + 2]
-  film.stills = Stills { opening: shown[0], closing: shown[length + 2] }
+  film.stills = Stills { opening: shown[0], closing: shown[length + 2], first_value }
   film
 }
 
@@ -113,18 +163,31 @@ fn overlaid(clips: [Clip], property: Int) -> Film {
 fn resting(still: Frame, content: Film, clip: Clip) -> Frame {
   strip = played(Film { ..content, frames: List.filled(content.length + 1, still) }, clip)
   own_edges = strip.frames[0].own_edges.map(time => time + clip.start)
-  Frame { value: still.value, is_running: false, own_edges, behind: [], ahead: [] }
+  Frame { poses: still.poses, is_running: false, own_edges, behind: [], ahead: [] }
 }
 
-fn chosen(frames: [Frame]) -> Frame {
-  var left = frames.filter(frame => frame.is_running)
-  if left.is_empty() and frames.flat_map(frame => frame.behind).max() is some(last_stop) {
-    left = frames.filter(frame => frame.behind.has(last_stop))
+// Beneath the winner is the one that would win without it, and so on, of those that have started.
+fn stacked(frames: [Frame]) -> List<Pose> {
+  var left = copy frames, poses = List<Pose>()
+  while not left.is_empty() {
+    poses += left.remove(chosen(left)).poses
+    left.retain(frame => frame.has_started())
   }
 
-  starts = (if left.is_empty() { copy frames } else { copy left }).map(start_of)
+  poses
+}
+
+// Returns the winner's position.
+fn chosen(frames: [Frame]) -> Int {
+  all = List.filled_by(frames.size, n => n)
+  var left = all.filter(n => frames[n].is_running)
+  if left.is_empty() and frames.flat_map(frame => frame.behind).max() is some(last_stop) {
+    left = all.filter(n => frames[n].behind.has(last_stop))
+  }
+
+  starts = (if left.is_empty() { copy all } else { copy left }).map(n => start_of(frames[n]))
   if left.is_empty() {
-    return frames[starts.find_last_where(start => start == starts.min()) else panic("one is first")]
+    return starts.find_last_where(start => start == starts.min()) else panic("one is first")
   }
 
   left[starts.find_last_where(start => start == starts.max()) else panic("one is last")]

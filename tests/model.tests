@@ -1,12 +1,13 @@
 import random
 import timeline { Timing }
-import ./drawn { build, course, draw, events, properties, whole_lerp }
-import ./film { Clip, Event }
+import ./drawn { build, course, draw, events, opened, properties, whole_lerp }
+import ./film { Clip, Event, Ramp }
 
 test "the value at every position is the one on the film" {
   var rng = random.new(each(0..8))
+  is_open = each(false, true)
   for _ in 0..500 {
-    clips = draw(edit rng)
+    clips = opened(draw(edit rng), is_open, edit rng)
     animation = build(clips)
     for property in 0..properties {
       strip = film.shoot(:group(clips), property)
@@ -15,14 +16,14 @@ test "the value at every position is the one on the film" {
         strip.length + 1,
         time => animation.value_at(property, time * 1us, whole_lerp),
       )
-      expect shown.filter_map(value => value) == strip.frames.map(frame => F64(frame.value))
+      expect shown == List.filled_by(strip.length + 1, time => strip.value_at(time))
     }
   }
 }
 
 test "one property reads as it does among them all, and past an end as at that end" (seed: u32) {
   var rng = random.new(seed)
-  animation = build(draw(edit rng))
+  animation = build(opened(draw(edit rng), each(false, true), edit rng))
   length = animation.length() else panic("it's finite")
   for time in -3..=length.micros() + 3 {
     all = animation.values_at(time.clamp(0, length.micros()) * 1us, whole_lerp)
@@ -35,7 +36,7 @@ test "one property reads as it does among them all, and past an end as at that e
 
 test "the cues between any two positions are the ones on the film" (seed: u32) {
   var rng = random.new(seed)
-  clips = draw(edit rng)
+  clips = opened(draw(edit rng), each(false, true), edit rng)
   animation = build(clips)
   strip = film.shoot(:group(clips), properties)
   for from in 0..=strip.length {
@@ -47,7 +48,7 @@ test "the cues between any two positions are the ones on the film" (seed: u32) {
 
 test "a reversed animation shows what the original does when it's played backward" (seed: u32) {
   var rng = random.new(seed)
-  animation = build(draw(edit rng))
+  animation = build(opened(draw(edit rng), each(false, true), edit rng))
   mirror = animation.with_timing(Timing { course: :backward })
   length = animation.length() else panic("it's finite")
   for time in 0..=length.micros() {
@@ -84,7 +85,7 @@ test "an endless loop shows and reports what the film does, a trillion passes la
   alternates: Bool,
 ) {
   var rng = random.new(seed)
-  inner = draw(edit rng, 1)
+  inner = opened(draw(edit rng, 1), each(false, true), edit rng)
   pass = 1 + rng.below(20)
   looping = build(inner).with_timing(Timing {
     passes: :forever,
@@ -107,12 +108,34 @@ test "an endless loop shows and reports what the film does, a trillion passes la
     strip = film.shoot(:group([clip]), property)
     for time in pass..=3 * pass {
       at = (skipped + time) * 1us
-      expect looping.value_at(property, at, whole_lerp)
-        == strip.frames.get(time).map(frame => F64(frame.value))
+      expect looping.value_at(property, at, whole_lerp) == strip.value_at(time)
       expect events(looping.cues_between(at, at))
         == strip.events
           .filter(event => event.time == time)
           .map(event => Event { ..event, time: skipped + time })
+    }
+  }
+}
+
+test "a track that's open with no function changes nothing, once an earlier one has started" {
+  var rng = random.new(each(0..4))
+  for _ in 0..500 {
+    clips = opened(draw(edit rng), true, edit rng)
+    strip = film.shoot(:group(clips), 0)
+    first_start = strip.edges.min() else continue
+    ramp = Ramp { property: 0, first: -1, from: -1, length: rng.below(9), styles: [:open; 3] }
+    clear = Clip { ..draw(edit rng, 0)[0], start: first_start + rng.below(9), node: :track(ramp) }
+
+    // If they start together, it only beats a track that was added before it.
+    index = if clear.start == first_start { clips.size } else { rng.below(clips.size + 1) }
+    together = build(clips[..index] + [clear] + clips[index..])
+    length = together.length() else panic("it's finite")
+    without = build(clips + [Clip { ..clear, start: 0, node: :wait(length.micros()) }])
+
+    // Rounding can keep a track that's squeezed and reversed from playing until a tick after that.
+    has_played = strip.frames[first_start].has_started()
+    for time in (if has_played { first_start } else { first_start + 1 })..=length.micros() {
+      expect together.values_at(time * 1us, whole_lerp) == without.values_at(time * 1us, whole_lerp)
     }
   }
 }

@@ -2,7 +2,7 @@
 
 import random
 import timeline { Frame, Player, Speed }
-import ./drawn { build, draw, events, properties, whole_lerp }
+import ./drawn { build, draw, events, opened, properties, whole_lerp }
 import ./film { Clip, Event, Film }
 
 const million = 1_000_000
@@ -33,7 +33,7 @@ fn Model.length(self) -> Int { @strips[0].length }
 fn Model.values(self) -> Map<Int, F64> {
   var values = Map<Int, F64>()
   for property, strip in @strips {
-    if strip.frames.get(@position) is some(frame) { values[property] = F64(frame.value) }
+    if strip.value_at(@position) is some(value) { values[property] = value }
   }
 
   values
@@ -126,7 +126,7 @@ fn make_a_call(edit player: Player<Int, F64, Int>, edit model: Model, edit rng: 
       model.seek(target)
     }
     6 => {
-      clips = draw(edit rng, rng.below(3))
+      clips = opened(draw(edit rng, rng.below(3)), rng.below(2) == 0, edit rng)
       player.switch_to(build(clips))
       model.switch_to(clips)
     }
@@ -147,7 +147,7 @@ test "any mix of playing, reversing, scrubbing, seeking and switching agrees wit
   seed: u32,
 ) {
   var rng = random.new(seed)
-  clips = draw(edit rng)
+  clips = opened(draw(edit rng), each(false, true), edit rng)
   var player = Player.new(build(clips)), model = Model { strips: shoot(clips) }
   for _ in 0..150 {
     make_a_call(edit player, edit model, edit rng)
