@@ -38,7 +38,9 @@ fn faults(level: Level, timing: Timing, content: Duration?) -> List<Reason> {
   found
 }
 
-// Each level holds a track, a cue and the last level that could be built.
+fn halfway(value: F64) -> F64 { (value + 1.0) / 2.0 }
+
+// Each level holds a fixed track, an open one, a cue and the last level that could be built.
 test "times at the edge of a Duration's range are played, or refused for a true reason" (
   levels: List<Level>,
 ) {
@@ -48,6 +50,7 @@ test "times at the edge of a Duration's range are played, or refused for a true 
     var scene = Scene.new()
     scene.nest(animation, at: :time(time(level.start)), name: "inner", timing: timing)
     scene.add(Track.new("x", 0.0).to(1.0, time(level.length)), at: :time(0s))
+    scene.add(Track.open("y", 0.0).to_open(time(level.length), adjust: halfway), at: :time(0s))
     scene.cue("cue", at: :with_previous, name: "cue")
     reasons = faults(level, timing, animation.length())
     animation = scene.build() catch error {
@@ -60,7 +63,7 @@ test "times at the edge of a Duration's range are played, or refused for a true 
     for position in times {
       player.seek(position * 1us)
       frame = player.advance(2us, lerp)
-      expect 0.0 <= frame.values["x"] <= 1.0
+      expect 0.0 <= frame.values["x"] <= 1.0 and 0.0 <= frame.values["y"] < 1.0
       expect frame.cues.all(crossing => (crossing.at - player.position()).abs() <= 2us)
       player.reverse()
     }

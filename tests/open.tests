@@ -1,6 +1,6 @@
 // Open keyframes, which stand for the value that's beneath their track.
 
-import timeline { Length, Player, Timing, Track, lerp }
+import timeline { Length, Player, Timeline, Timing, Track, lerp }
 import ./helpers { Built, Scene }
 
 fn plus(value: F64, amount: F64) -> F64 { value + amount }
@@ -121,4 +121,61 @@ test "a later track isn't beneath an earlier one, when both are reversed or repe
   animation = scene.build()
   expect x_at(animation.with_timing(Timing { course: :backward }), [1.5s, 2s]) == [50.0, 0.0]
   expect x_at(animation.with_timing(Timing { passes: :times(2) }), [2.5s]) == [50.0]
+}
+
+test "on a tie, the track that was added first supplies the first value, without its function" {
+  var scene = Scene.new()
+  scene.add(Track.open("x", 7.0, plus(_, 100.0)).hold(1s), at: :time(1s))
+  scene.add(Track.open("x", 9.0, twice).hold(1s), at: :time(1s))
+  expect x_at(scene.build(), [0s, 1s]) == [14.0, 214.0]
+}
+
+test "a nested timeline's first track is the first by its own time, whichever way it runs" {
+  var inner = Scene.new()
+  inner.add(open(7.0).hold(1s))
+  inner.add(open(9.0).hold(1s))
+  var scene = Scene.new()
+  scene.nest(inner.build(), at: :time(1s), timing: Timing { course: each(:forward, :backward) })
+  expect x_at(scene.build(), [0s, 1.5s, 2.5s]) == [7.0, 7.0, 7.0]
+}
+
+test "a reversed timeline waits at its own end, and follows what's beneath once it's over" {
+  var steps = Scene.new()
+  steps.add(step())
+  steps.add(step())
+  var scene = Scene.new()
+  scene.add(slide(10.0, 20.0, 1s), at: :time(1s))
+  scene.nest(steps.build(), at: :time(1s), timing: Timing { course: :backward })
+  scene.wait(2s, at: :after_all)
+  expect x_at(scene.build(), [0s, 2.5s, 3s, 4s]) == [110.0, 45.0, 20.0, 20.0]
+}
+
+test "a player that follows a retimed entry, or switches, sees what's beneath it now" {
+  var scene = Scene.new()
+  scene.add(slide(0.0, 400.0, 4s))
+  scene.add(step(), at: :time(1s), name: "step")
+  var player = Player.new(scene.build())
+  expect player.advance(1.5s, lerp).values["x"] == 175.0
+
+  scene.retime("step", Timing { pass_length: 2s })
+  player.switch_following(scene.build(), "step")
+  expect player.position() == 2s and player.values(lerp)["x"] == 225.0
+  scene.move("step", :time(0s))
+  player.switch_to(scene.build())
+  expect player.values(lerp)["x"] == 250.0
+}
+
+fn refuse(_from: Text?, _to: Text?, _progress: F64) -> Text? { panic("nothing is interpolated") }
+
+fn or_blank(words: Text?) -> Text? { words else "blank" }
+
+test "values needn't be numbers, and a track that's hidden under a fixed one isn't read" {
+  var scene = Timeline<Text, Text?, Text>.new()
+  scene.add(Track<Text, Text?>.new("caption", "a").to("b", 9s))
+  scene.add(Track<Text, Text?>.new("caption", none).hold(8s), at: :time(1s))
+  scene.add(Track<Text, Text?>.open("caption", "unused").hold(7s), at: :time(2s))
+  scene.add(Track<Text, Text?>.open("caption", "unused", or_blank).hold(6s), at: :time(3s))
+  animation = scene.build()
+  expect [1.5s, 2.5s].all(at => animation.values_at(at, refuse)["caption"] is none)
+  expect animation.values_at(3.5s, refuse)["caption"] == "blank"
 }
