@@ -38,6 +38,11 @@ pub fn winner(rivals: [Standing]) -> Size {
     }
   }
 
+  // It would be last after a stable sort by rank.
+  claim every index, rival in rivals {
+    rank(rival) < rank(rivals[result]) or (rank(rival) == rank(rivals[result]) and index <= result)
+  }
+
   var best: Size = 0
   for index in 1..rivals.size {
     if rank(rivals[index]) >= rank(rivals[best]) { best = index }

@@ -105,3 +105,12 @@ pub proof fn filter_in_order<T: Exact>(items: [T], key: fn(T) -> Int, keep: fn(T
     prove every item in high { key(item) > key(last) }
   }
 }
+
+// What's true of every item still is after sorting.
+pub proof fn in_order_keeps<T: Exact>(items: [T], key: fn(T) -> Int, holds: fn(T) -> Bool) {
+  require every item in items { holds(item) }
+
+  claim every item in in_order(items, key) { holds(item) }
+
+  sources_are_gathered(items, key)
+}

@@ -33,7 +33,7 @@ pub spec fn Runner.gives<Value: Owned + Copy>(
   interpolate: fn(Value, Value, F64) -> Value,
 ) -> Bool {
   any beneath: Value {
-    identical(value, @curve.sample(@time).value_over(beneath, interpolate))
+    identical(value, @curve.sample(@time).shown(beneath, interpolate))
   }
 }
 
@@ -120,16 +120,29 @@ fn Lane.first_value(self) -> read Value {
 // Like `control`, but it keeps the tracks that are beneath the winner. Each is visited just once,
 // however deeply it's nested.
 fn Lane.stack(self, time: Instant) -> Stack<Value> {
+  claim is_led_by(result, @leader(time))
+
   match @source {
     :curve(curve) => Stack.of_track(curve.sample(time), Standing { span: @extent, lull: none })
-    :rivals(clips) => Stack.of_rivals(clips.map(clip => clip.stack(time)))
+    :rivals(clips) => {
+      stacks = clips.map(clip => clip.stack(time))
+      spec runners =
+        clips.map(clip => clip.running(time, clip.lane.leader(clip.map.shown(time - clip.start))))
+      prove every index in 0..clips.size { is_led_by(stacks[index], runners[index]) }
+      spec standings = stacks.map(rival => rival.standing)
+      stack = Stack.of_rivals(stacks)
+      proof latest_is(runners, contest.winner(standings))
+      stack
+    }
   }
 }
 
 fn Clip.stack(self, time: Instant) -> Stack<Value> {
-  var stack = @lane.stack(@map.content_time(time - @start))
-  stack.standing = @standing(time, stack.standing)
-  stack
+  claim is_led_by(result, @running(time, @lane.leader(@map.shown(time - @start))))
+
+  inner = @lane.stack(@map.content_time(time - @start))
+  standing = @standing(time, inner.standing)
+  inner.with_standing(standing)
 }
 
 // A lane settles its own contests in its own time, and sends only the winner up. That's why a clip

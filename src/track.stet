@@ -93,7 +93,7 @@ pub fn Curve.first_value(self) -> read Value {
 // Where a track is at one moment. It's on `from` if `progress` is 0, and then `to` is the same.
 pub type Sample<Value: Owned> { from: read Target<Value>, to: read Target<Value>, progress: F64 }
 
-pub inline fn Curve.sample(self, time: Instant) -> Sample<Value> {
+pub fn Curve.sample(self, time: Instant) -> Sample<Value> {
   if time < 0 { return @keyframes[0].sample() }
   reached = @keyframes.partition_point(keyframe => keyframe.time <= time)
   from = @keyframes[reached - 1]
@@ -110,12 +110,34 @@ fn Keyframe.sample(self) -> Sample<Value> { Sample { from: @target, to: @target,
 // Says whether the value depends on what's beneath the track.
 pub fn Sample.is_open(self) -> Bool { @from is :open(_) or @to is :open(_) }
 
+// The value over `beneath`, for claims. Both keyframes see the same value beneath them.
+pub spec fn Sample.shown(
+  self,
+  beneath: Value,
+  interpolate: fn(Value, Value, F64) -> Value,
+) -> Value {
+  opaque
+
+  if @progress == 0.0 { return @from.shown(beneath) }
+  interpolate(@from.shown(beneath), @to.shown(beneath), @progress)
+}
+
+spec fn Target.shown(self, beneath: Value) -> Value {
+  if self is :fixed(value) { return value }
+  if self is :open(some(adjust)) { adjust(beneath) } else { beneath }
+}
+
+// Says that the track is on an open keyframe with no function, or in a hold after one.
+pub spec fn Sample.is_clear(self) -> Bool { @progress == 0.0 and @from is :open(none) }
+
 // Where the answer is a keyframe's own value, `interpolate` isn't called, so it can't round it.
 pub fn Sample.value_over<Value: Owned + Copy>(
   self,
   beneath: Value,
   interpolate: fn(Value, Value, F64) -> Value,
 ) -> Value {
+  claim identical(result, @shown(beneath, interpolate))
+
   from = @from.over(beneath)
   if @progress == 0.0 { from } else { interpolate(from, @to.over(beneath), @progress) }
 }
@@ -126,6 +148,11 @@ pub fn Sample.fixed_value<Value: Owned + Copy>(
   self,
   interpolate: fn(Value, Value, F64) -> Value,
 ) -> Value? {
+  claim (result is none) == @is_open()
+  claim every beneath: Value {
+    if result is some(value) { identical(value, @shown(beneath, interpolate)) }
+  }
+
   :fixed(from) = @from else return none
   :fixed(to) = @to else return none
   if @progress == 0.0 { from } else { interpolate(from, to, @progress) }

@@ -4,7 +4,7 @@
 import timeline { Animation, Timeline, Track, lerp }
 
 type Scene = Timeline<Text, F64, Text>
-type Miss { layout: Text, value: F64, took: Duration }
+data Miss { layout: Text, value: F64, took: Duration }
 
 const count = 100_000
 

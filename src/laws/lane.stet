@@ -22,3 +22,12 @@ proof fn latest_is<Value: Owned>(runners: [Runner<Value>?], best: Int) {
   earlier = runners[..runners.size - 1]
   if best < earlier.size { latest_is(earlier, best) }
 }
+
+// Says that the leader is on top of a stack, and that the stack is running just if there is one.
+spec fn is_led_by<Value: Owned>(stack: Stack<Value>, leader: Runner<Value>?) -> Bool {
+  runner = leader else return stack.standing.lull is not none
+  stack.standing.lull is none
+    and stack.standing.span.start == runner.start
+    and stack.standing.span.end == runner.end
+    and identical(stack.top(), runner.curve.sample(runner.time))
+}
