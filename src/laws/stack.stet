@@ -2,6 +2,71 @@
 
 part of stack
 
+// Once any other has started, a track that's on an open keyframe with no function changes nothing
+// that its timeline shows, wherever it's stacked and whatever is beneath that timeline.
+pub proof fn clear_track_changes_nothing<Value: Owned + Copy>(
+  rivals: List<Stack<Value>>,
+  index: Size,
+  others: List<Stack<Value>>,
+  beneath: Value,
+  interpolate: fn(Value, Value, F64) -> Value,
+) {
+  require index < rivals.size and rivals[index].is_clear()
+  require identical(others, rivals[..index] + rivals[index + 1..])
+  require others.any(other => other.standing.has_started())
+
+  // `value_over` claims to return just what `shown` says.
+  claim identical(
+    Stack.of_rivals(rivals).shown(beneath, interpolate),
+    Stack.of_rivals(others).shown(beneath, interpolate),
+  )
+
+  prove identical(rivals, rivals[..index] + [rivals[index]] + rivals[index + 1..])
+  prove identical(unclear(rivals), unclear(others))
+
+  clear_tracks_drop_out(rivals, beneath, interpolate)
+  clear_tracks_drop_out(others, beneath, interpolate)
+}
+
+spec fn Stack.is_clear(self) -> Bool { @layers is :track(sample) and sample.is_clear() }
+
+spec fn unclear<Value: Owned>(rivals: [Stack<Value>]) -> [Stack<Value>] {
+  rivals.filter(rival => rival.standing.has_started()).filter(rival => not rival.is_clear())
+}
+
+proof fn clear_tracks_drop_out<Value: Owned>(
+  rivals: [Stack<Value>],
+  beneath: Value,
+  interpolate: fn(Value, Value, F64) -> Value,
+) {
+  claim identical(
+    piled(in_place(rivals), beneath, interpolate),
+    piled(in_order(unclear(rivals), rival => rival.height()), beneath, interpolate),
+  )
+
+  pile_shows_through(in_place(rivals), beneath, interpolate)
+  filter_in_order(
+    rivals.filter(rival => rival.standing.has_started()),
+    rival => rival.height(),
+    rival => not rival.is_clear(),
+  )
+}
+
+proof fn pile_shows_through<Value: Owned>(
+  stacks: [Stack<Value>],
+  beneath: Value,
+  interpolate: fn(Value, Value, F64) -> Value,
+) {
+  claim identical(
+    piled(stacks, beneath, interpolate),
+    piled(stacks.filter(stack => not stack.is_clear()), beneath, interpolate),
+  )
+
+  if stacks.size > 0 {
+    pile_shows_through(stacks[..stacks.size - 1], beneath, interpolate)
+  }
+}
+
 // A stack that isn't open shows the same over anything.
 proof fn Stack.hides(self, one: Value, other: Value, interpolate: fn(Value, Value, F64) -> Value) {
   require not @is_open
