@@ -111,6 +111,4 @@ pub proof fn in_order_keeps<T: Exact>(items: [T], key: fn(T) -> Int, holds: fn(T
   require every item in items { holds(item) }
 
   claim every item in in_order(items, key) { holds(item) }
-
-  sources_are_gathered(items, key)
 }

@@ -128,6 +128,8 @@ fn Lane.stack(self, time: Instant) -> Stack<Value> {
       stacks = clips.map(clip => clip.stack(time))
       spec runners =
         clips.map(clip => clip.running(time, clip.lane.leader(clip.map.shown(time - clip.start))))
+
+      // Each clip has its own leader on top, so the winner among them has the lane's.
       prove every index in 0..clips.size { is_led_by(stacks[index], runners[index]) }
       spec standings = stacks.map(rival => rival.standing)
       stack = Stack.of_rivals(stacks)
@@ -156,6 +158,8 @@ fn Lane.control(self, time: Instant) -> Control<Value> {
       var controls = clips.map(clip => clip.control(time))
       standings = controls.map(control => control.standing)
       spec runners = controls.map(control => control.runner())
+
+      // These are the runners that `leader` chooses among.
       prove identical(
         runners,
         clips.map(clip => clip.running(time, clip.lane.leader(clip.map.shown(time - clip.start)))),

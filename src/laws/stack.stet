@@ -90,6 +90,7 @@ proof fn pile_hides<Value: Owned>(
   if stacks[stacks.size - 1].is_open {
     pile_hides(lower, one, other, interpolate)
   } else {
+    // The top one hides whatever the lower ones show.
     stacks[stacks.size - 1].hides(
       piled(lower, one, interpolate),
       piled(lower, other, interpolate),
@@ -147,15 +148,6 @@ proof fn highest_is_on_top<Value: Owned>(rivals: [Stack<Value>], best: Int) {
 proof fn Stack.shows_top(self, beneath: Value, interpolate: fn(Value, Value, F64) -> Value) {
   claim any under: Value {
     identical(@shown(beneath, interpolate), @top().shown(under, interpolate))
-  }
-
-  if @layers is :track(sample) {
-    prove identical(@top(), sample)
-    prove identical(@shown(beneath, interpolate), sample.shown(beneath, interpolate)) by {
-      unfold @shown(beneath, interpolate)
-    }
-
-    prove identical(@shown(beneath, interpolate), @top().shown(beneath, interpolate))
   }
 
   if @layers is :clips(stacks) {

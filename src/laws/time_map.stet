@@ -10,6 +10,8 @@ pub proof fn loops_never_drift(map: TimeMap, time: Ticks, later: Ticks, cycles: 
 
   pass = map.pass_at(time)
   prove map.pass_at(later) == pass + 2 * cycles
+
+  // Both times are as far into their passes.
   prove later - map.pass_at(later) * map.pass_length == time - pass * map.pass_length
 }
 
