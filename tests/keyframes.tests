@@ -62,3 +62,57 @@ test "at every moment a track is between the right two keyframes" (legs: List<Le
     expect animation.value_at("caption", time * 1us, describe) == shown
   }
 }
+
+type Kind = fixed | open | adjusted
+type OpenLeg { leg: Leg, kind: Kind }
+
+fn marked(beneath: Text, n: Int) -> Text { "({beneath})+{n}" }
+
+// What keyframe `n` stands for.
+fn meaning(kind: Kind, n: Int, beneath: Str) -> Text {
+  match kind {
+    :fixed => "key {n}"
+    :open => beneath
+    :adjusted => "({beneath})+{n}"
+  }
+}
+
+test "open and fixed keyframes mix with any easing, over a value that moves" (legs: List<OpenLeg>) {
+  var track = Track<Text, Text>.open("caption", "unused"), expected = List<Text>()
+  var last = (Kind.open, 0)
+  length = legs.sum(each => Int(each.leg.length))
+  beneath = List.filled_by(length + 1, time => if time == 0 {
+    "a"
+  } else {
+    describe("a", "b", F64(time) / F64(length + 1))
+  })
+
+  for n, step in legs {
+    OpenLeg { leg, kind } = step
+    span = leg.length * 1us
+    track = match (leg.move, kind) {
+      (:hold, _) => track.hold(span)
+      (_, :fixed) => track.to("key {n}", span, easing(leg.move))
+      (_, :open) => track.to_open(span, easing(leg.move))
+      (_, :adjusted) => track.to_open(span, easing(leg.move), marked(_, n))
+    }
+
+    for time in 0..leg.length {
+      share = progress(leg.move, F64(time) / F64(leg.length))
+      from = meaning(last.0, last.1, beneath[expected.size])
+      to = meaning(kind, n, beneath[expected.size])
+      expected.push(if share == 0.0 { from } else { describe(from, to, share) })
+    }
+
+    if leg.move is not :hold { last = (kind, n) }
+  }
+
+  expected.push(meaning(last.0, last.1, beneath[length]))
+  var scene = Timeline<Text, Text, Text>.new()
+  scene.add(Track.new("caption", "a").to("b", (length + 1) * 1us))
+  scene.add(track, at: :with_previous)
+  animation = scene.build()
+  for time, shown in expected {
+    expect animation.value_at("caption", time * 1us, describe) == shown
+  }
+}
