@@ -23,7 +23,7 @@
 - With nothing beneath, the written first value of the property's first track stands in, without that keyframe's function. That's the track that starts first, or on a tie the one added first. If it's in a nested timeline, it's that timeline's first by its own time. A first track supplies this value at every position, even while rule 9 says that its keyframe changes nothing.
 - A nested timeline has started once one of its tracks has played. If its own time is then before all of its tracks, in a later pass or after running backward, it still shows the first keyframe of the first to come, over what's beneath the timeline, and that's beneath whatever beats it.
 - Before any track has started, a reversed timeline that shows is at its own end, so its tracks are stacked as they are there.
-- With open keyframes, a frame's cost may grow a little faster than the number of tracks, but not with its square. Without them, it pays nothing for them.
+- With open keyframes, a frame's cost may grow a little faster than the number of tracks, but not with its square. An animation without them is no slower for their sake.
 - "Retimed" covers the player's speed, stretching a clip, and both ways to switch animations.
 - Times are whole microseconds, and speeds are whole millionths. Stretching rounds a content's time down.
 - Frames carry any part of a microsecond over to the next. That part is dropped when the playhead turns around, is put somewhere by a seek or a scrub, is moved by a switch, or is stopped by an end. A scrub to where it already is changes nothing.

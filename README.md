@@ -60,6 +60,36 @@ Each entry takes `at:`, `offset:` and `name:`. A name may be used before it's ad
 
 **Where tracks for a property overlap, the one that starts later wins,** or on a tie the one added later. A nested timeline settles its own overlaps first, in its own time, and its winner then competes by its own start. When none is running, the value stays where the last to stop left it, and before any has started, it's the first one's first value.
 
+## Open keyframes
+An *open* keyframe stands for the value that's beneath its track at the moment being shown, so it moves when that does. `Track.open(property, written)` begins a track with one, and `.to_open(length, easing)` adds one. Both take `adjust:`, a function to apply to that value. It has to be a named one, and `times(_, 2.0)` gives it more arguments. So one pulse works anywhere:
+```stet
+import local/timeline { Timeline, Track, lerp }
+
+fn times(value: F64, factor: F64) -> F64 { value * factor }
+
+fn main() {
+  var pulse = Timeline<Text, F64, Text>.new()
+  pulse.add(Track.open("size", 1.0).to_open(1s, adjust: times(_, 2.0)).to_open(1s))
+
+  var scene = Timeline<Text, F64, Text>.new()
+  scene.add(Track.new("size", 10.0).to(50.0, 4s))
+  scene.nest(pulse.build(), at: :time(1s))
+  scene.nest(pulse.build(), at: :time(5s))
+  animation = scene.build()
+  for position in [2s, 3s, 6s, 7s] {
+    Console.print("{animation.values_at(position, lerp)["size"]}")  // 60, 40, 100 and 50
+  }
+}
+```
+Open and fixed keyframes mix freely, for any value type. A hold after an open keyframe keeps following what's beneath, and so does a track that has stopped on one. One with no function shows just what's beneath it, so a track can take over and hand back without a jump.
+
+- **Beneath the winner is the track that would win without it,** and so on down: running tracks first, then stopped ones, the last to stop on top. A track that hasn't started is beneath nothing.
+- **If nothing is beneath, the written first value of the property's first track stands in.** That's the only use of `written`. The first track is the one that starts first, or on a tie the one added first. If it's in a nested timeline, it's that timeline's first by its own time.
+- Repeating, reversing or stretching a clip does nothing to what's beneath it, and a pass doesn't build on the pass before.
+- A nested timeline's tracks stay together, in the order that its own time gives them, at the place that its winner earns outside. Beneath the lowest is whatever is beneath that timeline.
+
+That last rule has a limit: **once a nested timeline has set a fixed value, its later tracks carry on from that, even if an outside track has shown since.** So they can take over with a jump. To start from the outside track's value, put the later ones in a timeline of their own.
+
 ## Playing
 | `Player` | What it does |
 |-|-|
@@ -75,9 +105,9 @@ A speed is an exact decimal. To make one from a float, use `Multiple.from_float(
 
 An `Animation` can also be read with no player, by `values_at`, `value_at`, `cues_between`, `length`, `labels` and `mark(name)`.
 
-A frame's cost grows with the number of tracks and cues, and with the crossings that it reports, but not with the position. With 10,000 tracks and as many cues, a frame took about 1.3 ms. A nested timeline's tracks count each time that it's nested. A frame's cues come as one list, so use `seek` to skip hours of a fast loop.
+A frame's cost grows with the number of tracks and cues, and with the crossings that it reports, but not with the position. With 10,000 tracks and as many cues, a frame took about 1.3 ms. A nested timeline's tracks count each time that it's nested. While a property's winner depends on what's beneath it, that property's tracks are also sorted, and those that show through are read once each. With 100,000 of them stacked, a frame took under 0.1 s, and with a million about 1 s. A frame's cues come as one list, so use `seek` to skip hours of a fast loop.
 
-Each `with_timing` adds a level of nesting, and a few hundred thousand levels overflow a native stack. So to follow a slider, apply it to the original animation, and not to the last result. `move` and `retime` search the entries for their name, so moving every one of 20,000 took about a second.
+Each `with_timing` adds a level of nesting, and a few hundred thousand levels overflow a native stack, or about 140,000 with open keyframes. So to follow a slider, apply it to the original animation, and not to the last result. `move` and `retime` search the entries for their name, so moving every one of 20,000 took about a second.
 
 ## Following an entry
 To retime a clip while it plays and keep the viewer's place, follow the entry that you changed:
@@ -108,23 +138,26 @@ Following takes time in proportion to the number of entries: about 2 ms with 10,
 Of an animation that has been built:
 - **A frame shows its position.** The values from `advance` and `scrub` are those of `values_at` for where the playhead ends up, however it got there.
 - **A frame reports just the cues that it newly passed,** once for each pass and in order, with the right time and direction, through any nesting, repeats, reversal and stretch. So does a scrub, and `cues_between` does the same for its two positions. Cutting a frame in two gives the same cues, and leaves the player in the same state. If a frame moves the playhead, scrubbing there instead gives the same cues.
-- **The later start wins.** While any of a property's tracks is running, `values_at` and `value_at` give the value of the one that started last, at that track's own time. A track that loops started with its first pass. Nested timelines settle their own overlaps first, in their own time, so inside a reversed one the winner is the track that starts last going forward.
+- **The later start wins.** While any of a property's tracks is running, `values_at` and `value_at` give the value of the one that started last, at that track's own time. If it's on or next to an open keyframe, that's over some value beneath it, and which value isn't proved end to end. A track that loops started with its first pass. Nested timelines settle their own overlaps first, in their own time, so inside a reversed one the winner is the track that starts last going forward.
 - **Playback doesn't drift.** Unless it's paused, a frame moves the playhead by exactly its time times the speed, until an end stops it. Turning around drops less than a microsecond. A seek, or a scrub to another position, puts it exactly there, or at the nearest end. `switch_to` keeps the speed, the pause and the direction, and leaves the playhead alone unless it's past the new end.
 - **Following an entry that hasn't changed, in the same animation, changes nothing.** `switch_following` keeps the speed, the pause and the direction, and drops the carried part of a microsecond just when the playhead moves. It's refused just when either animation has no entry with the name, and then changes nothing.
 - **Each control changes just its own setting.** `play`, `pause`, `set_speed`, `set_direction` and `reverse` leave the position alone, and don't change which cues have been passed.
 
 Of the parts that it's built from:
 - **A clip has the timing that was asked for,** and only timing that has no meaning or is too long is refused. While it plays, its content reaches a moment just when a cue there is due. A loop is at the same moment of its content any even number of passes later. A single backward pass that takes some time mirrors the forward one. A track that fills its clip starts and ends with it.
+- **Clips are stacked in the order above.** Given which of a timeline's clips have started and when they stopped, the winner is on top, and each that has started is read over the next one down, with its keyframes' functions. Skipping those under a fixed value changes nothing.
+- **A track that's on an open keyframe with no function changes nothing in its timeline's stack,** once another there has started, whatever is beneath that timeline.
 - **If placements are resolved, each entry starts just where its `at:` and `offset:` say.**
 - **A placement is refused only for a reason that's true** of the entry that's named: it really is in a circle, its name really is unknown or taken, and so on, however large the timeline. `build` refuses only such placements, and clips that are too long or whose timing has no meaning.
 - **A playhead that's before a followed entry, or past the end of one that still ends, keeps its distance from it,** and every moment that moves as far stays on its side. A share of a pass is worked out exactly, and rounded down. Of the cues that a nudge is given, it loses none in the direction of play, and repeats one only to wait for another. Finding those cues is only tested.
 
-The generic code is proved for `Int` and for the demo's types, and for the interpolation functions that this project passes. The claims cover calls that return. `stet prove` lists a few invariants and steps as not proved "since this program doesn't build their code". That line comes with proved.stet's calls of the player. They're still checked, and a false one fails the proof.
+The generic code is proved for `Int` and for the demo's types, and for the interpolation functions that this project passes. The law about an open keyframe with no function is proved for `Int`. The claims cover calls that return. `stet prove` lists a few invariants and steps as not proved "since this program doesn't build their code". That line comes with proved.stet's calls of the player. They're still checked, and a false one fails the proof.
 
 ## What's only tested
 - **Building.** No proof follows `Timeline`'s methods, `build` or `with_timing` from your calls to the clips, placements and entries above. Random timelines, with moves and retimings, are compared with a plain model of placement, and each refusal has to name an entry that's at fault. With times at the edge of a Duration's range, it has to give a true reason. Random nested animations are compared with a frame-by-frame model, as are endless loops a trillion passes in.
 - **The value that stays while no track is running,** and that a whole reversed animation mirrors the original. These are tested on the same random animations. Overlaps of tracks are also checked against the plain times at which their clips start and end.
-- **A track's value between keyframes.** The proofs stop at which track is read, and at what time. Random tracks are compared with a plain model, and the easings are also tested by examples.
+- **What's beneath an open keyframe,** from your calls to the value: which clips count as started, when they stopped, and which written first value stands in. Random nested animations with open keyframes are compared with the frame-by-frame model, played, reversed, and with and without a track that should change nothing. test/stacked.stet times 100,000 stacked tracks.
+- **A track's value between keyframes.** The proofs don't cover finding the two keyframes, or the easing. Random tracks, with fixed and open keyframes, are compared with a plain model, and the easings are also tested by examples.
 - **Following an entry from its start to its end, or one that has become endless.** Random moves and retimings are compared with a plain model, which lists every cue that goes with the entry and finds the nearest place that keeps them on their sides, in both directions. Nested timelines that never end, and changes of content, are tested by examples.
 - **Long runs of calls.** Random playing, pausing, turning, scrubbing, seeking and `switch_to`, at whole and fractional speeds, are compared with a model of the player.
 - `labels`, the marks inside a reversed or stretched timeline, duplicate names and the wording of errors are tested by examples.
