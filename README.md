@@ -88,7 +88,7 @@ Open and fixed keyframes mix freely, for any value type. A hold after an open ke
 - Repeating, reversing or stretching a clip does nothing to what's beneath it, and a pass doesn't build on the pass before.
 - A nested timeline's tracks stay together, in the order that its own time gives them, at the place that its winner earns outside. Beneath the lowest is whatever is beneath that timeline.
 
-That last rule has a limit: **once a nested timeline has set a fixed value, its later tracks carry on from that, even if an outside track has shown since.** So they can take over with a jump. To start from the outside track's value, put the later ones in a timeline of their own.
+That last rule has a limit: **once a nested timeline has set a fixed value, its later tracks carry on from that, even if an outside track has shown since.** So they can take over with a jump. To start from the outside track's value, nest the later tracks in the scene separately.
 
 ## Playing
 | `Player` | What it does |
