@@ -1,7 +1,7 @@
 # Notes
 
 ## Open questions about the spec
-- **Should a reversed timeline that has ended keep its own fixed value under an open first keyframe?** Say that it has a fixed track and an open one over it, and that both start at its 0. Once it has run backward past that instant, neither has started in its own time. The open one shows, and "a track that hasn't started is beneath nothing", so it follows what's outside the timeline, which can be a jump. A loop does the same in a rest before its first track. The alternative is to put the fixed track's first value beneath it.
+None.
 
 ## Rules that must always hold
 1. The picture at a playhead position is the same however I got there.
@@ -13,15 +13,17 @@
 7. When I follow an entry, the cues that go with it are still reported once for each pass, in order. If the change puts a reported cue and an unreported one on the same microsecond, the unreported one still comes, even if the other repeats.
 8. Following an entry that hasn't changed, in the same animation, changes nothing.
 9. Once a track that it would beat has started in its own timeline, a track that's on an open keyframe with no function changes nothing that this timeline shows. So it takes over and hands back without a jump.
+10. A clip that repeats until a moment never ends before it, and unless it has just one pass, it has none to spare.
 
 ## Other rules
 - A later track wins only while it runs. Then the earlier one, if it's still running, takes the property back, so a track with one keyframe shows over it for just a microsecond.
 - A loop's pass isn't a new start. A track's start is the first time that it plays.
 - Reversing never changes who wins. Inside a reversed timeline, the later track is the one that starts later when it runs forward.
 - An open keyframe stands for what's beneath its track at the moment being shown, with its function applied. A hold after it goes on doing so, as does a track that has stopped on it. It changes no winner, placement, length or cue.
-- Beneath a track is the one that would win without it: running tracks first, then stopped ones, the last to stop on top. One that hasn't started is beneath nothing. A nested timeline's tracks stay together, in the order of its own time, at its winner's place. A pass doesn't build on the pass before.
+- Beneath a track is the one that would win without it: running tracks first, then stopped ones, the last to stop on top. One that hasn't started is beneath nothing, except in a tie to start first. A nested timeline's tracks stay together, in the order of its own time, at its winner's place. A pass doesn't build on the pass before.
+- While a timeline is before all of its tracks for a property, in its own time, those that tie to start first are already stacked, with the one added last on top. Each is as it looks before it starts, over the one beneath. So a reversed timeline doesn't jump as it ends.
 - With nothing beneath, the written first value of the property's first track stands in, without that keyframe's function. That's the track that starts first, or on a tie the one added first. If it's in a nested timeline, it's that timeline's first by its own time. A first track supplies this value at every position, even while rule 9 says that its keyframe changes nothing.
-- A nested timeline has started once one of its tracks has played. If its own time is then before all of its tracks, in a later pass or after running backward, it still shows the first keyframe of the first to come, over what's beneath the timeline, and that's beneath whatever beats it.
+- A nested timeline has started once one of its tracks has played. If its own time is then before all of its tracks, in a later pass or after running backward, it still shows those that tie to start first, over what's beneath the timeline, and that's beneath whatever beats it.
 - Before any track has started, a reversed timeline that shows is at its own end, so its tracks are stacked as they are there.
 - With open keyframes, a frame's cost may grow a little faster than the number of tracks, but not with its square. An animation without them is no slower for their sake.
 - "Retimed" covers the player's speed, stretching a clip, and both ways to switch animations.
@@ -44,6 +46,9 @@
 - Following matches cues by entry and time, so they needn't be comparable. If both timelines have the same names in the same order, their entries are paired off. Otherwise cues are matched by time alone.
 - Cues under a playhead that has just jumped are due in either direction. If following an entry spreads them out, they all stay due in the direction that it's playing, and an entry that took no time is ahead in that direction.
 - If a followed timeline never ends in just one of the two animations, the playhead keeps its distance from the start, but goes no further than the entry's new end.
+- A clip that repeats until a named moment gets the fewest whole passes that end at or after it, and at least one. They're counted afresh at each build, and from then on it's in every way a clip that was given that count. So following takes a new count for a retiming.
+- That moment may depend on the clip's start, or on a name inside it, since neither depends on the count. If it depends on the clip's end, by whatever offset, the refusal names the clip, and not another entry on the way.
+- Repeating until a moment is refused if the name is unknown, if the moment never comes, if a pass takes no time or never ends, and for a whole animation. A pass that takes no time is refused even if the moment has already come.
 - Nothing can be placed after an endless clip, and an endless timeline can't be repeated, reversed or stretched. Something that takes no time can't repeat forever.
 - A name inside an endless nested timeline can be later than a Duration can hold. What's placed by it is refused as too long, whatever its offset.
 - Names inside a nested timeline refer to its first pass, and are hidden if it has no name. Only a timeline's own entries can be moved, retimed or followed.
