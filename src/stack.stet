@@ -95,7 +95,8 @@ pub fn Stack.of_rivals(take rivals: List<Stack<Value>>) -> Stack<Value> {
     proof any_stable_sort_agrees(stacked, started, rival => rival.height())
     proof highest_is_on_top(all, winner)
   } else {
-    stacked = [stacked.swap_remove(winner)]
+    // Those that tie to start first are already stacked, so running back past them isn't a jump.
+    stacked.retain(rival => rival.standing.span.start == standing.span.start)
   }
 
   Stack { standing, is_open: stacked.all(rival => rival.is_open), layers: :clips(stacked) }

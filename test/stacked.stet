@@ -21,11 +21,12 @@ fn check(layout: Str, animation: Animation<Text, F64, Text>, position: Duration,
 }
 
 fn main() {
-  var row = Scene.new(), together = Scene.new(), shuffled = Scene.new()
+  var row = Scene.new(), together = Scene.new(), shuffled = Scene.new(), waiting = Scene.new()
   var nested = Scene.new().build()
   for n in 0..count {
     row.add(step())
     together.add(step(), at: :time(0s))
+    waiting.add(Track.open("x", 0.0, plus_one), at: :time(1s))
     shuffled.add(step(), at: :time((n * 7919 % count) * 1ms))
 
     var outer = Scene.new()
@@ -37,6 +38,7 @@ fn main() {
   check("in a row", row.build(), 50.0005s, 50_000.5)
   check("in a row", row.build(), 100s, 100_000.0)
   check("together", together.build(), 0.5ms, 50_000.0)
+  check("together, before they start", waiting.build(), 0s, 100_000.0)
   check("shuffled", shuffled.build(), 100s, 100_000.0)
   check("each nested in the next", nested, 100s, 100_000.0)
 }

@@ -167,7 +167,16 @@ fn resting(still: Frame, content: Film, clip: Clip) -> Frame {
 }
 
 // Beneath the winner is the one that would win without it, and so on, of those that have started.
+// Until one has, those that tie to start first are stacked, with the last to be added on top.
 fn stacked(frames: [Frame]) -> List<Pose> {
+  if not frames.any(frame => frame.has_started()) {
+    first = frames.map(start_of).min()
+    return frames
+      .filter(frame => start_of(frame) == first)
+      .reversed()
+      .flat_map(frame => frame.poses)
+  }
+
   var left = copy frames, poses = List<Pose>()
   while not left.is_empty() {
     poses += left.remove(chosen(left)).poses

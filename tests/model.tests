@@ -1,5 +1,5 @@
 import random
-import timeline { Timing }
+import timeline { Timeline, Timing, Track }
 import ./drawn { build, course, draw, events, opened, properties, whole_lerp }
 import ./film { Clip, Event, Ramp }
 
@@ -137,5 +137,24 @@ test "a track that's open with no function changes nothing, once an earlier one 
     for time in (if has_played { first_start } else { first_start + 1 })..=length.micros() {
       expect together.values_at(time * 1us, whole_lerp) == without.values_at(time * 1us, whole_lerp)
     }
+  }
+}
+
+test "a reversed timeline doesn't jump as it ends" {
+  var rng = random.new(each(0..4))
+  for _ in 0..500 {
+    // Many tracks tie at 0. None has a jump of its own there, which running backward would undo.
+    clips = opened(draw(edit rng, 0) + draw(edit rng, 0), true, edit rng)
+      .filter(clip => clip.node is :track(ramp) and ramp.length > 0 and ramp.first == ramp.from)
+      .map(clip => Clip { ..clip, start: clip.start / 3, pass_length: 1 + rng.below(4) })
+    inner = build(clips)
+    end = inner.length() else panic("it's finite")
+
+    var scene = Timeline<Int, F64, Int>.new()
+    scene.add(Track.new(0, 0.5))
+    scene.nest(inner, timing: Timing { course: :backward })
+    scene.wait(1us)
+    animation = scene.build()
+    expect animation.values_at(end + 1us, whole_lerp) == animation.values_at(end, whole_lerp)
   }
 }

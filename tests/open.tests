@@ -127,7 +127,38 @@ test "on a tie, the track that was added first supplies the first value, without
   var scene = Scene.new()
   scene.add(Track.open("x", 7.0, plus(_, 100.0)).hold(1s), at: :time(1s))
   scene.add(Track.open("x", 9.0, twice).hold(1s), at: :time(1s))
-  expect x_at(scene.build(), [0s, 1s]) == [14.0, 214.0]
+  expect x_at(scene.build(), [0s, 1s]) == [214.0, 214.0]
+}
+
+// Its second track starts with the first, and is open.
+fn tied(start: Duration) -> Built {
+  var inner = Scene.new()
+  inner.add(slide(10.0, 20.0, 1s), at: :time(start))
+  inner.add(open(0.0).to_open(1s, adjust: plus(_, 5.0)), at: :with_previous)
+  inner.build()
+}
+
+test "a reversed timeline whose first tracks tie doesn't jump as it ends" {
+  var scene = Scene.new()
+  scene.add(Track.new("x", 500.0))
+  scene.nest(tied(0s), at: :time(1s), timing: Timing { course: :backward })
+  scene.wait(1s)
+  expect x_at(scene.build(), [1.5s, 2s, 2.5s]) == [17.5, 10.0, 10.0]
+}
+
+test "tracks that tie are stacked in a loop's rest, once the loop has started" {
+  var scene = Scene.new()
+  scene.add(Track.new("x", 500.0))
+  scene.nest(tied(1s), timing: Timing { passes: :times(2) })
+  expect x_at(scene.build(), [0.5s, 1s, 2.5s, 3s]) == [500.0, 10.0, 10.0, 10.0]
+}
+
+test "before they start, tracks that tie are on their first keyframes, and later ones don't count" {
+  var scene = Scene.new()
+  scene.add(Track.new("x", 1.0).to(2.0, 0s).hold(1s), at: :time(1s))
+  scene.add(Track.open("x", 0.0, plus(_, 100.0)).hold(1s), at: :time(1s), offset: 1us)
+  scene.add(Track.open("x", 0.0, twice).hold(1s), at: :time(1s))
+  expect x_at(scene.build(), [0s, 1s]) == [2.0, 4.0]
 }
 
 test "a nested timeline's first track is the first by its own time, whichever way it runs" {
