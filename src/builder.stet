@@ -137,8 +137,18 @@ pub fn Timeline.build<Property: Key + Owned + Copy, Value: Owned, Cue: Owned>(
   var rivals = Map<Property, List<lane.Clip<Value>>>(), cued = List<cues.Clip<Cue>>()
   for index, slot in placement.resolve(requests) {
     animation.end = max(animation.end, slot.end)
-    for range in requests[index].ranges { animation.ranges[range.name] = range.delayed(slot.start) }
-    Entry { content, name, .. } = @entries[index]
+    Entry { kind, content, name, .. } = @entries[index]
+    if name is some(own) {
+      animation.ranges[own] = Range {
+        name: own,
+        start: slot.start,
+        end: slot.end,
+        is_label: kind is :label,
+        never_ends: slot.end == endless,
+      }
+    }
+
+    for range in requests[index].inner { animation.ranges[range.name] = range.delayed(slot.start) }
     animation.entries.push(Placed {
       name,
       start: slot.start,
@@ -183,7 +193,7 @@ fn Timeline.requests(self, maps: [TimeMap]) -> List<Request> {
     entry = @entries[index]
     Request {
       name: entry.name,
-      ranges: entry.ranges(maps[index]),
+      inner: entry.inner_ranges(maps[index]),
       place: entry.at,
       offset: entry.offset,
       length: maps[index].length(),
@@ -203,17 +213,9 @@ fn Entry.time_map(self) -> TimeMap fails Reason {
   TimeMap.new(@content.end, @timing)
 }
 
-// Returns the names that an entry brings, with times that count from its start. The names inside an
-// entry that has none stay hidden, so that one timeline can be nested many times.
-fn Entry.ranges(self, map: TimeMap) -> List<Range> {
+// Returns the names inside an entry, with times that count from its start. They stay hidden if it
+// has no name, so that one timeline can be nested many times.
+fn Entry.inner_ranges(self, map: TimeMap) -> List<Range> {
   name = @name else return []
-  end = map.length()
-  var ranges: List<Range> = [
-    Range { name, start: 0, end, is_label: @kind is :label, never_ends: end == endless },
-  ]
-  for _, inner in @content.ranges {
-    ranges.push(Range { ..inner.through(map), name: "{name}/{inner.name}" })
-  }
-
-  ranges
+  @content.ranges.map((_, inner) => Range { ..inner.through(map), name: "{name}/{inner.name}" })
 }

@@ -18,7 +18,7 @@ pub type Place =
 
 pub data Request {
   name: Text?,
-  ranges: List<Range>,  // Its own name and those inside it, with times that count from its start.
+  inner: List<Range>,  // The names inside it, with times that count from its start.
   place: Place,
   offset: Duration,
   length: Ticks,
@@ -31,7 +31,8 @@ pub data Slot { start: Ticks, end: Ticks }
 type Anchor =
   | fixed(Int)
   | within(Size, Ticks?)  // This long after an entry's start, or none for an end that never comes.
-  | end_of_first(Size)    // The latest end among this many entries.
+  | end_of(Size)
+  | end_of_first(Size)  // The latest end among this many entries.
 
 type Edges { start: Anchor, end: Anchor }
 
@@ -46,12 +47,12 @@ spec fn is_placed(requests: [Request], slots: [Slot], entry: Int) -> Bool {
     :with_previous => time == if previous is some(clip) { slots[clip].start } else { 0 }
     :after_all => time == latest_end(slots[..entry])
     :start_of(name) => any owner, request in requests {
-      any range in request.ranges {
+      (request.name == name and time == slots[owner].start) or any range in request.inner {
         range.name == name and time == slots[owner].start + range.start
       }
     }
     :end_of(name) => any owner, request in requests {
-      any range in request.ranges {
+      (request.name == name and time == slots[owner].end) or any range in request.inner {
         range.name == name and time == slots[owner].start + range.end
       }
     }
@@ -158,6 +159,11 @@ fn look_up(anchor: Anchor, slots: [Slot?], latest_ends: [Ticks]) -> Lookup {
     } else {
       :needs(entry)
     }
+    :end_of(entry) => if slots[entry] is some(slot) {
+      if slot.end == endless { :endless } else { :known(slot.end) }
+    } else {
+      :needs(entry)
+    }
     :end_of_first(count) => if count < latest_ends.size {
       if latest_ends[count] == endless { :endless } else { :known(latest_ends[count]) }
     } else {
@@ -204,9 +210,7 @@ fn find_anchors(requests: [Request]) -> List<Anchor> fails BuildError {
       :time(time) => :fixed(time.micros())
     })
 
-    if request.is_clip {
-      previous = edges(entry, 0, request.length, request.length == endless)
-    }
+    if request.is_clip { previous = own_edges(entry) }
   }
 
   anchors
@@ -219,7 +223,9 @@ fn index_names(requests: [Request]) -> Map<Text, Edges> fails BuildError {
 
   claim if succeeds {
     every request in requests {
-      every range in request.ranges { result.has(range.name) }
+      every name: Text {
+        if request.has_name(name) { result.has(name) }
+      }
     }
   }
 
@@ -227,28 +233,36 @@ fn index_names(requests: [Request]) -> Map<Text, Edges> fails BuildError {
 
   var named = Map<Text, Edges>()
   for entry, request in requests {
-    for index, range in request.ranges {
-      invariant every name, _ in named {
-        has_name(request.ranges[..index], name)
-          or any other in 0..entry { has_name(requests[other].ranges, name) }
-      }
+    invariant every name: Text { named.has(name) == is_taken(requests, entry, name) }
 
-      invariant every other in 0..entry {
-        every each in requests[other].ranges { named.has(each.name) }
-      }
+    if request.name is some(name) {
+      if named.has(name) { fail error(requests, entry, :duplicate_name(name)) }
+      named[name] = own_edges(entry)
+    }
 
-      invariant every done in 0..index { named.has(request.ranges[done].name) }
+    for index, range in request.inner {
+      invariant every name: Text {
+        named.has(name)
+          == (is_taken(requests, entry, name)
+            or request.name == name
+            or has_range(request.inner[..index], name))
+      }
 
       if named.has(range.name) { fail error(requests, entry, :duplicate_name(range.name)) }
-      named[range.name] = edges(entry, range.start, range.end, range.never_ends)
+      named[range.name] = inner_edges(entry, range)
     }
   }
 
   named
 }
 
-fn edges(entry: Size, start: Ticks, end: Ticks, never_ends: Bool) -> Edges {
-  Edges { start: :within(entry, start), end: :within(entry, if never_ends { none } else { end }) }
+fn own_edges(entry: Size) -> Edges { Edges { start: :within(entry, 0), end: :end_of(entry) } }
+
+fn inner_edges(entry: Size, range: Range) -> Edges {
+  Edges {
+    start: :within(entry, range.start),
+    end: :within(entry, if range.never_ends { none } else { range.end }),
+  }
 }
 
 fn error(requests: [Request], entry: Size, take reason: Reason) -> BuildError {

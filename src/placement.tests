@@ -4,8 +4,7 @@ fn clip(
   place: Place = :after_previous,
   offset: Duration = 0s,
 ) -> Request {
-  ranges: List<Range> = [Range { name, start: 0, end: length, is_label: false }]
-  Request { name, ranges, place, offset, length, is_clip: true }
+  Request { name, inner: [], place, offset, length, is_clip: true }
 }
 
 fn marker(name: Str, place: Place) -> Request { Request { ..clip(name, 0, place), is_clip: false } }

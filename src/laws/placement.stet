@@ -8,32 +8,36 @@ spec fn is_within(anchor: Anchor, entry: Int, delay: Int, never_comes: Bool) -> 
     and if after is some(time) { time == delay and not never_comes } else { never_comes }
 }
 
+spec fn is_own_edge(anchor: Anchor, entry: Int, is_end: Bool) -> Bool {
+  if is_end {
+    anchor is :end_of(other) and other == entry
+  } else {
+    is_within(anchor, entry, 0, false)
+  }
+}
+
 spec fn are_edges_of(requests: [Request], name: Text, found: Edges) -> Bool {
-  found.start is :within(owner, _)
-    and owner < requests.size
-    and any range in requests[owner].ranges {
-      range.name == name
-        and is_within(found.start, owner, range.start, false)
-        and is_within(found.end, owner, range.end, range.never_ends)
-    }
+  is_named(requests, name, found.start, false) and is_named(requests, name, found.end, true)
 }
 
 spec fn is_previous(requests: [Request], entry: Int, anchor: Anchor, is_end: Bool) -> Bool {
   clip = previous_clip(requests, entry) else return anchor == :fixed(0)
-  delay = if is_end { requests[clip].length } else { 0 }
-  is_within(anchor, clip, delay, delay == endless)
+  is_own_edge(anchor, clip, is_end)
 }
 
 spec fn is_named(requests: [Request], name: Text, anchor: Anchor, is_end: Bool) -> Bool {
-  anchor is :within(owner, _) and owner < requests.size and any range in requests[owner].ranges {
-    range.name == name
-      and is_within(
-        anchor,
-        owner,
-        if is_end { range.end } else { range.start },
-        is_end and range.never_ends,
-      )
-  }
+  anchor is :within(owner, _) | :end_of(owner)
+    and owner < requests.size
+    and ((requests[owner].name == name and is_own_edge(anchor, owner, is_end))
+      or any range in requests[owner].inner {
+        range.name == name
+          and is_within(
+            anchor,
+            owner,
+            if is_end { range.end } else { range.start },
+            is_end and range.never_ends,
+          )
+      })
 }
 
 // Says whether an anchor is an entry's place, with its names looked up.
@@ -56,6 +60,7 @@ spec fn is_at(anchor: Anchor, slots: [Slot?], latest_ends: [Ticks], time: Int) -
       and slots[entry] is some(slot)
       and delay is some(after)
       and time == slot.start + after
+    :end_of(entry) => entry < slots.size and slots[entry] is some(slot) and time == slot.end
     :end_of_first(count) => count < latest_ends.size and time == latest_ends[count]
   }
 }

@@ -9,13 +9,12 @@ pub spec fn is_true_of(requests: [Request], error: BuildError) -> Bool {
   entry = error.entry
   request = requests.get(entry) else return false
   error.name == request.name and match error.reason {
-    :duplicate_name(name) => any index, range in request.ranges {
-      range.name == name
-        and (has_name(request.ranges[..index], name)
-          or any other in 0..entry { has_name(requests[other].ranges, name) })
-    }
-    :unknown_name(name) => names(request.place, name)
-      and every other in requests { not has_name(other.ranges, name) }
+    :duplicate_name(name) => (request.has_name(name) and is_taken(requests, entry, name))
+      or any index, range in request.inner {
+        range.name == name and (request.name == name or has_range(request.inner[..index], name))
+      }
+    :unknown_name(name) =>
+      names(request.place, name) and not is_taken(requests, requests.size, name)
     :circular => any circle: List<Size> { is_circle(requests, circle, entry) }
     :after_endless => follows_endless(requests, entry)
     :before_start => any slots: List<Slot?>, time: Int {
@@ -29,8 +28,15 @@ pub spec fn is_true_of(requests: [Request], error: BuildError) -> Bool {
   }
 }
 
-spec fn has_name(ranges: [Range], name: Text) -> Bool {
+spec fn has_range(ranges: [Range], name: Text) -> Bool {
   any range in ranges { range.name == name }
+}
+
+spec fn Request.has_name(self, name: Text) -> Bool { @name == name or has_range(@inner, name) }
+
+// Says whether one of the first `count` entries has a name, as its own or inside it.
+spec fn is_taken(requests: [Request], count: Int, name: Text) -> Bool {
+  any owner, request in requests { owner < count and request.has_name(name) }
 }
 
 spec fn names(place: Place, name: Text) -> Bool {
@@ -53,7 +59,7 @@ spec fn is_placed_by(requests: [Request], entry: Int, other: Int) -> Bool {
   0 <= entry < requests.size and 0 <= other < requests.size and match requests[entry].place {
     :after_previous | :with_previous => previous_clip(requests, entry) == other
     :after_all => other < entry
-    :start_of(name) | :end_of(name) => has_name(requests[other].ranges, name)
+    :start_of(name) | :end_of(name) => requests[other].has_name(name)
     :time(_) => false
   }
 }
@@ -64,7 +70,8 @@ spec fn follows_endless(requests: [Request], entry: Int) -> Bool {
       previous_clip(requests, entry) is some(clip) and requests[clip].length == endless
     :after_all => any other in 0..entry { requests[other].length == endless }
     :end_of(name) => any request in requests {
-      any range in request.ranges { range.name == name and range.never_ends }
+      (request.name == name and request.length == endless)
+        or any range in request.inner { range.name == name and range.never_ends }
     }
     :with_previous | :start_of(_) | :time(_) => false
   }
@@ -73,7 +80,7 @@ spec fn follows_endless(requests: [Request], entry: Int) -> Bool {
 // Says whether a place names a time that's too late to hold.
 spec fn is_out_of_range(requests: [Request], place: Place) -> Bool {
   any request in requests {
-    any range in request.ranges {
+    any range in request.inner {
       names(place, range.name)
         and if place is :start_of(_) {
           range.start == endless
@@ -111,10 +118,13 @@ spec fn asks_for(requests: [Request], slots: [Slot?], entry: Int, start: Int) ->
     }
     :after_all => is_latest_end(slots, entry, time)
     :start_of(name) | :end_of(name) => any owner, request in requests {
-      slots[owner] is some(slot) and any range in request.ranges {
-        range.name == name
-          and time == slot.start + if place is :start_of(_) { range.start } else { range.end }
-      }
+      slots[owner] is some(slot)
+        and ((request.name == name
+            and time == if place is :start_of(_) { slot.start } else { slot.end })
+          or any range in request.inner {
+            range.name == name
+              and time == slot.start + if place is :start_of(_) { range.start } else { range.end }
+          })
     }
     :time(at) => time == at.micros()
   }
