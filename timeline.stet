@@ -29,6 +29,7 @@ pub type Timeline<Property: Key + Owned, Value: Owned, Cue: Owned> =
 pub type Place = placement.Place
 pub type Timing = time_map.Timing
 pub type Passes = time_map.Passes
+pub type Edge = time_map.Edge
 pub type PassCount = time_map.PassCount
 pub type Course = time_map.Course
 pub type BuildError = problem.BuildError

@@ -136,10 +136,12 @@ internal spec fn reports<Cue: Owned>(
 }
 
 // Returns the whole animation repeated, reversed or stretched. Its marks are in the first pass.
+// It can't repeat until a moment, since there's no timeline around it to name one in.
 pub fn Animation.with_timing<Property: Key + Owned + Copy, Value: Owned, Cue: Owned>(
   self,
   timing: Timing,
 ) -> Animation<Property, Value, Cue> fails Reason {
+  if timing.passes is :until(_) { fail :until_whole_animation }
   map = TimeMap.new(@end, timing)
   var timed = Animation<Property, Value, Cue>.empty(map.length())
   for property, inner in @lanes {

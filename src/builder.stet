@@ -44,7 +44,7 @@ pub fn Timeline.add(
   take at: Place = :after_previous,
   offset: Duration = 0s,
   take name: Text? = none,
-  timing: Timing = Timing {},
+  take timing: Timing = Timing {},
 ) {
   var content = Animation<Property, Value, Cue>.empty(track.curve.length())
   content.lanes.put(take track.property, Frozen.of(Lane.of_curve(take track.curve)))
@@ -60,7 +60,7 @@ pub fn Timeline.nest(
   take at: Place = :after_previous,
   offset: Duration = 0s,
   take name: Text? = none,
-  timing: Timing = Timing {},
+  take timing: Timing = Timing {},
 ) {
   @entries.push(Entry { kind: :nested, content: Frozen.of(animation), at, offset, name, timing })
 }
@@ -108,7 +108,7 @@ pub fn Timeline.move(edit self, name: Str, take at: Place, offset: Duration = 0s
 }
 
 // Gives a named track, timeline or wait new timing, in place of what it had.
-pub fn Timeline.retime(edit self, name: Str, timing: Timing) fails EditError {
+pub fn Timeline.retime(edit self, name: Str, take timing: Timing) fails EditError {
   edit entry = @entries[@find(name)]
   if not entry.kind.is_clip { fail :not_a_clip(name) }
   entry.timing = timing
@@ -149,20 +149,20 @@ pub fn Timeline.build<Property: Key + Owned + Copy, Value: Owned, Cue: Owned>(
     }
 
     for range in requests[index].inner { animation.ranges[range.name] = range.delayed(slot.start) }
-    animation.entries.push(Placed {
-      name,
-      start: slot.start,
-      map: maps[index],
-      schedule: content.schedule,
-    })
+    map = if requests[index].until is none {
+      maps[index]
+    } else {
+      maps[index].filling(slot.end - slot.start)
+    }
+
+    animation.entries.push(Placed { name, start: slot.start, map, schedule: content.schedule })
 
     if content.schedule is some(schedule) {
-      cued.push(cues.Clip { start: slot.start, map: maps[index], schedule })
+      cued.push(cues.Clip { start: slot.start, map, schedule })
     }
 
     for property, inner in content.lanes {
-      rivals.get_or_insert(property, [])
-        .push(lane.Clip { start: slot.start, map: maps[index], lane: inner })
+      rivals.get_or_insert(property, []).push(lane.Clip { start: slot.start, map, lane: inner })
     }
   }
 
@@ -197,9 +197,18 @@ fn Timeline.requests(self, maps: [TimeMap]) -> List<Request> {
       place: entry.at,
       offset: entry.offset,
       length: maps[index].length(),
+      until: entry.until(),
       is_clip: entry.kind.is_clip,
     }
   })
+}
+
+fn Entry.until(self) -> Place? {
+  match @timing.passes {
+    :until(:start_of(name)) => :start_of(name)
+    :until(:end_of(name)) => :end_of(name)
+    :times(_) | :forever => none
+  }
 }
 
 fn Entry.time_map(self) -> TimeMap fails Reason {

@@ -1,4 +1,4 @@
-// Works out when each entry of a timeline starts, from how they're placed by one another.
+// Works out when each entry of a timeline starts and ends, from how they're placed by one another.
 
 part laws/placement, laws/refusal
 
@@ -22,10 +22,28 @@ pub data Request {
   place: Place,
   offset: Duration,
   length: Ticks,
+  until: Place?,  // It repeats until this moment, and `length` is that of one pass.
   is_clip: Bool,  // Labels and cues aren't, so adding one never changes what's "previous".
-}
+} where until is none or 0 < length < endless
 
 pub data Slot { start: Ticks, end: Ticks }
+
+// How much of a slot is known. Only a clip that repeats until a moment has a start before it has an
+// end, and that moment may be placed by its start.
+type Progress = unplaced | started(Ticks) | placed(Slot)
+
+fn Progress.start(self) -> Ticks? {
+  match self {
+    :unplaced => none
+    :started(start) => start
+    :placed(slot) => slot.start
+  }
+}
+
+fn Progress.slot(self) -> Slot {
+  :placed(slot) = self else panic("the entry has been placed")
+  slot
+}
 
 // A Place with its names looked up.
 type Anchor =
@@ -35,14 +53,53 @@ type Anchor =
   | end_of_first(Size)  // The latest end among this many entries.
 
 type Edges { start: Anchor, end: Anchor }
+type Anchors { place: Anchor, until: Anchor? }
 
 // Says whether an entry starts just where it asked to, given where the others are.
 spec fn is_placed(requests: [Request], slots: [Slot], entry: Int) -> Bool {
   require slots.size == requests.size and 0 <= entry < requests.size
 
-  time = slots[entry].start - requests[entry].offset.micros()
+  request = requests[entry]
+  is_time_of(requests, slots, entry, request.place, slots[entry].start - request.offset.micros())
+}
+
+// Says whether an entry ends just where it asked to.
+spec fn is_ended(requests: [Request], slots: [Slot], entry: Int) -> Bool {
+  require slots.size == requests.size and 0 <= entry < requests.size
+
+  Slot { start, end } = slots[entry]
+  length = requests[entry].length
+  until = requests[entry].until else return end == min(start + length, endless)
+  any moment: Int {
+    is_time_of(requests, slots, entry, until, moment) and lasts_until(start, end, length, moment)
+  }
+}
+
+// A clip has whole passes, and at least one. It doesn't end before the moment, and unless it has
+// just one pass, it has none to spare.
+spec fn lasts_until(start: Int, end: Int, pass: Int, moment: Int) -> Bool {
+  opaque
+
+  claim if result { start < end }
+
+  0 < pass <= end - start
+    and (end - start) % pass == 0
+    and moment <= end
+    and (end == start + pass or end - pass < moment)
+}
+
+// Says whether `time` is the one that an entry means by a place.
+spec fn is_time_of(
+  requests: [Request],
+  slots: [Slot],
+  entry: Int,
+  place: Place,
+  time: Int,
+) -> Bool {
+  require slots.size == requests.size and 0 <= entry < requests.size
+
   previous = previous_clip(requests, entry)
-  match requests[entry].place {
+  match place {
     :after_previous => time == if previous is some(clip) { slots[clip].end } else { 0 }
     :with_previous => time == if previous is some(clip) { slots[clip].start } else { 0 }
     :after_all => time == latest_end(slots[..entry])
@@ -75,91 +132,74 @@ spec fn latest_end(slots: [Slot]) -> Int {
 // Returns a slot for each request.
 pub fn resolve(requests: [Request]) -> List<Slot> fails BuildError {
   claim if succeeds {
-    result.size == requests.size and every entry, slot in result {
-      is_placed(requests, result, entry)
-        and slot.end == min(slot.start + requests[entry].length, endless)
+    result.size == requests.size and every entry in 0..requests.size {
+      is_placed(requests, result, entry) and is_ended(requests, result, entry)
     }
   }
 
   claim if fails BuildError(refusal) { is_true_of(requests, refusal) }
 
   anchors = find_anchors(requests)
-  var slots = List<Slot?>.filled(requests.size, none)
-  var has_waited = List.filled(requests.size, false)
+  var slots = List<Progress>.filled(requests.size, :unplaced)
 
   // Item n is the latest end among the first n entries.
   var latest_ends: List<Ticks> = [0]
 
   // Each entry here is waiting for the next. It's a stack of our own because a chain of placements
-  // can be as long as the timeline.
-  var waiting = List<Size>()
+  // can be as long as the timeline. `depths` says where in it each entry is.
+  var waiting = List<Size>(), depths = List<Size?>.filled(requests.size, none)
   for first in 0..requests.size {
-    invariant is_settled(requests, anchors, slots, latest_ends) and latest_ends.size == first + 1
-
-    if slots[first] is none { waiting.push(first) }
-    while waiting.last() is some(entry) {
-      invariant is_settled(requests, anchors, slots, latest_ends)
-      invariant is_chain(requests, waiting) and (waiting.is_empty() or waiting[0] == first)
-      invariant every other, waited in has_waited {
-        not waited or slots[other] is not none or waiting.has(other)
+    while slots[first] is not :placed(_) {
+      if waiting.is_empty() {
+        depths[first] = 0
+        waiting.push(first)
       }
 
-      proof lookup_is_true(
-        requests,
-        anchors,
-        slots,
-        latest_ends,
-        entry,
-        look_up(anchors[entry], slots, latest_ends),
-      )
-      match look_up(anchors[entry], slots, latest_ends) {
+      entry = waiting[waiting.size - 1]
+      match look_up(anchors[entry].awaited(slots[entry]), slots, latest_ends) {
         :known(time) => {
-          slots[entry] = slot_at(time, requests[entry]) catch reason {
+          slots[entry] = slots[entry].advanced(time, requests[entry]) catch reason {
             fail error(requests, entry, reason)
           }
 
+          // It leaves even if it has no end yet, since what's waiting may need just its start.
+          depths[entry] = none
           _ = waiting.pop()
         }
 
-        :endless => fail error(requests, entry, :after_endless)
+        :endless => fail error(
+          requests,
+          entry,
+          if slots[entry] is :unplaced { :after_endless } else { :until_endless },
+        )
         :too_late => fail error(requests, entry, :too_long)
         :needs(other) => {
-          has_waited[entry] = true
-          if has_waited[other] {
-            proof closes_circle(requests, waiting, entry, other)
-            fail error(requests, entry, :circular)
-          }
-
+          if depths[other] is some(depth) { fail circle_error(requests, slots, waiting[depth..]) }
+          depths[other] = waiting.size
           waiting.push(other)
         }
       }
     }
 
-    slot = slots[first] else panic("the stack empties only once its first entry is placed")
-    latest_ends.push(max(latest_ends[first], slot.end))
+    latest_ends.push(max(latest_ends[first], slots[first].slot().end))
   }
 
-  placed = slots.map(slot => slot else panic("every entry was placed"))
-  prove every entry in 0..requests.size { is_placed(requests, placed, entry) } by {
-    settled_is_placed(requests, anchors, slots, latest_ends, placed, entry)
-  }
-
-  placed
+  slots.map(progress => progress.slot())
 }
 
 // An anchor is `endless` if it's the end of something that never ends.
 type Lookup = known(Int) | endless | too_late | needs(Size)
 
-fn look_up(anchor: Anchor, slots: [Slot?], latest_ends: [Ticks]) -> Lookup {
+fn look_up(anchor: Anchor, slots: [Progress], latest_ends: [Ticks]) -> Lookup {
   match anchor {
     :fixed(time) => :known(time)
-    :within(entry, delay) => if slots[entry] is some(slot) {
+    :within(entry, delay) => if slots[entry].start() is some(start) {
       time = delay else return :endless
-      if time == endless { :too_late } else { :known(slot.start + time) }
+      if time == endless { :too_late } else { :known(start + time) }
     } else {
       :needs(entry)
     }
-    :end_of(entry) => if slots[entry] is some(slot) {
+    :end_of(entry) => if slots[entry] is :placed(slot) {
       if slot.end == endless { :endless } else { :known(slot.end) }
     } else {
       :needs(entry)
@@ -170,6 +210,36 @@ fn look_up(anchor: Anchor, slots: [Slot?], latest_ends: [Ticks]) -> Lookup {
       :needs(latest_ends.size - 1)
     }
   }
+}
+
+// Returns the anchor that an entry is waiting for.
+fn Anchors.awaited(self, progress: Progress) -> Anchor {
+  if progress is :unplaced {
+    @place
+  } else {
+    @until else panic("only a clip that repeats until a moment waits twice")
+  }
+}
+
+// Takes an entry a step further, now that the anchor it was waiting for is known to be at `time`.
+fn Progress.advanced(self, time: Int, request: Request) -> Progress fails Reason {
+  if self is :started(start) {
+    end = end_of_passes(start, request.length, time)
+    if end >= endless { fail :too_long }
+    return :placed(Slot { start, end })
+  }
+
+  slot = slot_at(time, request)
+  if request.until is none { :placed(slot) } else { :started(slot.start) }
+}
+
+// Returns the end of the fewest whole passes that reach a moment, and of at least one.
+fn end_of_passes(start: Ticks, pass: Ticks, moment: Int) -> Int {
+  require pass > 0
+
+  claim lasts_until(start, result, pass, moment)
+
+  start + max((moment - start).ceil_div(pass), 1) * pass
 }
 
 fn slot_at(anchor_time: Int, request: Request) -> Slot fails Reason {
@@ -186,34 +256,55 @@ fn slot_at(anchor_time: Int, request: Request) -> Slot fails Reason {
   Slot { start, end: start + request.length }
 }
 
-fn find_anchors(requests: [Request]) -> List<Anchor> fails BuildError {
-  claim if succeeds {
-    result.size == requests.size
-      and every entry, anchor in result { means(requests, entry, anchor) }
+// Each member is waiting for the next, and the last for the first. If one is waiting for the moment
+// to repeat until, it's the one at fault.
+fn circle_error(requests: [Request], slots: [Progress], circle: [Size]) -> BuildError {
+  if circle.last_where(member => slots[member] is :started(_)) is some(member) {
+    return error(requests, member, :until_circular)
   }
 
+  error(requests, circle[circle.size - 1], :circular)
+}
+
+fn find_anchors(requests: [Request]) -> List<Anchors> fails BuildError {
+  claim if succeeds { are_anchors_of(requests, result) }
   claim if fails BuildError(refusal) { is_true_of(requests, refusal) }
 
   named = index_names(requests)
-  var anchors = List<Anchor>(), previous = Edges { start: :fixed(0), end: :fixed(0) }
+  var anchors = List<Anchors>(), previous = Edges { start: :fixed(0), end: :fixed(0) }
   for entry, request in requests {
     invariant is_previous(requests, entry, previous.start, false)
     invariant is_previous(requests, entry, previous.end, true)
 
-    anchors.push(match request.place {
-      :after_previous => previous.end
-      :with_previous => previous.start
-      :after_all => :end_of_first(entry)
-      :start_of(name) =>
-        (named.get(name) else fail error(requests, entry, :unknown_name(name))).start
-      :end_of(name) => (named.get(name) else fail error(requests, entry, :unknown_name(name))).end
-      :time(time) => :fixed(time.micros())
-    })
+    place = anchor_of(request.place, entry, previous, named) catch UnknownName { name } {
+      fail error(requests, entry, :unknown_name(name))
+    }
 
+    until = request.until.map(
+      moment => anchor_of(moment, entry, previous, named)
+    ) catch UnknownName { name } {
+      fail error(requests, entry, :until_unknown(name))
+    }
+
+    anchors.push(Anchors { place, until })
     if request.is_clip { previous = own_edges(entry) }
   }
 
   anchors
+}
+
+type UnknownName { name: Text }
+
+fn anchor_of(place: Place, entry: Size, previous: Edges, named: Map<Text, Edges>) -> Anchor
+    fails UnknownName {
+  match place {
+    :after_previous => previous.end
+    :with_previous => previous.start
+    :after_all => :end_of_first(entry)
+    :start_of(name) => (named.get(name) else fail UnknownName { name }).start
+    :end_of(name) => (named.get(name) else fail UnknownName { name }).end
+    :time(time) => :fixed(time.micros())
+  }
 }
 
 fn index_names(requests: [Request]) -> Map<Text, Edges> fails BuildError {

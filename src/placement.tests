@@ -4,7 +4,7 @@ fn clip(
   place: Place = :after_previous,
   offset: Duration = 0s,
 ) -> Request {
-  Request { name, inner: [], place, offset, length, is_clip: true }
+  Request { name, inner: [], place, offset, length, until: none, is_clip: true }
 }
 
 fn marker(name: Str, place: Place) -> Request { Request { ..clip(name, 0, place), is_clip: false } }

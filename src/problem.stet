@@ -9,6 +9,12 @@ pub type Reason =
   | endless_content
   | empty_loop
   | too_long
+  // The rest are for a clip that repeats until a moment.
+  | until_unknown(Text)
+  | until_circular
+  | until_endless
+  | until_empty_pass
+  | until_whole_animation
 
 // `entry` counts the tracks, timelines, waits, labels and cues that were added before the one at
 // fault, and `name` is its name if it has one.
@@ -25,6 +31,11 @@ Reason is Shown {
       :endless_content => "never ends, so it can't be repeated, reversed or stretched"
       :empty_loop => "repeats forever, but takes no time"
       :too_long => "would end later than a Duration can hold"
+      :until_unknown(name) => "repeats until \"{name}\", but nothing has that name"
+      :until_circular => "repeats until a moment that depends on its own end"
+      :until_endless => "repeats until the end of something that never ends"
+      :until_empty_pass => "repeats until a moment, but a pass takes no time"
+      :until_whole_animation => "is a whole animation, so it can't repeat until a moment"
     }
   }
 }

@@ -8,6 +8,10 @@ test message {
   :endless_content     => "entry 2 never ends, so it can't be repeated, reversed or stretched"
   :empty_loop          => "entry 2 repeats forever, but takes no time"
   :too_long            => "entry 2 would end later than a Duration can hold"
+  :until_unknown("a")  => `entry 2 repeats until "a", but nothing has that name`
+  :until_circular      => "entry 2 repeats until a moment that depends on its own end"
+  :until_endless       => "entry 2 repeats until the end of something that never ends"
+  :until_empty_pass    => "entry 2 repeats until a moment, but a pass takes no time"
 }
 
 expect "{EditError.no_entry("a")}" == `no entry of this timeline is named "a"`

@@ -7,7 +7,12 @@ import ./problem { Reason }
 import ./ticks { Instant, Length, Ticks, endless }
 
 pub type PassCount = Int where it >= 1
-pub type Passes = times(PassCount) | forever
+
+// `until` gives a clip the fewest whole passes that end at or after a moment, and at least one.
+pub type Passes = times(PassCount) | forever | until(Edge)
+
+// A label, or the start or end of a named entry. It takes any name that a Place can.
+pub type Edge = start_of(Text) | end_of(Text)
 
 // Which way the passes run. An alternating clip turns around after each one.
 pub type Course = forward | backward | alternate | alternate_from_end
@@ -30,7 +35,8 @@ pub data Window { from: Int, to: Int }
 
 pub fn Window.has(self, time: Int) -> Bool { @from <= time < @to }
 
-// `content` is the content's own length.
+// `content` is the content's own length. A clip that repeats until a moment gets just its first
+// pass, since the rest can't be counted until it's placed.
 pub fn TimeMap.new(content: Ticks, timing: Timing) -> TimeMap fails Reason {
   // The map has just the timing that was asked for.
   spec asked = if timing.pass_length is some(length) { length.micros() } else { content }
@@ -42,6 +48,7 @@ pub fn TimeMap.new(content: Ticks, timing: Timing) -> TimeMap fails Reason {
     match timing.passes {
       :times(passes) => result.passes == passes
       :forever => result.length() == endless
+      :until(_) => result.passes == 1
     }
   }
 
@@ -52,7 +59,7 @@ pub fn TimeMap.new(content: Ticks, timing: Timing) -> TimeMap fails Reason {
     } else if timing.passes is :times(passes) {
       asked * passes >= endless
     } else {
-      asked == 0
+      asked == 0 or (timing.passes is :until(_) and asked == endless)
     }
 
   claim if fails Reason(reason) {
@@ -60,7 +67,7 @@ pub fn TimeMap.new(content: Ticks, timing: Timing) -> TimeMap fails Reason {
       == if content == endless {
         :endless_content
       } else if asked == 0 {
-        :empty_loop
+        if timing.passes is :forever { :empty_loop } else { :until_empty_pass }
       } else {
         :too_long
       }
@@ -83,7 +90,22 @@ pub fn TimeMap.new(content: Ticks, timing: Timing) -> TimeMap fails Reason {
       if pass_length == 0 { fail :empty_loop }
       TimeMap { content, pass_length, passes: endless.ceil_div(pass_length), course }
     }
+
+    :until(_) => {
+      if pass_length == 0 { fail :until_empty_pass }
+      if pass_length == endless { fail :too_long }
+      TimeMap { content, pass_length, passes: 1, course }
+    }
   }
+}
+
+// Returns the map with as many passes as fill `length`.
+pub fn TimeMap.filling(self, length: Ticks) -> TimeMap {
+  require 0 < @pass_length <= length < endless and length % @pass_length == 0
+
+  claim result.length() == length
+
+  TimeMap { ..self, passes: length / @pass_length }
 }
 
 pub fn TimeMap.length(self) -> Ticks { min(@pass_length * @passes, endless) }

@@ -29,6 +29,7 @@ fn faults(level: Level, timing: Timing, content: Duration?) -> List<Reason> {
     match timing.passes {
       :times(passes) => end += i128(pass) * passes
       :forever => if pass == 0 { found.push(:empty_loop) }
+      :until(_) => panic("no level repeats until a moment")
     }
   } else if timing != Timing {} {
     found.push(:endless_content)

@@ -96,7 +96,7 @@ fn is_at_fault(wishes: [Wish], entry: Int, reason: Reason) -> Bool {
     :circular => is_in_circle(wishes, entry)
     :before_start => time is some(at) and at + wish.offset < 0
     :after_endless => time is some(at) and at >= never_ends
-    :duplicate_name(_) | :endless_content | :empty_loop | :too_long => false
+    else => false
   }
 }
 

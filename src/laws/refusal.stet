@@ -13,18 +13,27 @@ pub spec fn is_true_of(requests: [Request], error: BuildError) -> Bool {
       or any index, range in request.inner {
         range.name == name and (request.name == name or has_range(request.inner[..index], name))
       }
-    :unknown_name(name) =>
-      names(request.place, name) and not is_taken(requests, requests.size, name)
+    :unknown_name(name) => is_unknown(requests, request.place, name)
     :circular => any circle: List<Size> { is_circle(requests, circle, entry) }
-    :after_endless => follows_endless(requests, entry)
-    :before_start => any slots: List<Slot?>, time: Int {
+    :after_endless => never_comes(requests, entry, request.place)
+    :before_start => any slots: List<Progress>, time: Int {
       would_start(requests, slots, entry, time) and time < 0
     }
-    :too_long => is_out_of_range(requests, request.place) or any slots: List<Slot?>, time: Int {
-      would_start(requests, slots, entry, time)
-        and time + (if request.length == endless { 0 } else { request.length }) >= endless
+    :too_long => is_out_of_range(requests, request.place)
+      or (request.until is some(until) and is_out_of_range(requests, until))
+      or (any slots: List<Progress>, time: Int {
+        would_start(requests, slots, entry, time)
+          and time + (if request.length == endless { 0 } else { request.length }) >= endless
+      })
+      or any slots: List<Progress>, time: Int {
+        would_end(requests, slots, entry, time) and time >= endless
+      }
+    :until_unknown(name) => request.until is some(until) and is_unknown(requests, until, name)
+    :until_circular => any slots: List<Progress>, circle: List<Size> {
+      is_deadlock(requests, slots, circle) and circle.has(entry) and slots[entry] is :started(_)
     }
-    :endless_content | :empty_loop => false
+    :until_endless => request.until is some(until) and never_comes(requests, entry, until)
+    :endless_content | :empty_loop | :until_empty_pass | :until_whole_animation => false
   }
 }
 
@@ -43,20 +52,24 @@ spec fn names(place: Place, name: Text) -> Bool {
   place is :start_of(given) | :end_of(given) and given == name
 }
 
+spec fn is_unknown(requests: [Request], place: Place, name: Text) -> Bool {
+  names(place, name) and not is_taken(requests, requests.size, name)
+}
+
 // Each member is placed by the next, and the last one, which is `entry`, by the first.
 spec fn is_circle(requests: [Request], circle: [Size], entry: Int) -> Bool {
   circle.size > 0
     and circle[circle.size - 1] == entry
-    and is_chain(requests, circle)
+    and (every link in 1..circle.size { is_placed_by(requests, circle[link - 1], circle[link]) })
     and is_placed_by(requests, entry, circle[0])
 }
 
-spec fn is_chain(requests: [Request], chain: [Size]) -> Bool {
-  every link in 1..chain.size { is_placed_by(requests, chain[link - 1], chain[link]) }
+spec fn is_placed_by(requests: [Request], entry: Int, other: Int) -> Bool {
+  0 <= entry < requests.size and refers_to(requests, entry, requests[entry].place, other)
 }
 
-spec fn is_placed_by(requests: [Request], entry: Int, other: Int) -> Bool {
-  0 <= entry < requests.size and 0 <= other < requests.size and match requests[entry].place {
+spec fn refers_to(requests: [Request], entry: Int, place: Place, other: Int) -> Bool {
+  0 <= other < requests.size and match place {
     :after_previous | :with_previous => previous_clip(requests, entry) == other
     :after_all => other < entry
     :start_of(name) | :end_of(name) => requests[other].has_name(name)
@@ -64,8 +77,45 @@ spec fn is_placed_by(requests: [Request], entry: Int, other: Int) -> Bool {
   }
 }
 
-spec fn follows_endless(requests: [Request], entry: Int) -> Bool {
-  0 <= entry < requests.size and match requests[entry].place {
+// Each member waits for the next, and the last for the first. `slots` only says what each lacks:
+// its start, or else its end, which is up to the moment that it repeats until.
+spec fn is_deadlock(requests: [Request], slots: [Progress], circle: [Size]) -> Bool {
+  circle.size > 0
+    and is_chain(requests, slots, circle)
+    and waits_for(requests, slots, circle[circle.size - 1], circle[0])
+}
+
+spec fn is_chain(requests: [Request], slots: [Progress], chain: [Size]) -> Bool {
+  every link in 1..chain.size { waits_for(requests, slots, chain[link - 1], chain[link]) }
+}
+
+// Says whether what `entry` lacks depends on what `other` lacks.
+spec fn waits_for(requests: [Request], slots: [Progress], entry: Int, other: Int) -> Bool {
+  slots.size == requests.size
+    and 0 <= entry < requests.size
+    and awaited_place(requests[entry], slots[entry]) is some(place)
+    and refers_to(requests, entry, place, other)
+    and match slots[other] {
+      :unplaced => true
+      :started(_) => match place {
+        :after_previous | :after_all => true
+        :end_of(name) => requests[other].name == name
+        :with_previous | :start_of(_) | :time(_) => false
+      }
+      :placed(_) => false
+    }
+}
+
+spec fn awaited_place(request: Request, progress: Progress) -> Place? {
+  match progress {
+    :unplaced => request.place
+    :started(_) => request.until
+    :placed(_) => none
+  }
+}
+
+spec fn never_comes(requests: [Request], entry: Int, place: Place) -> Bool {
+  0 <= entry < requests.size and match place {
     :after_previous =>
       previous_clip(requests, entry) is some(clip) and requests[clip].length == endless
     :after_all => any other in 0..entry { requests[other].length == endless }
@@ -92,133 +142,78 @@ spec fn is_out_of_range(requests: [Request], place: Place) -> Bool {
 }
 
 // `slots` puts some of the entries where they asked to be, and by those `entry` asks for `start`.
-spec fn would_start(requests: [Request], slots: [Slot?], entry: Int, start: Int) -> Bool {
-  asks_for(requests, slots, entry, start) and every other, each in slots {
-    if each is some(slot) {
-      asks_for(requests, slots, other, slot.start)
-        and slot.end == min(slot.start + requests[other].length, endless)
-    }
+spec fn would_start(requests: [Request], slots: [Progress], entry: Int, start: Int) -> Bool {
+  is_as_asked(requests, slots) and asks_to_start(requests, slots, entry, start)
+}
+
+spec fn would_end(requests: [Request], slots: [Progress], entry: Int, end: Int) -> Bool {
+  is_as_asked(requests, slots) and asks_to_end(requests, slots, entry, end)
+}
+
+spec fn is_as_asked(requests: [Request], slots: [Progress]) -> Bool {
+  every entry, progress in slots {
+    (if progress.start() is some(start) { asks_to_start(requests, slots, entry, start) })
+      and if progress is :placed(slot) { asks_to_end(requests, slots, entry, slot.end) }
   }
 }
 
-spec fn asks_for(requests: [Request], slots: [Slot?], entry: Int, start: Int) -> Bool {
+spec fn asks_to_start(requests: [Request], slots: [Progress], entry: Int, start: Int) -> Bool {
+  request = requests.get(entry) else return false
+  asks_for(requests, slots, entry, request.place, start - request.offset.micros())
+}
+
+spec fn asks_to_end(requests: [Request], slots: [Progress], entry: Int, end: Int) -> Bool {
+  request = requests.get(entry) else return false
+  progress = slots.get(entry) else return false
+  start = progress.start() else return false
+  until = request.until else return end == min(start + request.length, endless)
+  any moment: Int {
+    asks_for(requests, slots, entry, until, moment)
+      and lasts_until(start, end, request.length, moment)
+  }
+}
+
+// Like `is_time_of`, while some entries have yet to be placed.
+spec fn asks_for(
+  requests: [Request],
+  slots: [Progress],
+  entry: Int,
+  place: Place,
+  time: Int,
+) -> Bool {
   opaque
 
   claim if result { slots.size == requests.size and 0 <= entry < requests.size }
 
   if not (slots.size == requests.size and 0 <= entry < requests.size) { return false }
-  time = start - requests[entry].offset.micros()
-  place = requests[entry].place
   match place {
     :after_previous | :with_previous => if previous_clip(requests, entry) is some(clip) {
-      slots[clip] is some(slot)
-        and time == if place is :with_previous { slot.start } else { slot.end }
+      is_edge(slots[clip], place is :after_previous, time)
     } else {
       time == 0
     }
     :after_all => is_latest_end(slots, entry, time)
     :start_of(name) | :end_of(name) => any owner, request in requests {
-      slots[owner] is some(slot)
-        and ((request.name == name
-            and time == if place is :start_of(_) { slot.start } else { slot.end })
-          or any range in request.inner {
-            range.name == name
-              and time == slot.start + if place is :start_of(_) { range.start } else { range.end }
-          })
+      (request.name == name and is_edge(slots[owner], place is :end_of(_), time))
+        or slots[owner].start() is some(start) and any range in request.inner {
+          range.name == name
+            and time == start + if place is :start_of(_) { range.start } else { range.end }
+        }
     }
     :time(at) => time == at.micros()
   }
 }
 
-spec fn is_latest_end(slots: [Slot?], count: Int, time: Int) -> Bool {
+spec fn is_edge(progress: Progress, is_end: Bool, time: Int) -> Bool {
+  if is_end {
+    progress is :placed(slot) and slot.end == time
+  } else {
+    progress.start() is some(start) and start == time
+  }
+}
+
+spec fn is_latest_end(slots: [Progress], count: Int, time: Int) -> Bool {
   0 <= count <= slots.size
-    and (every entry in 0..count { slots[entry] is some(slot) and slot.end <= time })
-    and (time == 0 or any entry in 0..count { slots[entry] is some(slot) and slot.end == time })
-}
-
-proof fn latest_ends_are_latest(
-  requests: [Request],
-  anchors: [Anchor],
-  slots: [Slot?],
-  latest_ends: [Ticks],
-  count: Int,
-) {
-  require is_settled(requests, anchors, slots, latest_ends) and 0 <= count < latest_ends.size
-
-  claim is_latest_end(slots, count, latest_ends[count])
-
-  if count > 0 {
-    latest_ends_are_latest(requests, anchors, slots, latest_ends, count - 1)
-  }
-}
-
-proof fn anchor_is_asked_for(
-  requests: [Request],
-  anchors: [Anchor],
-  slots: [Slot?],
-  latest_ends: [Ticks],
-  entry: Int,
-  start: Int,
-) {
-  require is_settled(requests, anchors, slots, latest_ends)
-  require 0 <= entry < requests.size and means(requests, entry, anchors[entry])
-  require is_at(anchors[entry], slots, latest_ends, start - requests[entry].offset.micros())
-
-  claim asks_for(requests, slots, entry, start)
-
-  if requests[entry].place is :after_all {
-    latest_ends_are_latest(requests, anchors, slots, latest_ends, entry)
-  }
-}
-
-// Whatever looking up an entry's anchor finds wrong with it is true.
-proof fn lookup_is_true(
-  requests: [Request],
-  anchors: [Anchor],
-  slots: [Slot?],
-  latest_ends: [Ticks],
-  entry: Int,
-  found: Lookup,
-) {
-  require is_settled(requests, anchors, slots, latest_ends) and 0 <= entry < requests.size
-  require every other, anchor in anchors { means(requests, other, anchor) }
-  require found == look_up(anchors[entry], slots, latest_ends)
-
-  claim match found {
-    :known(time) => would_start(requests, slots, entry, time + requests[entry].offset.micros())
-    :endless => follows_endless(requests, entry)
-    :too_late => is_out_of_range(requests, requests[entry].place)
-    :needs(other) => is_placed_by(requests, entry, other)
-  }
-
-  if found is :known(time) {
-    anchor_is_asked_for(
-      requests,
-      anchors,
-      slots,
-      latest_ends,
-      entry,
-      time + requests[entry].offset.micros(),
-    )
-    prove every other, each in slots {
-      if each is some(slot) { asks_for(requests, slots, other, slot.start) }
-    } by {
-      if each is some(slot) {
-        anchor_is_asked_for(requests, anchors, slots, latest_ends, other, slot.start)
-      }
-    }
-  }
-
-  if found is :endless and requests[entry].place is :after_all {
-    latest_ends_are_latest(requests, anchors, slots, latest_ends, entry)
-  }
-}
-
-proof fn closes_circle(requests: [Request], waiting: [Size], entry: Int, other: Size) {
-  require is_chain(requests, waiting) and waiting.has(other) and waiting.last() == entry
-  require is_placed_by(requests, entry, other)
-
-  claim any circle: List<Size> { is_circle(requests, circle, entry) }
-
-  if waiting.find(other) is some(at) { prove is_circle(requests, waiting[at..], entry) }
+    and (every entry in 0..count { slots[entry] is :placed(slot) and slot.end <= time })
+    and (time == 0 or any entry in 0..count { is_edge(slots[entry], true, time) })
 }

@@ -1,0 +1,112 @@
+// Clips that repeat until a named moment.
+
+import timeline { BuildError, Edge, Length, Place, Player, Timing, Track, lerp }
+import ./helpers { Scene, heard }
+
+fn spin() -> Track<Text, F64> { Track<Text, F64>.new("spin", 0.0).to(360.0, 1s) }
+
+fn until(take edge: Edge) -> Timing { Timing { passes: :until(edge) } }
+
+fn span_of(scene: Scene, name: Str) -> (Duration, Duration?) {
+  mark = scene.build().mark(name) else panic("an entry has that name")
+  (mark.start, mark.end)
+}
+
+// The story takes 2.5s, and the label "done" follows it.
+fn story_with_spinner() -> Scene {
+  var scene = Scene.new()
+  scene.add(Track.new("x", 0.0).to(100.0, 2.5s), name: "story")
+  scene.label("done")
+  scene.add(spin(), at: :time(0s), name: "spinner", timing: until(:start_of("done")))
+  scene
+}
+
+test "a spinner runs until the story is over, and finishes its pass" {
+  var scene = story_with_spinner(), player = Player.new(scene.build())
+  expect player.animation.length() == 3s
+  expect player.advance(2.25s, lerp).values["spin"] == 90.0
+  expect player.advance(0.5s, lerp).values["spin"] == 270.0 and not player.is_finished()
+  expect player.advance(0.25s, lerp).values["spin"] == 360.0 and player.is_finished()
+
+  scene.wait(1s, name: "next")
+  expect span_of(scene, "next") == (3s, 4s)
+}
+
+test "its passes are counted afresh at each build" {
+  var scene = story_with_spinner()
+  expect span_of(scene, "spinner") == (0s, 3s)
+  scene.retime("story", Timing { pass_length: 4s })
+  expect span_of(scene, "spinner") == (0s, 4s)
+  scene.retime("story", Timing { pass_length: 4.000001s })
+  expect span_of(scene, "spinner") == (0s, 5s)
+  scene.move("spinner", :time(6s))
+  expect span_of(scene, "spinner") == (6s, 7s)
+}
+
+test "a stretched timeline alternates until the end of an entry that's added later" {
+  var bounce = Scene.new()
+  bounce.wait(1s)
+  bounce.cue("thud", at: :time(0.25s))
+  var scene = Scene.new()
+  timing = Timing { passes: :until(:end_of("talk")), course: :alternate, pass_length: 2s }
+  scene.nest(bounce.build(), at: :time(1s), timing: timing)
+  scene.wait(6s, at: :time(0s), name: "talk")
+
+  animation = scene.build()
+  var player = Player.new(animation)
+  var reversed = Player.new(animation.with_timing(Timing { course: :backward }))
+  expect animation.length() == 7s
+  expect heard(edit player, 10s) == "thud>1.5s thud<4.5s thud>5.5s"
+  expect heard(edit reversed, 10s) == "thud<1.5s thud>2.5s thud<5.5s"
+}
+
+test "a clip can be retimed to repeat until a name in a nested timeline, and another follow it" {
+  var intro = Scene.new()
+  intro.wait(5s)
+  intro.label("title", at: :time(1.5s))
+  var scene = Scene.new()
+  scene.nest(intro.build(), at: :time(2s), name: "intro")
+  scene.add(spin(), at: :time(0s), name: "spinner")
+  scene.retime("spinner", until(:start_of("intro/title")))
+  scene.add(Track.new("glow", 0.0).to(1.0, 1s), name: "glow", timing: until(:end_of("intro")))
+  expect span_of(scene, "spinner") == (0s, 4s) and span_of(scene, "glow") == (4s, 7s)
+}
+
+test "a moment that's unknown, never comes or depends on the clip's end is refused" {
+  var scene = Scene.new()
+  scene.add(spin(), name: "spinner", timing: until(:start_of("nowhere")))
+  scene.label("spun")
+  scene.add(spin(), at: :time(0s), name: "loop", timing: Timing { passes: :forever })
+  expect scene.build() fails BuildError {
+    entry: 0,
+    name: "spinner",
+    reason: :until_unknown("nowhere"),
+  }
+
+  scene.retime("spinner", until(:end_of("loop")))
+  expect scene.build() fails BuildError { entry: 0, name: "spinner", reason: :until_endless }
+  scene.retime("spinner", until(each(Edge.start_of("spun"), Edge.end_of("spinner"))))
+  expect scene.build() fails BuildError { entry: 0, name: "spinner", reason: :until_circular }
+}
+
+test "so is a pass that takes no time, or never ends" {
+  var instant = Scene.new(), endless = Scene.new()
+  instant.add(Track.new("x", 1.0), name: "set", timing: until(:start_of("done")))
+  instant.label("done", at: :time(1s))
+  expect instant.build() fails BuildError { entry: 0, name: "set", reason: :until_empty_pass }
+  instant.retime("set", Timing { ..until(:start_of("done")), pass_length: 0.4s })
+  expect span_of(instant, "set") == (0s, 1.2s)
+
+  endless.label("done", at: :time(1s))
+  endless.nest(
+    instant.build().with_timing(Timing { passes: :forever }),
+    timing: until(:start_of("done")),
+  )
+  expect endless.build() fails BuildError { entry: 1, reason: :endless_content, .. }
+}
+
+test "a whole animation can't repeat until a moment, even one of its own" {
+  expect story_with_spinner()
+    .build()
+    .with_timing(until(:start_of("done"))) fails :until_whole_animation
+}
