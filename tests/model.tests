@@ -1,6 +1,6 @@
 import random
-import timeline { Timeline, Timing, Track }
-import ./drawn { build, course, draw, events, opened, properties, whole_lerp }
+import timeline { Player, Timeline, Timing, Track }
+import ./drawn { build, compose, course, draw, events, opened, properties, timing_of, whole_lerp }
 import ./film { Clip, Event, Ramp }
 
 test "the value at every position is the one on the film" {
@@ -156,5 +156,41 @@ test "a reversed timeline doesn't jump as it ends" {
     scene.wait(1us)
     animation = scene.build()
     expect animation.values_at(end + 1us, whole_lerp) == animation.values_at(end, whole_lerp)
+  }
+}
+
+test "a clip that repeats until a moment is in every way one that was given its count" (seed: u32) {
+  var rng = random.new(seed)
+  clips = opened(draw(edit rng), true, edit rng)
+  for index in 0..clips.size {
+    clip = clips[index]
+    pass = clip.pass_length else film.shoot(clip.node, properties).length
+    if clip.node is :cue(_) or pass == 0 { continue }
+    moment = rng.below(30)
+    var passes = 1
+    while clip.start + passes * pass < moment { passes += 1 }
+
+    var scene = compose(clips, index)
+    scene.label("goal", at: :time(moment * 1us))
+    scene.retime("it", Timing { ..timing_of(clip), passes: :times(passes) })
+    counted = scene.build()
+    scene.retime("it", Timing { ..timing_of(clip), passes: :until(:start_of("goal")) })
+    animation = scene.build()
+
+    length = counted.length() else panic("it's finite")
+    expect animation.length() == length and animation.mark("it") == counted.mark("it")
+    expect animation.cues_between(0s, length) == counted.cues_between(0s, length)
+    for time in 0..=length.micros() {
+      expect animation.values_at(time * 1us, whole_lerp)
+        == counted.values_at(time * 1us, whole_lerp)
+
+      // Following it from one to the other is no change at all.
+      var player = Player.new(counted)
+      _ = player.advance(time * 1us, whole_lerp)
+      var switched = copy player
+      switched.switch_following(animation, "it")
+      expect switched.position() == player.position()
+      expect switched.advance(2us, whole_lerp).cues == player.advance(2us, whole_lerp).cues
+    }
   }
 }
