@@ -14,5 +14,6 @@ test message {
   :until_empty_pass    => "entry 2 repeats until a moment, but a pass takes no time"
 }
 
+expect "{Reason.until_whole_animation}" == "is a whole animation, so it can't repeat until a moment"
 expect "{EditError.no_entry("a")}" == `no entry of this timeline is named "a"`
 expect "{EditError.not_a_clip("a")}" == `"a" is a label or a cue, which has no timing`

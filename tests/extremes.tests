@@ -107,6 +107,30 @@ test "an entry can be followed at such times, and following it again changes not
   expect again.advance(2us, lerp).cues == player.advance(2us, lerp).cues
 }
 
+test "a clip repeats until a moment at such times, or is refused for a true reason" {
+  start = each(times)
+  pass = each(times)
+  moment = each(times[..times.size - 1])
+  var scene = Scene.new()
+  scene.label("goal", at: :time(moment * 1us))
+  timing = Timing { passes: :until(:start_of("goal")), course: :alternate, pass_length: pass * 1us }
+  scene.add(Track.new("x", 0.0).to(1.0, 1s), at: :time(start * 1us), name: "x", timing: timing)
+  if pass == 0 {
+    expect scene.build() fails BuildError { entry: 1, reason: :until_empty_pass, .. }
+    return
+  }
+
+  end = if moment <= start { start + pass } else { moment + (start - moment).floor_mod(pass) }
+  if end >= longest {
+    expect scene.build() fails BuildError { entry: 1, reason: :too_long, .. }
+    return
+  }
+
+  animation = scene.build()
+  expect animation.mark("x")?.end == end * 1us and animation.length() == end * 1us
+  expect animation.value_at("x", end * 1us, lerp) == F64((end - start) / pass % 2)
+}
+
 test "an entry that's placed too late is told so, and isn't blamed on an endless clip" {
   var scene = Scene.new()
   scene.cue("never", at: :time(Duration.from_ms(Int.max_value())))
@@ -119,8 +143,13 @@ test "so is one that's placed by a late label, though that's inside an endless t
   inner.add(Track.new("x", 0.0).hold(1s), timing: Timing { passes: :forever })
   var scene = Scene.new()
   scene.nest(inner.build(), offset: 1s, name: "loop")
-  scene.cue("never", at: :start_of("loop/late"))
+  scene.cue("never", at: :start_of("loop/late"), name: "never")
   expect scene.build() fails BuildError { entry: 1, reason: :too_long, .. }
+
+  scene.move("never", :time(0s))
+  scene.wait(1s, at: :time(0s), name: "rest")
+  scene.retime("rest", Timing { passes: :until(:start_of("loop/late")) })
+  expect scene.build() fails BuildError { entry: 2, reason: :too_long, .. }
 }
 
 test "a name that's out of range in a nested timeline isn't said to be endless" {

@@ -46,6 +46,13 @@ test "a timeline can be nested twice without names, but a name can't be used twi
   expect scene.build() fails BuildError { entry: 3, reason: :duplicate_name("one/top"), .. }
 }
 
+test "nor can a nested timeline bring a name that's taken" {
+  var scene = Scene.new()
+  scene.label("one/top")
+  scene.nest(chapter(), name: "one")
+  expect scene.build() fails BuildError { entry: 1, reason: :duplicate_name("one/top"), .. }
+}
+
 test "a looping animation keeps its labels, and has no end to be placed by" {
   looping = chapter().with_timing(Timing { passes: :forever, course: :backward })
   expect label_times(looping) == ["top 3s"]

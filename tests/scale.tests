@@ -1,4 +1,4 @@
-import timeline { Player, Timing, Track, lerp }
+import timeline { BuildError, Player, Timing, Track, lerp }
 import ./helpers { Scene, three_cues }
 
 test "ten thousand overlapping tracks play through, with each cue reported in turn" {
@@ -37,4 +37,23 @@ test "a hundred thousand waits, each placed by the next to be added, aren't take
   scene.wait(1ms, at: :time(0s), name: "99999")
   animation = scene.build()
   expect animation.length() == 100s and animation.mark("0")?.start == 99.999s
+}
+
+// Each starts with the one before, and repeats until the end of the next.
+fn chain_of_loops(count: Int) -> Scene {
+  var scene = Scene.new()
+  for n in 0..count {
+    timing = Timing { passes: :until(:end_of("{n + 1}")) }
+    scene.add(Track.new("x", 0.0).hold(2us), :with_previous, 1us, "{n}", timing)
+  }
+
+  scene
+}
+
+test "a hundred thousand clips can each repeat until the next one's end, unless that's a circle" {
+  var open = chain_of_loops(100_000), closed = copy open
+  open.label("100000", at: :time(1s))
+  expect open.build().mark("0")?.end == 1.099999s
+  closed.label("100000", at: :end_of("0"))
+  expect closed.build() fails BuildError { entry: 99_999, reason: :until_circular, .. }
 }

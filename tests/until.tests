@@ -1,6 +1,6 @@
 // Clips that repeat until a named moment.
 
-import timeline { BuildError, Edge, Length, Place, Player, Timing, Track, lerp }
+import timeline { BuildError, Edge, Place, Player, Timing, Track, lerp }
 import ./helpers { Scene, heard }
 
 fn spin() -> Track<Text, F64> { Track<Text, F64>.new("spin", 0.0).to(360.0, 1s) }
@@ -109,4 +109,87 @@ test "a whole animation can't repeat until a moment, even one of its own" {
   expect story_with_spinner()
     .build()
     .with_timing(until(:start_of("done"))) fails :until_whole_animation
+}
+
+test "the moment may be placed by the clip's own start" {
+  var scene = Scene.new()
+  scene.label("done", at: :end_of("story"))
+  scene.add(spin(), offset: 1s, name: "spinner", timing: until(:start_of("done")))
+  scene.wait(2.5s, at: each(Place.with_previous, Place.start_of("spinner")), name: "story")
+  expect span_of(scene, "spinner") == (1s, 4s)
+  scene.retime("spinner", until(:start_of("spinner")))
+  expect span_of(scene, "spinner") == (1s, 2s)
+}
+
+test "or by a name inside it, even one that ends with its first pass" {
+  var turn = Scene.new()
+  turn.add(spin(), name: "turn")
+  var scene = Scene.new()
+  scene.nest(turn.build(), name: "spinner", timing: until(:end_of("story")))
+  scene.wait(2.5s, at: :end_of("spinner/turn"), name: "story")
+  expect span_of(scene, "spinner") == (0s, 4s) and span_of(scene, "spinner/turn") == (0s, 1s)
+  scene.retime("spinner", until(:end_of("spinner/turn")))
+  expect span_of(scene, "spinner") == (0s, 1s)
+}
+
+test "clips can repeat until one another's ends, but not in a circle" {
+  var scene = Scene.new()
+  scene.add(spin(), name: "spinner", timing: until(:end_of("rest")))
+  scene.wait(0.7s, at: :with_previous, name: "rest")
+  scene.label("done", at: :time(1.5s))
+  scene.retime("rest", until(:start_of("done")))
+  expect span_of(scene, "rest") == (0s, 2.1s) and span_of(scene, "spinner") == (0s, 3s)
+
+  scene.retime("rest", until(:end_of("spinner")))
+  expect scene.build() fails BuildError { reason: :until_circular, .. }
+}
+
+test "a label after everything is after the clip too, but a circle of others isn't its fault" {
+  var scene = Scene.new()
+  scene.add(spin(), timing: until(:start_of("done")))
+  scene.label("done", at: :after_all, offset: each(0s, -1s))
+  expect scene.build() fails BuildError { entry: 0, reason: :until_circular, .. }
+  scene.move("done", :start_of("done"))
+  expect scene.build() fails BuildError { entry: 1, reason: :circular, .. }
+}
+
+test "something that never ends still has a start, and names inside it, to repeat until" {
+  var loop_of_one = Scene.new()
+  loop_of_one.wait(1s, name: "pass")
+  var background = Scene.new()
+  background.nest(loop_of_one.build(), name: "loop", timing: Timing { passes: :forever })
+  var scene = Scene.new()
+  scene.nest(background.build(), offset: 1.5s, name: "back")
+  scene.add(spin(), at: :time(0s), name: "spinner", timing: until(:start_of("back")))
+  expect span_of(scene, "spinner") == (0s, 2s)
+  scene.retime("spinner", until(:end_of("back/loop/pass")))
+  expect span_of(scene, "spinner") == (0s, 3s)
+  scene.retime("spinner", until(:end_of("back/loop")))
+  expect scene.build() fails BuildError { entry: 1, reason: :until_endless, .. }
+}
+
+test "a nested timeline keeps the count that it was built with" {
+  var scene = Scene.new()
+  scene.nest(story_with_spinner().build(), name: "inner", timing: Timing { course: :backward })
+  scene.label("done", at: :time(9s))
+  expect span_of(scene, "inner/spinner") == (0s, 3s)
+}
+
+test "a player that follows a retimed story hears the passes that this adds to the spinner" {
+  var turn = Scene.new()
+  turn.add(spin())
+  turn.cue("tick")
+  var scene = Scene.new()
+  scene.wait(2s, name: "story")
+  scene.cue("over")
+  scene.nest(turn.build(), at: :time(0s), name: "spinner", timing: until(:end_of("story")))
+  var player = Player.new(scene.build())
+  expect heard(edit player, 1.5s) == "tick>1s"
+
+  var with_spinner = copy player
+  scene.retime("story", Timing { pass_length: 4s })
+  player.switch_following(scene.build(), "story")
+  with_spinner.switch_following(scene.build(), "spinner")
+  expect player.position() == 3s and heard(edit player, 9s) == "over>4s tick>4s"
+  expect heard(edit with_spinner, 9s) == "tick>2s tick>3s over>4s tick>4s"
 }
