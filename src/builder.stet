@@ -134,6 +134,7 @@ pub fn Timeline.build<Property: Key + Owned + Copy, Value: Owned, Cue: Owned>(
   maps = @time_maps()
   requests = @requests(maps)
   var animation = Animation<Property, Value, Cue>.empty(0)
+  animation.entries.reserve(@entries.size)
   var rivals = Map<Property, List<lane.Clip<Value>>>(), cued = List<cues.Clip<Cue>>()
   for index, slot in placement.resolve(requests) {
     animation.end = max(animation.end, slot.end)
@@ -166,7 +167,10 @@ pub fn Timeline.build<Property: Key + Owned + Copy, Value: Owned, Cue: Owned>(
     }
   }
 
-  for property, clips in rivals { animation.lanes[property] = Frozen.of(Lane.of_rivals(clips)) }
+  for property, clips in take rivals {
+    animation.lanes[property] = Frozen.of(Lane.of_rivals(clips))
+  }
+
   if not cued.is_empty() { animation.schedule = Frozen.of(Schedule<Cue>.clips(cued)) }
   animation
 }
@@ -203,10 +207,10 @@ fn Timeline.requests(self, maps: [TimeMap]) -> List<Request> {
   })
 }
 
-fn Entry.until(self) -> Place? {
+fn Entry.until(self) -> Frozen<Place>? {
   match @timing.passes {
-    :until(:start_of(name)) => :start_of(name)
-    :until(:end_of(name)) => :end_of(name)
+    :until(:start_of(name)) => Frozen.of(Place.start_of(name))
+    :until(:end_of(name)) => Frozen.of(Place.end_of(name))
     :times(_) | :forever => none
   }
 }

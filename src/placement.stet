@@ -22,8 +22,11 @@ pub data Request {
   place: Place,
   offset: Duration,
   length: Ticks,
-  until: Place?,  // It repeats until this moment, and `length` is that of one pass.
   is_clip: Bool,  // Labels and cues aren't, so adding one never changes what's "previous".
+
+  // It repeats until this moment, and `length` is that of one pass. The pointer keeps a request
+  // small, which makes every build faster.
+  until: Frozen<Place>?,
 } where until is none or 0 < length < endless
 
 pub data Slot { start: Ticks, end: Ticks }
@@ -145,26 +148,23 @@ pub fn resolve(requests: [Request]) -> List<Slot> fails BuildError {
   // Item n is the latest end among the first n entries.
   var latest_ends: List<Ticks> = [0]
 
-  // Each entry here is waiting for the next. It's a stack of our own because a chain of placements
-  // can be as long as the timeline. `depths` says where in it each entry is.
+  // Each entry here is waiting for the next, and the last for `entry`. It's a stack of our own
+  // because a chain of placements can be as long as the timeline. `depths` has their positions.
   var waiting = List<Size>(), depths = List<Size?>.filled(requests.size, none)
   for first in 0..requests.size {
+    var entry: Size = first
     while slots[first] is not :placed(_) {
-      if waiting.is_empty() {
-        depths[first] = 0
-        waiting.push(first)
-      }
-
-      entry = waiting[waiting.size - 1]
       match look_up(anchors[entry].awaited(slots[entry]), slots, latest_ends) {
         :known(time) => {
           slots[entry] = slots[entry].advanced(time, requests[entry]) catch reason {
             fail error(requests, entry, reason)
           }
 
-          // It leaves even if it has no end yet, since what's waiting may need just its start.
-          depths[entry] = none
-          _ = waiting.pop()
+          // It may have no end yet, but what's waiting for it may need just its start.
+          if waiting.pop() is some(resumed) {
+            depths[resumed] = none
+            entry = resumed
+          }
         }
 
         :endless => fail error(
@@ -174,9 +174,10 @@ pub fn resolve(requests: [Request]) -> List<Slot> fails BuildError {
         )
         :too_late => fail error(requests, entry, :too_long)
         :needs(other) => {
+          depths[entry] = waiting.size
+          waiting.push(entry)
           if depths[other] is some(depth) { fail circle_error(requests, slots, waiting[depth..]) }
-          depths[other] = waiting.size
-          waiting.push(other)
+          entry = other
         }
       }
     }
@@ -272,6 +273,7 @@ fn find_anchors(requests: [Request]) -> List<Anchors> fails BuildError {
 
   named = index_names(requests)
   var anchors = List<Anchors>(), previous = Edges { start: :fixed(0), end: :fixed(0) }
+  anchors.reserve(requests.size)
   for entry, request in requests {
     invariant is_previous(requests, entry, previous.start, false)
     invariant is_previous(requests, entry, previous.end, true)
