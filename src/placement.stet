@@ -152,13 +152,29 @@ pub fn resolve(requests: [Request]) -> List<Slot> fails BuildError {
   // because a chain of placements can be as long as the timeline. `depths` has their positions.
   var waiting = List<Size>(), depths = List<Size?>.filled(requests.size, none)
   for first in 0..requests.size {
+    invariant is_settled(requests, anchors, slots, latest_ends) and latest_ends.size == first + 1
+    invariant waiting.is_empty() and are_depths_of(waiting, depths)
+
     var entry: Size = first
     while slots[first] is not :placed(_) {
-      match look_up(anchors[entry].awaited(slots[entry]), slots, latest_ends) {
+      invariant is_settled(requests, anchors, slots, latest_ends)
+      invariant are_depths_of(waiting, depths) and entry < requests.size and depths[entry] is none
+      invariant if waiting.is_empty() {
+        entry == first
+      } else {
+        waiting[0] == first and is_waiting_for(requests, slots, waiting, entry)
+      }
+
+      found = look_up(anchors[entry].awaited(slots[entry]), slots, latest_ends)
+      proof lookup_is_true(requests, anchors, slots, latest_ends, entry, found)
+      match found {
         :known(time) => {
+          spec before = slots
           slots[entry] = slots[entry].advanced(time, requests[entry]) catch reason {
             fail error(requests, entry, reason)
           }
+
+          proof stays_settled(requests, anchors, before, slots, latest_ends, entry)
 
           // It may have no end yet, but what's waiting for it may need just its start.
           if waiting.pop() is some(resumed) {
@@ -185,7 +201,14 @@ pub fn resolve(requests: [Request]) -> List<Slot> fails BuildError {
     latest_ends.push(max(latest_ends[first], slots[first].slot().end))
   }
 
-  slots.map(progress => progress.slot())
+  placed = slots.map(progress => progress.slot())
+  prove every entry in 0..requests.size {
+    is_placed(requests, placed, entry) and is_ended(requests, placed, entry)
+  } by {
+    settled_is_placed(requests, anchors, slots, latest_ends, placed, entry)
+  }
+
+  placed
 }
 
 // An anchor is `endless` if it's the end of something that never ends.
@@ -260,10 +283,15 @@ fn slot_at(anchor_time: Int, request: Request) -> Slot fails Reason {
 // Each member is waiting for the next, and the last for the first. If one is waiting for the moment
 // to repeat until, it's the one at fault.
 fn circle_error(requests: [Request], slots: [Progress], circle: [Size]) -> BuildError {
+  proved require is_deadlock(requests, slots, circle)
+
+  claim is_true_of(requests, result)
+
   if circle.last_where(member => slots[member] is :started(_)) is some(member) {
     return error(requests, member, :until_circular)
   }
 
+  prove is_circle(requests, circle, circle[circle.size - 1])
   error(requests, circle[circle.size - 1], :circular)
 }
 

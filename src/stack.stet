@@ -76,8 +76,18 @@ pub fn Stack.of_rivals(take rivals: List<Stack<Value>>) -> Stack<Value> {
     result.layers is :clips(stacks) and identical(stacks, in_place(all))
   }
 
-  // The winner of the contest is on top.
+  // Until one has started, it's those that tie to start first, in the order that they were added.
   spec best = all[contest.winner(all.map(rival => rival.standing))]
+  claim if not all.any(rival => rival.standing.has_started()) {
+    all.all(rival => best.standing.span.start <= rival.standing.span.start)
+      and result.layers is :clips(stacks)
+      and identical(
+        stacks,
+        all.filter(rival => rival.standing.span.start == best.standing.span.start),
+      )
+  }
+
+  // The winner of the contest is on top.
   claim identical(result.top(), best.top())
   claim result.standing.span == best.standing.span
   claim (result.standing.lull is none) == (best.standing.lull is none)

@@ -60,3 +60,147 @@ spec fn are_anchors_of(requests: [Request], anchors: [Anchors]) -> Bool {
       }
   }
 }
+
+// Returns none if it isn't known yet.
+spec fn time_at(anchor: Anchor, slots: [Progress], latest_ends: [Ticks]) -> Int? {
+  match anchor {
+    :fixed(at) => at
+    :within(entry, delay) => if entry < slots.size
+        and slots[entry].start() is some(start)
+        and delay is some(after) {
+      start + after
+    } else {
+      none
+    }
+    :end_of(entry) => if entry < slots.size and slots[entry] is :placed(slot) {
+      slot.end
+    } else {
+      none
+    }
+    :end_of_first(count) => if count < latest_ends.size { latest_ends[count] } else { none }
+  }
+}
+
+// Every start and end so far agrees with its anchor, and the latest ends agree with the slots.
+spec fn is_settled(
+  requests: [Request],
+  anchors: [Anchors],
+  slots: [Progress],
+  latest_ends: [Ticks],
+) -> Bool {
+  anchors.size == requests.size
+    and slots.size == requests.size
+    and 1 <= latest_ends.size <= slots.size + 1
+    and latest_ends[0] == 0
+    and (every count in 1..latest_ends.size {
+      slots[count - 1] is :placed(slot)
+        and latest_ends[count] == max(latest_ends[count - 1], slot.end)
+    })
+    and every entry, progress in slots {
+      is_anchored(progress, requests[entry], anchors[entry], slots, latest_ends)
+    }
+}
+
+spec fn is_anchored(
+  progress: Progress,
+  request: Request,
+  anchors: Anchors,
+  slots: [Progress],
+  latest_ends: [Ticks],
+) -> Bool {
+  start = progress.start() else return true
+  time_at(anchors.place, slots, latest_ends) is some(time)
+    and start == time + request.offset.micros()
+    and if progress is :placed(slot) {
+      (slot.end == endless) == (request.length == endless)
+        and if request.until is none {
+          slot.end == min(start + request.length, endless)
+        } else {
+          anchors.until is some(until)
+            and time_at(until, slots, latest_ends) is some(moment)
+            and lasts_until(start, slot.end, request.length, moment)
+        }
+    } else {
+      request.until is not none
+    }
+}
+
+// Taking one entry a step further moves nothing that was known.
+proof fn stays_settled(
+  requests: [Request],
+  anchors: [Anchors],
+  before: [Progress],
+  after: [Progress],
+  latest_ends: [Ticks],
+  entry: Int,
+) {
+  require is_settled(requests, anchors, before, latest_ends) and 0 <= entry < requests.size
+  require after.size == before.size
+    and every other in 0..before.size { other == entry or after[other] == before[other] }
+  require before[entry] is not :placed(_)
+    and (before[entry] is :unplaced or after[entry].start() == before[entry].start())
+  require is_anchored(after[entry], requests[entry], anchors[entry], before, latest_ends)
+
+  claim is_settled(requests, anchors, after, latest_ends)
+}
+
+proof fn settled_is_placed(
+  requests: [Request],
+  anchors: [Anchors],
+  slots: [Progress],
+  latest_ends: [Ticks],
+  placed: [Slot],
+  entry: Int,
+) {
+  require is_settled(requests, anchors, slots, latest_ends) and latest_ends.size == slots.size + 1
+  require placed.size == slots.size
+    and every index, slot in placed { slots[index] == :placed(slot) }
+  require 0 <= entry < requests.size and are_anchors_of(requests, anchors)
+
+  claim is_placed(requests, placed, entry) and is_ended(requests, placed, entry)
+
+  anchor_is_time_of(
+    requests,
+    anchors,
+    slots,
+    latest_ends,
+    placed,
+    entry,
+    requests[entry].place,
+    anchors[entry].place,
+  )
+  if requests[entry].until is some(until) and anchors[entry].until is some(anchor) {
+    anchor_is_time_of(requests, anchors, slots, latest_ends, placed, entry, until, anchor)
+  }
+}
+
+proof fn anchor_is_time_of(
+  requests: [Request],
+  anchors: [Anchors],
+  slots: [Progress],
+  latest_ends: [Ticks],
+  placed: [Slot],
+  entry: Int,
+  place: Place,
+  anchor: Anchor,
+) {
+  require is_settled(requests, anchors, slots, latest_ends) and latest_ends.size == slots.size + 1
+  require placed.size == slots.size
+    and every index, slot in placed { slots[index] == :placed(slot) }
+  require 0 <= entry < requests.size and means(requests, entry, place, anchor)
+
+  claim if time_at(anchor, slots, latest_ends) is some(time) {
+    is_time_of(requests, placed, entry, place, time)
+  }
+
+  latest_ends_agree(placed, latest_ends, entry)
+}
+
+proof fn latest_ends_agree(slots: [Slot], latest_ends: [Ticks], count: Int) {
+  require 0 <= count <= slots.size and latest_ends.size == slots.size + 1 and latest_ends[0] == 0
+  require every index, slot in slots { latest_ends[index + 1] == max(latest_ends[index], slot.end) }
+
+  claim latest_ends[count] == latest_end(slots[..count])
+
+  if count > 0 { latest_ends_agree(slots, latest_ends, count - 1) }
+}

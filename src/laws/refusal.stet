@@ -80,13 +80,13 @@ spec fn refers_to(requests: [Request], entry: Int, place: Place, other: Int) -> 
 // Each member waits for the next, and the last for the first. `slots` only says what each lacks:
 // its start, or else its end, which is up to the moment that it repeats until.
 spec fn is_deadlock(requests: [Request], slots: [Progress], circle: [Size]) -> Bool {
-  circle.size > 0
-    and is_chain(requests, slots, circle)
-    and waits_for(requests, slots, circle[circle.size - 1], circle[0])
+  circle.size > 0 and is_waiting_for(requests, slots, circle, circle[0])
 }
 
-spec fn is_chain(requests: [Request], slots: [Progress], chain: [Size]) -> Bool {
-  every link in 1..chain.size { waits_for(requests, slots, chain[link - 1], chain[link]) }
+spec fn is_waiting_for(requests: [Request], slots: [Progress], chain: [Size], last: Int) -> Bool {
+  every link, member in chain {
+    waits_for(requests, slots, member, if link + 1 < chain.size { chain[link + 1] } else { last })
+  }
 }
 
 // Says whether what `entry` lacks depends on what `other` lacks.
@@ -216,4 +216,120 @@ spec fn is_latest_end(slots: [Progress], count: Int, time: Int) -> Bool {
   0 <= count <= slots.size
     and (every entry in 0..count { slots[entry] is :placed(slot) and slot.end <= time })
     and (time == 0 or any entry in 0..count { is_edge(slots[entry], true, time) })
+}
+
+spec fn are_depths_of(waiting: [Size], depths: [Size?]) -> Bool {
+  (every depth, entry in waiting { entry < depths.size and depths[entry] == depth })
+    and every entry, each in depths {
+      if each is some(depth) { depth < waiting.size and waiting[depth] == entry }
+    }
+}
+
+proof fn latest_ends_are_latest(
+  requests: [Request],
+  anchors: [Anchors],
+  slots: [Progress],
+  latest_ends: [Ticks],
+  count: Int,
+) {
+  require is_settled(requests, anchors, slots, latest_ends) and 0 <= count < latest_ends.size
+
+  claim is_latest_end(slots, count, latest_ends[count])
+
+  if count > 0 {
+    latest_ends_are_latest(requests, anchors, slots, latest_ends, count - 1)
+  }
+}
+
+proof fn anchor_is_asked_for(
+  requests: [Request],
+  anchors: [Anchors],
+  slots: [Progress],
+  latest_ends: [Ticks],
+  entry: Int,
+  place: Place,
+  anchor: Anchor,
+) {
+  require is_settled(requests, anchors, slots, latest_ends)
+  require 0 <= entry < requests.size and means(requests, entry, place, anchor)
+
+  claim if time_at(anchor, slots, latest_ends) is some(time) {
+    asks_for(requests, slots, entry, place, time)
+  }
+
+  if place is :after_all and entry < latest_ends.size {
+    latest_ends_are_latest(requests, anchors, slots, latest_ends, entry)
+  }
+}
+
+proof fn settled_is_as_asked(
+  requests: [Request],
+  anchors: [Anchors],
+  slots: [Progress],
+  latest_ends: [Ticks],
+  entry: Int,
+) {
+  require is_settled(requests, anchors, slots, latest_ends) and are_anchors_of(requests, anchors)
+  require 0 <= entry < requests.size
+
+  claim if slots[entry].start() is some(start) { asks_to_start(requests, slots, entry, start) }
+  claim if slots[entry] is :placed(slot) { asks_to_end(requests, slots, entry, slot.end) }
+
+  anchor_is_asked_for(
+    requests,
+    anchors,
+    slots,
+    latest_ends,
+    entry,
+    requests[entry].place,
+    anchors[entry].place,
+  )
+  if requests[entry].until is some(until) and anchors[entry].until is some(anchor) {
+    anchor_is_asked_for(requests, anchors, slots, latest_ends, entry, until, anchor)
+  }
+}
+
+// Whatever looking up the anchor that an entry is waiting for finds is true.
+proof fn lookup_is_true(
+  requests: [Request],
+  anchors: [Anchors],
+  slots: [Progress],
+  latest_ends: [Ticks],
+  entry: Int,
+  found: Lookup,
+) {
+  require is_settled(requests, anchors, slots, latest_ends) and are_anchors_of(requests, anchors)
+  require 0 <= entry < requests.size and slots[entry] is not :placed(_)
+  require latest_ends.size <= slots.size and slots[latest_ends.size - 1] is not :placed(_)
+  require found == look_up(anchors[entry].awaited(slots[entry]), slots, latest_ends)
+
+  claim is_as_asked(requests, slots)
+  claim awaited_place(requests[entry], slots[entry]) is some(place) and match found {
+    :known(time) => asks_for(requests, slots, entry, place, time)
+    :endless => never_comes(requests, entry, place)
+    :too_late => is_out_of_range(requests, place)
+    :needs(other) => waits_for(requests, slots, entry, other)
+  }
+
+  prove every other, progress in slots {
+    (if progress.start() is some(start) { asks_to_start(requests, slots, other, start) })
+      and if progress is :placed(slot) { asks_to_end(requests, slots, other, slot.end) }
+  } by {
+    settled_is_as_asked(requests, anchors, slots, latest_ends, other)
+  }
+
+  if awaited_place(requests[entry], slots[entry]) is some(place) {
+    anchor_is_asked_for(
+      requests,
+      anchors,
+      slots,
+      latest_ends,
+      entry,
+      place,
+      anchors[entry].awaited(slots[entry]),
+    )
+    if found is :endless and place is :after_all {
+      latest_ends_are_latest(requests, anchors, slots, latest_ends, entry)
+    }
+  }
 }
