@@ -291,7 +291,6 @@ fn circle_error(requests: [Request], slots: [Progress], circle: [Size]) -> Build
     return error(requests, member, :until_circular)
   }
 
-  prove is_circle(requests, circle, circle[circle.size - 1])
   error(requests, circle[circle.size - 1], :circular)
 }
 

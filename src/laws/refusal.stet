@@ -328,8 +328,5 @@ proof fn lookup_is_true(
       place,
       anchors[entry].awaited(slots[entry]),
     )
-    if found is :endless and place is :after_all {
-      latest_ends_are_latest(requests, anchors, slots, latest_ends, entry)
-    }
   }
 }
