@@ -54,11 +54,42 @@ Each entry takes `at:`, `offset:` and `name:`. A name may be used before it's ad
 
 | `Timing` | Choices |
 |-|-|
-| `passes` | `:times(n)` or `:forever` |
+| `passes` | `:times(n)`, `:forever`, `:until(:start_of(name))` or `:until(:end_of(name))` |
 | `course` | `:forward`, `:backward`, `:alternate` or `:alternate_from_end` |
 | `pass_length` | A Duration to stretch or squeeze each pass to |
 
 **Where tracks for a property overlap, the one that starts later wins,** or on a tie the one added later. A nested timeline settles its own overlaps first, in its own time, and its winner then competes by its own start. When none is running, the value stays where the last to stop left it, and before any has started, it's the first one's first value.
+
+## Repeating until a moment
+A spinner that repeats forever leaves the animation with no length. One that repeats *until* a label, or an edge of a named entry, lasts as long as the story does:
+```stet
+import local/timeline { Timeline, Timing, Track }
+
+fn main() {
+  var scene = Timeline<Text, F64, Text>.new()
+  scene.add(Track.new("x", 0.0).to(100.0, 2.5s), name: "story")
+  scene.label("done")
+  spinner = Track<Text, F64>.new("spin", 0.0).to(360.0, 1s)
+  scene.add(spinner, at: :time(0s), timing: Timing { passes: :until(:start_of("done")) })
+  Console.print("{scene.build().length() else 0s}")  // 3s, which is three whole turns
+
+  scene.retime("story", Timing { pass_length: 4.5s })
+  Console.print("{scene.build().length() else 0s}")  // 5s
+}
+```
+The clip gets the fewest whole passes that end at or after the moment, and at least one. They're counted afresh at each build, and from then on it's just like a clip that was given that count. It takes any name that `at:` can, with any course and pass length, in `add`, `nest` or `retime`.
+
+The moment may be placed by the clip's start, or by a name inside it, but not by its end. A label that's added after the clip follows that end by default, and so does `:after_all`. So add the label first, as above, or give it a place of its own.
+
+| `build()` names the clip, and gives the reason | If |
+|-|-|
+| `:until_unknown(name)` | Nothing has that name. |
+| `:until_endless` | The moment is the end of something that never ends. |
+| `:until_circular` | The moment depends on the clip's own end. |
+| `:until_empty_pass`, `:endless_content` | A pass takes no time, or never ends. |
+| `:too_long` | The last pass would end later than a Duration can hold. |
+
+A whole animation can't be repeated this way, so `with_timing` fails with `:until_whole_animation`.
 
 ## Open keyframes
 An *open* keyframe stands for the value that's beneath its track at the moment being shown, so it moves when that does. `Track.open(property, written)` begins a track with one, and `.to_open(length, easing)` adds one. Both take `adjust:`, a function to apply to that value. It has to be a named one, and `times(_, 2.0)` gives it more arguments. So one pulse works anywhere:
@@ -83,7 +114,8 @@ fn main() {
 ```
 Open and fixed keyframes mix freely, for any value type. A hold after an open keyframe keeps following what's beneath, and so does a track that has stopped on one. One with no function shows just what's beneath it, so a track can take over and hand back without a jump.
 
-- **Beneath the winner is the track that would win without it,** and so on down: running tracks first, then stopped ones, the last to stop on top. A track that hasn't started is beneath nothing.
+- **Beneath the winner is the track that would win without it,** and so on down: running tracks first, then stopped ones, the last to stop on top. A track that hasn't started is beneath nothing, with one exception.
+- **While a timeline is before all of a property's tracks, in its own time, those that tie to start first are already stacked,** with the one added last on top. Each is as it looks before it starts, over the one beneath. So a reversed timeline doesn't jump as it ends.
 - **If nothing is beneath, the written first value of the property's first track stands in.** That's the only use of `written`. The first track is the one that starts first, or on a tie the one added first. If it's in a nested timeline, it's that timeline's first by its own time.
 - Repeating, reversing or stretching a clip does nothing to what's beneath it, and a pass doesn't build on the pass before.
 - A nested timeline's tracks stay together, in the order that its own time gives them, at the place that its winner earns outside. Beneath the lowest is whatever is beneath that timeline.
@@ -130,7 +162,7 @@ The limits are these:
 - **Other cues can be skipped or repeated,** as with `switch_to`. That includes one at a fixed time, one in a pass that was added or removed, and the entry's own if its content or course changed.
 - If the change puts a reported cue and an unreported one on the same microsecond, both come.
 - Cues right under a playhead that has just jumped are due either way. If the change spreads them out, they all stay due only in the direction that it's playing.
-- Cues are never compared, but are recognized by their entries and times. If one change also adds, removes or retimes other entries, an unrelated cue can be taken for one that goes with the entry, which can nudge the playhead or repeat a cue on that microsecond. If you write the timeline afresh, keep its unnamed entries in the same order, and their content the same. Otherwise a cue at the followed entry's edge can be lost or repeated when another lands on the same microsecond.
+- Cues are never compared, but are recognized by their entries and times. If one change also adds, removes or retimes other entries, or alters the count of one that repeats until a moment, an unrelated cue can be taken for one that goes with the entry, which can nudge the playhead or repeat a cue on that microsecond. If you write the timeline afresh, keep its unnamed entries in the same order, and their content the same. Otherwise a cue at the followed entry's edge can be lost or repeated when another lands on the same microsecond.
 
 Following takes time in proportion to the number of entries: about 2 ms with 10,000 tracks and as many cues. It doesn't grow with the number of passes, except that when an entry that's over is both moved later and made endless, it may look at each of the other cues that it moved past.
 
@@ -144,19 +176,20 @@ Of an animation that has been built:
 - **Each control changes just its own setting.** `play`, `pause`, `set_speed`, `set_direction` and `reverse` leave the position alone, and don't change which cues have been passed.
 
 Of the parts that it's built from:
-- **A clip has the timing that was asked for,** and only timing that has no meaning or is too long is refused. While it plays, its content reaches a moment just when a cue there is due. A loop is at the same moment of its content any even number of passes later. A single backward pass that takes some time mirrors the forward one. A track that fills its clip starts and ends with it.
-- **Clips are stacked in the order above.** Given which of a timeline's clips have started and when they stopped, the winner is on top, and each that has started is read over the next one down, with its keyframes' functions. Skipping those under a fixed value changes nothing.
+- **A clip has the timing that was asked for,** and only timing that has no meaning or is too long is refused. (The count for `:until` comes from placement, below.) While it plays, its content reaches a moment just when a cue there is due. A loop is at the same moment of its content any even number of passes later. A single backward pass that takes some time mirrors the forward one. A track that fills its clip starts and ends with it.
+- **Clips are stacked in the order above.** Given which of a timeline's clips have started and when they stopped, the winner is on top, and each that has started is read over the next one down, with its keyframes' functions. If none has started, the stack is just those that tie to start first, in the order that they were added. Skipping those under a fixed value changes nothing.
 - **A track that's on an open keyframe with no function changes nothing in its timeline's stack,** once another there has started, whatever is beneath that timeline.
 - **If placements are resolved, each entry starts just where its `at:` and `offset:` say.**
-- **A placement is refused only for a reason that's true** of the entry that's named: it really is in a circle, its name really is unknown or taken, and so on, however large the timeline. `build` refuses only such placements, and clips that are too long or whose timing has no meaning.
+- **A clip that repeats until a moment never ends before it,** if placements are resolved. It lasts a whole number of passes, at least one, and unless it has just one, it has none to spare. That the built clip plays those passes is only tested.
+- **A placement, or a moment to repeat until, is refused only for a reason that's true** of the entry that's named: it really is in a circle, its name really is unknown or taken, its moment really depends on its own end, and so on, however large the timeline. `build` refuses only those, and clips that are too long or whose timing has no meaning.
 - **A playhead that's before a followed entry, or past the end of one that still ends, keeps its distance from it,** and every moment that moves as far stays on its side. A share of a pass is worked out exactly, and rounded down. Of the cues that a nudge is given, it loses none in the direction of play, and repeats one only to wait for another. Finding those cues is only tested.
 
 The generic code is proved for `Int` and for the demo's types, and for the interpolation functions that this project passes. The law about an open keyframe with no function is proved for `Int`. The claims cover calls that return. `stet prove` lists a few invariants and steps as not proved "since this program doesn't build their code". That line comes with proved.stet's calls of the player. They're still checked, and a false one fails the proof.
 
 ## What's only tested
-- **Building.** No proof follows `Timeline`'s methods, `build` or `with_timing` from your calls to the clips, placements and entries above. Random timelines, with moves and retimings, are compared with a plain model of placement, and each refusal has to name an entry that's at fault. With times at the edge of a Duration's range, it has to give a true reason. Random nested animations are compared with a frame-by-frame model, as are endless loops a trillion passes in.
+- **Building.** No proof follows `Timeline`'s methods, `build` or `with_timing` from your calls to the clips, placements and entries above. Random timelines, with moves, retimings and clips that repeat until a moment, are compared with a plain model of placement, and each refusal has to name an entry that's at fault. Such clips are also compared with ones that were given their count, in values, cues and following. With times at the edge of a Duration's range, it has to give a true reason. Random nested animations are compared with a frame-by-frame model, as are endless loops a trillion passes in.
 - **The value that stays while no track is running,** and that a whole reversed animation mirrors the original. These are tested on the same random animations. Overlaps of tracks are also checked against the plain times at which their clips start and end.
-- **What's beneath an open keyframe,** from your calls to the value: which clips count as started, when they stopped, and which written first value stands in. Random nested animations with open keyframes are compared with the frame-by-frame model, played, reversed, and with and without a track that should change nothing. test/stacked.stet times 100,000 stacked tracks.
+- **What's beneath an open keyframe,** from your calls to the value: which clips count as started, when they stopped, and which written first value stands in. Random nested animations with open keyframes are compared with the frame-by-frame model, played, reversed, and with and without a track that should change nothing. Random reversed timelines are checked for a jump as they end. test/stacked.stet times 100,000 stacked tracks.
 - **A track's value between keyframes.** The proofs don't cover finding the two keyframes, or the easing. Random tracks, with fixed and open keyframes, are compared with a plain model, and the easings are also tested by examples.
 - **Following an entry from its start to its end, or one that has become endless.** Random moves and retimings are compared with a plain model, which lists every cue that goes with the entry and finds the nearest place that keeps them on their sides, in both directions. Nested timelines that never end, and changes of content, are tested by examples.
 - **Long runs of calls.** Random playing, pausing, turning, scrubbing, seeking and `switch_to`, at whole and fractional speeds, are compared with a model of the player.
