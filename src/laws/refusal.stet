@@ -25,9 +25,9 @@ pub spec fn is_true_of(requests: [Request], error: BuildError) -> Bool {
         would_start(requests, slots, entry, time)
           and time + (if request.length == endless { 0 } else { request.length }) >= endless
       })
-      or any slots: List<Progress>, time: Int {
+      or (request.until is not none and any slots: List<Progress>, time: Int {
         would_end(requests, slots, entry, time) and time >= endless
-      }
+      })
     :until_unknown(name) => request.until is some(until) and is_unknown(requests, until, name)
     :until_circular => any slots: List<Progress>, circle: List<Size> {
       is_deadlock(requests, slots, circle) and circle.has(entry) and slots[entry] is :started(_)
