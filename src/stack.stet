@@ -107,6 +107,9 @@ pub fn Stack.of_rivals(take rivals: List<Stack<Value>>) -> Stack<Value> {
   } else {
     // Those that tie to start first are already stacked, so running back past them isn't a jump.
     stacked.retain(rival => rival.standing.span.start == standing.span.start)
+
+    // Without this step, the claim that the winner is on top needs a long search.
+    proof last_tied_is_on_top(all, winner)
   }
 
   Stack { standing, is_open: stacked.all(rival => rival.is_open), layers: :clips(stacked) }

@@ -145,6 +145,18 @@ proof fn highest_is_on_top<Value: Owned>(rivals: [Stack<Value>], best: Int) {
   }
 }
 
+proof fn last_tied_is_on_top<Value: Owned>(rivals: [Stack<Value>], best: Int) {
+  require 0 <= best < rivals.size
+  require every index in best + 1..rivals.size {
+    rivals[index].standing.span.start != rivals[best].standing.span.start
+  }
+
+  spec tied = rivals.filter(rival => rival.standing.span.start == rivals[best].standing.span.start)
+  claim tied.size >= 1 and identical(tied[tied.size - 1], rivals[best])
+
+  if best < rivals.size - 1 { last_tied_is_on_top(rivals[..rivals.size - 1], best) }
+}
+
 proof fn Stack.shows_top(self, beneath: Value, interpolate: fn(Value, Value, F64) -> Value) {
   claim any under: Value {
     identical(@shown(beneath, interpolate), @top().shown(under, interpolate))
