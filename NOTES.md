@@ -21,7 +21,7 @@ None.
 - Reversing never changes who wins. Inside a reversed timeline, the later track is the one that starts later when it runs forward.
 - An open keyframe stands for what's beneath its track at the moment being shown, with its function applied. A hold after it goes on doing so, as does a track that has stopped on it. It changes no winner, placement, length or cue.
 - Beneath a track is the one that would win without it: running tracks first, then stopped ones, the last to stop on top. One that hasn't started is beneath nothing, except in a tie to start first. A nested timeline's tracks stay together, in the order of its own time, at its winner's place. A pass doesn't build on the pass before.
-- While a timeline is before all of its tracks for a property, in its own time, those that tie to start first are already stacked, with the one added last on top. Each is as it looks before it starts, over the one beneath. So a reversed timeline doesn't jump as it ends.
+- While a timeline is before all of its tracks for a property, in its own time, those that tie to start first are already stacked, with the one added last on top. Each is as it looks before it starts, over the one beneath. So a reversed timeline doesn't jump as it ends, except to undo a jump that a track begins with.
 - With nothing beneath, the written first value of the property's first track stands in, without that keyframe's function. That's the track that starts first, or on a tie the one added first. If it's in a nested timeline, it's that timeline's first by its own time. A first track supplies this value at every position, even while rule 9 says that its keyframe changes nothing.
 - A nested timeline has started once one of its tracks has played. If its own time is then before all of its tracks, in a later pass or after running backward, it still shows those that tie to start first, over what's beneath the timeline, and that's beneath whatever beats it.
 - Before any track has started, a reversed timeline that shows is at its own end, so its tracks are stacked as they are there.

@@ -115,7 +115,7 @@ fn main() {
 Open and fixed keyframes mix freely, for any value type. A hold after an open keyframe keeps following what's beneath, and so does a track that has stopped on one. One with no function shows just what's beneath it, so a track can take over and hand back without a jump.
 
 - **Beneath the winner is the track that would win without it,** and so on down: running tracks first, then stopped ones, the last to stop on top. A track that hasn't started is beneath nothing, with one exception.
-- **While a timeline is before all of a property's tracks, in its own time, those that tie to start first are already stacked,** with the one added last on top. Each is as it looks before it starts, over the one beneath. So a reversed timeline doesn't jump as it ends.
+- **While a timeline is before all of a property's tracks, in its own time, those that tie to start first are already stacked,** with the one added last on top. Each is as it looks before it starts, over the one beneath. So a reversed timeline doesn't jump as it ends, except to undo a jump that a track begins with.
 - **If nothing is beneath, the written first value of the property's first track stands in.** That's the only use of `written`. The first track is the one that starts first, or on a tie the one added first. If it's in a nested timeline, it's that timeline's first by its own time.
 - Repeating, reversing or stretching a clip does nothing to what's beneath it, and a pass doesn't build on the pass before.
 - A nested timeline's tracks stay together, in the order that its own time gives them, at the place that its winner earns outside. Beneath the lowest is whatever is beneath that timeline.
