@@ -167,31 +167,37 @@ The limits are these:
 Following takes time in proportion to the number of entries: about 2 ms with 10,000 tracks and as many cues. It doesn't grow with the number of passes, except that when an entry that's over is both moved later and made endless, it may look at each of the other cues that it moved past.
 
 ## What's proved
-Of an animation that has been built:
-- **A frame shows its position.** The values from `advance` and `scrub` are those of `values_at` for where the playhead ends up, however it got there.
-- **A frame reports just the cues that it newly passed,** once for each pass and in order, with the right time and direction, through any nesting, repeats, reversal and stretch. So does a scrub, and `cues_between` does the same for its two positions. Cutting a frame in two gives the same cues, and leaves the player in the same state. If a frame moves the playhead, scrubbing there instead gives the same cues.
-- **The later start wins.** While any of a property's tracks is running, `values_at` and `value_at` give the value of the one that started last, at that track's own time. If it's on or next to an open keyframe, that's over some value beneath it, and which value isn't proved end to end. A track that loops started with its first pass. Nested timelines settle their own overlaps first, in their own time, so inside a reversed one the winner is the track that starts last going forward.
-- **Playback doesn't drift.** Unless it's paused, a frame moves the playhead by exactly its time times the speed, until an end stops it. Turning around drops less than a microsecond. A seek, or a scrub to another position, puts it exactly there, or at the nearest end. `switch_to` keeps the speed, the pause and the direction, and leaves the playhead alone unless it's past the new end.
-- **Following an entry that hasn't changed, in the same animation, changes nothing.** `switch_following` keeps the speed, the pause and the direction, and drops the carried part of a microsecond just when the playhead moves. It's refused just when either animation has no entry with the name, and then changes nothing.
+These hold of any animation once it's built. That it's built as you described is only tested.
+- **A frame shows its position.** `advance` and `scrub` give the values that `values_at` does for where the playhead ends up, however it got there.
+- **A frame reports just the cues that it newly passed,** once for each pass and in order, with the right time and direction, through any nesting, repeats, reversal and stretch. So does a scrub, and so does `cues_between` for its two positions.
+- **It doesn't matter how time is cut into frames.** Cutting a frame in two gives the same cues, and leaves the player in the same state. If a frame moves the playhead, scrubbing there instead gives the same cues.
+- **The later start wins.** While any of a property's tracks is running, the value comes from the one that started last. A loop started with its first pass. A nested timeline picks its own winner first, so in a reversed one that's the track that starts last going forward. What the winner's keyframes then give, and what's beneath an open one, is only tested.
+- **Playback doesn't drift.** Unless the player is paused, a frame moves the playhead by exactly its time times the speed, until an end stops it. Turning around drops less than a microsecond. A seek, or a scrub to another position, puts it exactly there, or at the nearest end.
 - **Each control changes just its own setting.** `play`, `pause`, `set_speed`, `set_direction` and `reverse` leave the position alone, and don't change which cues have been passed.
+- **Switching animations keeps the speed, the pause and the direction.** `switch_to` leaves the playhead alone, unless it's past the new end. `switch_following` drops the carried part of a microsecond only if the playhead moves.
+- **Following an entry in an unchanged animation changes nothing.** Following is refused just when either animation has no entry with the name, and then the player is left as it was.
 
-Of the parts that it's built from:
-- **A clip has the timing that was asked for,** and only timing that has no meaning or is too long is refused. (The count for `:until` comes from placement, below.) While it plays, its content reaches a moment just when a cue there is due. A loop is at the same moment of its content any even number of passes later. A single backward pass that takes some time mirrors the forward one. A track that fills its clip starts and ends with it.
-- **Clips are stacked in the order above.** Given which of a timeline's clips have started and when they stopped, the winner is on top, and each that has started is read over the next one down, with its keyframes' functions. If none has started, the stack is just those that tie to start first, in the order that they were added. Skipping those under a fixed value changes nothing.
-- **A track that's on an open keyframe with no function changes nothing in its timeline's stack,** once another there has started, whatever is beneath that timeline.
-- **If placements are resolved, each entry starts just where its `at:` and `offset:` say.**
-- **A clip that repeats until a moment never ends before it,** if placements are resolved. It lasts a whole number of passes, at least one, and unless it has just one, it has none to spare. That the built clip plays those passes is only tested.
-- **A placement, or a moment to repeat until, is refused only for a reason that's true** of the entry that's named: it really is in a circle, its name really is unknown or taken, its moment really depends on its own end, and so on, however large the timeline. `build` refuses only those, and clips that are too long or whose timing has no meaning.
-- **A playhead that's before a followed entry, or past the end of one that still ends, keeps its distance from it,** and every moment that moves as far stays on its side. A share of a pass is worked out exactly, and rounded down. Of the cues that a nudge is given, it loses none in the direction of play, and repeats one only to wait for another. Finding those cues is only tested.
+The rest are proved of one step inside the package, for whatever that step is given. **That your calls give each step the right input, and use its answer, is only tested.** That includes finding the entry that you follow, passing on your `at:` and `:until`, and working out the names and times inside a nested timeline.
+- **Each entry starts just where its `at:` and `offset:` say.**
+- **A clip that repeats until a moment never ends before it.** It lasts a whole number of passes, at least one, and unless it has just one, it has none to spare.
+- **A place, or a moment to repeat until, is refused only for a reason that's true** of the entry that the error names, however large the timeline. It really is in a circle, its name really is unknown or taken, and so on. Otherwise `build` refuses only a clip that's too long, or whose timing has no meaning.
+- **A clip has the timing that was asked for,** and its values keep in step with its cues. A track that fills its clip starts and ends with it.
+- **Loops and reversals are exact.** A loop is at the same moment of its content any even number of passes later. A single backward pass that takes some time mirrors the forward one.
+- **A timeline's clips are stacked as "Open keyframes" says,** given when each starts and stops. The winner is on top, and each clip that has started is read over the next one down. If none has started, the stack is those that tie to start first, with the last to be added on top.
+- **A track that's on an open keyframe with no function lets what's beneath show through unchanged,** once another of its timeline's tracks for that property has started. It can still change the picture if it's the property's first track, since it then supplies the written first value.
+- **A playhead that's before a followed entry keeps its distance from it,** unless an end of the animation stops it. So does one that's past the entry's end, if the entry still ends. A cue that moves as far stays behind or ahead of the playhead, as it was.
+- **Inside a followed entry, the playhead's share of a pass is exact,** rounded down. A nudge loses none of the cues that were found for it, in the direction of play, and repeats one only to wait for another. Finding those cues is only tested.
 
-The generic code is proved for `Int` and for the demo's types, and for the interpolation functions that this project passes. The law about an open keyframe with no function is proved for `Int`. The claims cover calls that return. `stet prove` lists a few invariants and steps as not proved "since this program doesn't build their code". That line comes with proved.stet's calls of the player. They're still checked, and a false one fails the proof.
+The proofs are for `Int` and the demo's types (a few for `Int` alone), and for this project's interpolation functions. Your own types run the same code. The proofs say what a call does if it returns, and not that it can't panic.
+
+`stet prove` lists six steps as not proved "since this program doesn't build their code". They're checked through the other programs here, such as the demo, and a false one fails the proof.
 
 ## What's only tested
-- **Building.** No proof follows `Timeline`'s methods, `build` or `with_timing` from your calls to the clips, placements and entries above. Random timelines, with moves, retimings and clips that repeat until a moment, are compared with a plain model of placement, and each refusal has to name an entry that's at fault. Such clips are also compared with ones that were given their count, in values, cues and following. With times at the edge of a Duration's range, it has to give a true reason. Random nested animations are compared with a frame-by-frame model, as are endless loops a trillion passes in.
+- **Building,** by `Timeline`'s methods, `build` and `with_timing`. Random timelines, with moves, retimings and clips that repeat until a moment, are compared with a plain model of placement, and each refusal has to name an entry that's at fault. Such clips are also compared with ones that were given their count, in values, cues and following. With times at the edge of a Duration's range, it has to give a true reason. Random nested animations are compared with a frame-by-frame model, as are endless loops a trillion passes in.
 - **The value that stays while no track is running,** and that a whole reversed animation mirrors the original. These are tested on the same random animations. Overlaps of tracks are also checked against the plain times at which their clips start and end.
-- **What's beneath an open keyframe,** from your calls to the value: which clips count as started, when they stopped, and which written first value stands in. Random nested animations with open keyframes are compared with the frame-by-frame model, played, reversed, and with and without a track that should change nothing. Random reversed timelines are checked for a jump as they end. test/stacked.stet times 100,000 stacked tracks.
+- **What's beneath an open keyframe,** from your calls to the value: when each clip counts as starting and stopping, and which written first value stands in. Random nested animations with open keyframes are compared with the frame-by-frame model, played, reversed, and with and without a track that should change nothing. Random reversed timelines, with none nested in them, are checked for a jump as they end. test/stacked.stet times 100,000 stacked tracks.
 - **A track's value between keyframes.** The proofs don't cover finding the two keyframes, or the easing. Random tracks, with fixed and open keyframes, are compared with a plain model, and the easings are also tested by examples.
-- **Following an entry from its start to its end, or one that has become endless.** Random moves and retimings are compared with a plain model, which lists every cue that goes with the entry and finds the nearest place that keeps them on their sides, in both directions. Nested timelines that never end, and changes of content, are tested by examples.
+- **Where `switch_following` puts the playhead after a change,** from your call to the result. Random moves and retimings are compared with a plain model, which lists every cue that goes with the entry and finds the nearest place that keeps them on their sides, in both directions. Nested timelines that never end, and changes of content, are tested by examples.
 - **Long runs of calls.** Random playing, pausing, turning, scrubbing, seeking and `switch_to`, at whole and fractional speeds, are compared with a model of the player.
 - `labels`, the marks inside a reversed or stretched timeline, duplicate names and the wording of errors are tested by examples.
 
