@@ -17,6 +17,10 @@ pub fn each_second(animation: Built, last: Int) -> List<Int> {
   })
 }
 
+pub fn x_at(animation: Built, positions: [Duration]) -> List<F64> {
+  positions.map(position => animation.values_at(position, lerp)["x"])
+}
+
 // Writes each crossing as its cue, its direction and its time, as in "ping>2s".
 pub fn written(crossings: [Crossing<Text>]) -> Text {
   crossings

@@ -1,7 +1,7 @@
 // Open keyframes, which stand for the value that's beneath their track.
 
 import timeline { Length, Player, Timeline, Timing, Track, lerp }
-import ./helpers { Built, Scene }
+import ./helpers { Built, Scene, x_at }
 
 fn plus(value: F64, amount: F64) -> F64 { value + amount }
 
@@ -10,10 +10,6 @@ fn slide(from: F64, to: F64, length: Length) -> Track<Text, F64> {
 }
 
 fn open(written: F64) -> Track<Text, F64> { Track<Text, F64>.open("x", written) }
-
-fn x_at(animation: Built, positions: [Duration]) -> List<F64> {
-  positions.map(position => animation.values_at(position, lerp)["x"])
-}
 
 test "a track takes over and hands back without a jump, however I get there" {
   var scene = Scene.new()
