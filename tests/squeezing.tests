@@ -54,3 +54,30 @@ test "an outro that's skipped backward shows what it begins with" {
   scene.nest(outro(), timing: Timing { ..skipped, course: :backward })
   expect scene.build().values_at(1s, lerp) == picture(100.0, 1.0)
 }
+
+// Its second clip is a bar of three beats, which is reversed and squeezed, and ties with the first.
+fn with_bar(beat: Length, start: Duration) -> Built {
+  var bar = Scene.new()
+  bar.wait(1s)
+  bar.add(slide("x", 100.0, 200.0, beat), at: :time(0s), timing: Timing { passes: :times(3) })
+
+  var inner = Scene.new()
+  inner.add(slide("x", 10.0, 20.0, 1s), at: :time(start))
+  timing = Timing { course: :backward, pass_length: 0.5s }
+  inner.nest(bar.build(), at: :with_previous, timing: timing)
+  inner.build()
+}
+
+test "a reversed timeline doesn't jump as it ends on a squeezed track's first instant" {
+  (beat, x) = each((333_333us, 200.0), (333ms, 10.0))
+  var scene = Scene.new()
+  scene.nest(with_bar(beat, 0s), timing: Timing { course: :backward })
+  scene.wait(1s)
+  expect x_at(scene.build(), [1s, 1.000001s, 1.5s]) == [x, x, x]
+}
+
+test "nor does it jump going forward, as that track starts" {
+  animation = with_bar(333_333us, 1s)
+  expect x_at(animation, [0s, 1s]) == [200.0, 200.0]
+  expect x_at(animation, [1.000001s])[0].to_fixed(4) == "199.9997"
+}
