@@ -36,6 +36,17 @@ fn draw_ramp(edit rng: random.Rng) -> Ramp {
   Ramp { property: rng.below(properties), first, from, length: rng.below(5) }
 }
 
+pub fn marker(cue: Int, start: Int) -> Clip {
+  Clip {
+    start,
+    passes: 1,
+    starts_backward: false,
+    alternates: false,
+    pass_length: none,
+    node: :cue(cue),
+  }
+}
+
 // If `is_open`, it opens most of the keyframes, and moves most tracks to one property to stack
 // them.
 pub fn opened(clips: [Clip], is_open: Bool, edit rng: random.Rng) -> List<Clip> {

@@ -55,6 +55,7 @@ pub data Frame {
   own_edges: List<Int>,  // Each time that the track that's shown starts or stops.
   behind: List<Int>,     // The same for all of the tracks, up to this frame.
   ahead: List<Int>,
+  shown_edges: List<Int>,  // The same on both sides, but not for a pass that another has replaced.
 }
 
 pub fn Frame.has_started(self) -> Bool { @is_running or not @behind.is_empty() }
@@ -92,6 +93,7 @@ pub fn shoot(node: Node, property: Int) -> Film {
         own_edges: edges,
         behind: [],
         ahead: [],
+        shown_edges: edges,
       })
 
       stills = Stills {
@@ -135,9 +137,9 @@ fn overlaid(clips: [Clip], property: Int) -> Film {
     for time in -1..=length + 1 {
       rivals[time + 1].push(
         if time < clip.start {
-          Frame { ..before, ahead: strip.edges }
+          Frame { ..before, ahead: strip.edges, shown_edges: strip.edges }
         } else if time > clip.start + strip.length {
-          Frame { ..after, behind: strip.edges }
+          Frame { ..after, behind: strip.edges, shown_edges: strip.edges }
         } else {
           strip.frames[time - clip.start]
         }
@@ -152,6 +154,7 @@ fn overlaid(clips: [Clip], property: Int) -> Film {
     poses: stacked(frames),
     behind: frames.flat_map(frame => frame.behind),
     ahead: frames.flat_map(frame => frame.ahead),
+    shown_edges: frames.flat_map(frame => frame.shown_edges),
   })
 
   film.frames = copy shown[1..length + 2]
@@ -163,7 +166,7 @@ fn overlaid(clips: [Clip], property: Int) -> Film {
 fn resting(still: Frame, content: Film, clip: Clip) -> Frame {
   strip = played(Film { ..content, frames: List.filled(content.length + 1, still) }, clip)
   own_edges = strip.frames[0].own_edges.map(time => time + clip.start)
-  Frame { poses: still.poses, is_running: false, own_edges, behind: [], ahead: [] }
+  Frame { poses: still.poses, is_running: false, own_edges, behind: [], ahead: [], shown_edges: [] }
 }
 
 // Beneath the winner is the one that would win without it, and so on, of those that have started.
@@ -252,21 +255,22 @@ fn stretched(film: Film, length: Int) -> Film {
     sources.map(source => film.frames[source])
   }
 
-  strip = moved(
+  var strip = moved(
     Film { ..film, length, frames },
     time => sources.find_where(source => source >= time) else panic("the end is reached"),
   )
+
+  // A squeezed track runs at the instant that it's squeezed onto.
+  for time, edit frame in strip.frames {
+    if frame.shown_edges.has(time) { frame.is_running = true }
+  }
 
   if film.length > 0 or length == 0 or frames.is_empty() { return strip }
 
   // A single frame that's held starts at one end of the strip, and lasts until the other.
   edges: List<Int> = [0, length]
-  held = List.filled_by(length + 1, time => Frame {
-    ..frames[0],
-    own_edges: edges,
-    behind: [time],
-    ahead: [time],
-  })
+  held =
+    List.filled_by(length + 1, time => Frame { ..frames[0], own_edges: edges, shown_edges: edges })
 
   Film { ..strip, edges, frames: held }
 }
@@ -288,6 +292,7 @@ fn moved(film: Film, change: fn(Int) -> Int) -> Film {
       own_edges: frame.own_edges.map(change),
       behind: frame.behind.map(change),
       ahead: frame.ahead.map(change),
+      shown_edges: frame.shown_edges.map(change),
     }),
     edges: film.edges.map(change),
     events: film.events.map(event => Event { ..event, time: change(event.time) }),

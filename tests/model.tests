@@ -1,7 +1,7 @@
 import random
 import timeline { Player, Timeline, Timing, Track }
 import ./drawn { build, compose, course, draw, events, opened, properties, timing_of, whole_lerp }
-import ./film { Clip, Event, Ramp }
+import ./film { Clip, Event, Node, Ramp }
 
 test "the value at every position is the one on the film" {
   var rng = random.new(each(0..8))
@@ -131,23 +131,31 @@ test "a track that's open with no function changes nothing, once an earlier one 
     together = build(clips[..index] + [clear] + clips[index..])
     length = together.length() else panic("it's finite")
     without = build(clips + [Clip { ..clear, start: 0, node: :wait(length.micros()) }])
-
-    // Rounding can keep a track that's squeezed and reversed from playing until a tick after that.
-    has_played = strip.frames[first_start].has_started()
-    for time in (if has_played { first_start } else { first_start + 1 })..=length.micros() {
+    for time in first_start..=length.micros() {
       expect together.values_at(time * 1us, whole_lerp) == without.values_at(time * 1us, whole_lerp)
     }
   }
 }
 
+// Many tracks tie at 0. None has a jump of its own there, which running backward would undo.
+fn without_jumps(clips: [Clip], edit rng: random.Rng) -> List<Clip> {
+  clips.filter_map(clip => {
+    node: Node = match clip.node {
+      :track(ramp) if ramp.length > 0 and ramp.first == ramp.from => clip.node
+      :group(inner) => :group(without_jumps(inner, edit rng))
+      else => return none
+    }
+
+    Clip { ..clip, start: clip.start / 3, pass_length: 1 + rng.below(4), node }
+  })
+}
+
 test "a reversed timeline doesn't jump as it ends" {
   var rng = random.new(each(0..4))
+  depth = each(0, 2)
   for _ in 0..500 {
-    // Many tracks tie at 0. None has a jump of its own there, which running backward would undo.
-    clips = opened(draw(edit rng, 0) + draw(edit rng, 0), true, edit rng)
-      .filter(clip => clip.node is :track(ramp) and ramp.length > 0 and ramp.first == ramp.from)
-      .map(clip => Clip { ..clip, start: clip.start / 3, pass_length: 1 + rng.below(4) })
-    inner = build(clips)
+    clips = opened(draw(edit rng, depth) + draw(edit rng, depth), true, edit rng)
+    inner = build(without_jumps(clips, edit rng))
     end = inner.length() else panic("it's finite")
 
     var scene = Timeline<Int, F64, Int>.new()

@@ -3,7 +3,7 @@
 
 import random
 import timeline { Direction, Player, Timing }
-import ./drawn { Drawn, compose, draw, properties, timing_of, whole_lerp }
+import ./drawn { Drawn, compose, draw, marker, properties, timing_of, whole_lerp }
 import ./film { Clip, Node }
 
 // An endless loop is filmed this far, and the playhead never gets there.
@@ -87,17 +87,6 @@ fn draw_change(edit rng: random.Rng) -> (Draft, Draft) {
 
   after.followed = before.followed
   (before, after)
-}
-
-fn marker(cue: Int, start: Int) -> Clip {
-  Clip {
-    start,
-    passes: 1,
-    starts_backward: false,
-    alternates: false,
-    pass_length: none,
-    node: :cue(cue),
-  }
 }
 
 data Going { was: Int, now: Int }

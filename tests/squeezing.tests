@@ -1,6 +1,9 @@
 // A squeezed track runs at the instant that it's squeezed onto.
 
-import timeline { Length, Player, Timing, Track, lerp }
+import random
+import timeline { Length, Player, Timeline, Timing, Track, lerp }
+import ./drawn { Drawn, build, course, draw, marker, properties, whole_lerp }
+import ./film { Clip }
 import ./helpers { Built, Scene, x_at }
 
 const skipped = Timing { pass_length: 0s }
@@ -80,4 +83,74 @@ test "nor does it jump going forward, as that track starts" {
   animation = with_bar(333_333us, 1s)
   expect x_at(animation, [0s, 1s]) == [200.0, 200.0]
   expect x_at(animation, [1.000001s])[0].to_fixed(4) == "199.9997"
+}
+
+// No drawn track has this value.
+const backdrop = -7.0
+
+// Nests an animation at 1us, over tracks that started earlier and go on running.
+fn over_backdrop(animation: Drawn, timing: Timing = Timing {}) -> Drawn {
+  var scene = Timeline<Int, F64, Int>.new()
+  for property in 0..properties { scene.add(Track.new(property, backdrop).hold(1s), :time(0s)) }
+  scene.nest(animation, at: :time(1us), timing: timing)
+  scene.build()
+}
+
+// The cue for where two passes of a timeline meet.
+const seam = -1
+
+// Puts a track's property as a cue at each of its ends, and leaves no other cues but seams.
+fn with_edge_cues(clips: [Clip]) -> List<Clip> {
+  clips.flat_map(clip => {
+    pass = clip.pass_length else film.shoot(clip.node, properties).length
+    match clip.node {
+      :track(ramp) =>
+        [copy clip] + [0, clip.passes].map(n => marker(ramp.property, clip.start + n * pass))
+      :group(inner) => [Clip { ..clip, node: :group(with_edge_cues(inner)) }]
+        + List.filled_by(clip.passes - 1, n => marker(seam, clip.start + (n + 1) * pass))
+      :cue(_) => [Clip { ..clip, node: :wait(0) }]
+      :wait(_) => [copy clip]
+    }
+  })
+}
+
+// The cues say when each track starts and ends, so this doesn't rely on the film's rounding.
+test "however it's squeezed, a track is running at its first and last instant" {
+  var rng = random.new(each(0..4))
+  for _ in 0..500 {
+    timing = Timing { course: course(rng.below(2) == 0, false), pass_length: rng.below(20) * 1us }
+    animation = over_backdrop(build(with_edge_cues(draw(edit rng))), timing)
+    crossings = animation.cues_between(0s, 1s)
+    seams = Set.of(crossings.filter(each => each.cue == seam).map(each => each.at.micros()))
+    for edge in crossings {
+      if seams.has(edge.at.micros()) { continue }
+      expect animation.value_at(edge.cue, edge.at, whole_lerp) != backdrop
+    }
+  }
+}
+
+test "a timeline with no time left shows where its last pass ends" (
+  seed: u32,
+  starts_backward: Bool,
+  alternates: Bool,
+) {
+  var rng = random.new(seed)
+  inner = build(draw(edit rng))
+  timing = Timing { passes: :times(1 + rng.below(3)), course: course(starts_backward, alternates) }
+  shown = over_backdrop(inner, Timing { ..timing, pass_length: 0s }).values_at(1us, whole_lerp)
+  for property, value in inner.with_timing(timing).values_at(1s, whole_lerp) {
+    expect shown[property] == value
+  }
+}
+
+test "where two passes meet, the later one is shown, however they're squeezed" {
+  var pass = Scene.new()
+  pass.add(slide("x", 100.0, 200.0, 1s), offset: 1s)
+  looping = pass.build().with_timing(Timing { passes: :times(2) })
+
+  var scene = Scene.new()
+  scene.add(Track.new("x", backdrop).hold(9s))
+  (pass_length, at) = each((2s, 1s), (2.000001s, 1.000001s), (1.000001s, 0.500001s))
+  scene.nest(looping, at: :time(0s), timing: Timing { pass_length })
+  expect x_at(scene.build(), [at - 1us])[0] > 199.0 and x_at(scene.build(), [at]) == [backdrop]
 }
