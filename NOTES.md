@@ -14,6 +14,7 @@ None.
 8. Following an entry that hasn't changed, in the same animation, changes nothing.
 9. Once a track that it would beat has started in its own timeline, a track that's on an open keyframe with no function changes nothing that this timeline shows. So it takes over and hands back without a jump.
 10. A clip that repeats until a moment never ends before it, and unless it has just one pass, it has none to spare.
+11. However a timeline is squeezed, even to nothing, a track in it is running at both its first and last instant in the pass that's shown.
 
 ## Other rules
 - A later track wins only while it runs. Then the earlier one, if it's still running, takes the property back, so a track with one keyframe shows over it for just a microsecond.
@@ -32,6 +33,7 @@ None.
 - Labels and cues count toward a timeline's length.
 - A position past either end means that end, though `cues_between` finds nothing in a range that's wholly outside the animation. A scrub past an end counts as a move, even from that end. A player that has reached an end stays unpaused, so reversing it plays on.
 - A track is running at both its first and last instant. Where two passes meet, the later one is shown, and the cues of both are reported.
+- A squeezed timeline still settles its own overlaps at the one time of its own that's shown. So a short track that's squeezed onto an instant makes its timeline compete there, but doesn't come back over a longer one inside it.
 - A jump at a track's first instant is made when the track starts, and not before. A pass that runs backward undoes it just after its last instant.
 - Stretching something that takes no time holds it: a track that runs at that instant runs for the whole of each pass, and its cues and marks are where a forward pass starts, or a backward one ends.
 - Each pass of a nested timeline looks the same, so its values go back to their first ones when it comes around.

@@ -60,6 +60,8 @@ Each entry takes `at:`, `offset:` and `name:`. A name may be used before it's ad
 
 **Where tracks for a property overlap, the one that starts later wins,** or on a tie the one added later. A nested timeline settles its own overlaps first, in its own time, and its winner then competes by its own start. When none is running, the value stays where the last to stop left it, and before any has started, it's the first one's first value.
 
+**A squeezed track runs at the instant that it's squeezed onto,** and competes by those rules. So to skip a nested timeline, give it a `pass_length` of 0s. It then shows what it ends on, or what it begins with if its last pass runs backward.
+
 ## Repeating until a moment
 A spinner that repeats forever leaves the animation with no length. One that repeats *until* a label, or an edge of a named entry, lasts as long as the story does:
 ```stet
@@ -195,7 +197,8 @@ The proofs are for `Int` and the demo's types (a few for `Int` alone), and for t
 ## What's only tested
 - **Building,** by `Timeline`'s methods, `build` and `with_timing`. Random timelines, with moves, retimings and clips that repeat until a moment, are compared with a plain model of placement, and each refusal has to name an entry that's at fault. Such clips are also compared with ones that were given their count, in values, cues and following. With times at the edge of a Duration's range, it has to give a true reason. Random nested animations are compared with a frame-by-frame model, as are endless loops a trillion passes in.
 - **The value that stays while no track is running,** and that a whole reversed animation mirrors the original. These are tested on the same random animations. Overlaps of tracks are also checked against the plain times at which their clips start and end.
-- **What's beneath an open keyframe,** from your calls to the value: when each clip counts as starting and stopping, and which written first value stands in. Random nested animations with open keyframes are compared with the frame-by-frame model, played, reversed, and with and without a track that should change nothing. Random reversed timelines, with none nested in them, are checked for a jump as they end. test/stacked.stet times 100,000 stacked tracks.
+- **That a squeezed track runs at its instant.** Random squeezed animations are compared with the frame-by-frame model, and with cues that mark each track's first and last instant. Those with no time left are compared with how they end.
+- **What's beneath an open keyframe,** from your calls to the value: when each clip counts as starting and stopping, and which written first value stands in. Random nested animations with open keyframes are compared with the frame-by-frame model, played, reversed, and with and without a track that should change nothing. Random reversed timelines are checked for a jump as they end. test/stacked.stet times 100,000 stacked tracks.
 - **A track's value between keyframes.** The proofs don't cover finding the two keyframes, or the easing. Random tracks, with fixed and open keyframes, are compared with a plain model, and the easings are also tested by examples.
 - **Where `switch_following` puts the playhead after a change,** from your call to the result. Random moves and retimings are compared with a plain model, which lists every cue that goes with the entry and finds the nearest place that keeps them on their sides, in both directions. Nested timelines that never end, and changes of content, are tested by examples.
 - **Long runs of calls.** Random playing, pausing, turning, scrubbing, seeking and `switch_to`, at whole and fractional speeds, are compared with a model of the player.

@@ -6,7 +6,15 @@ import ./ticks { Ticks }
 pub data Span { start: Ticks, end: Ticks }
 
 // When something that isn't running last ran, and when it next will.
-pub data Lull { since: Ticks?, until: Ticks? }
+pub data Gap { since: Ticks?, until: Ticks? }
+
+// `in_pass` is the same gap, but counts only the pass that's shown of each loop.
+pub data Lull { since: Ticks?, until: Ticks?, in_pass: Gap }
+
+// The lull before a clip or after it, where its first or last pass is the one that's shown.
+pub fn Lull.outside(since: Ticks?, until: Ticks?) -> Lull {
+  Lull { since, until, in_pass: Gap { since, until } }
+}
 
 // A track is running if it has no lull.
 pub data Standing { span: Span, lull: Lull? }
@@ -57,11 +65,22 @@ pub inline fn joint_standing(rivals: [Standing], winner: Size) -> Standing {
 
   // The winner stopped last, but another track may be the next to run.
   if edit standing.lull is some(lull) {
-    lull.until = rivals.filter_map(rival => (try rival.lull).until).min()
+    for rival in rivals {
+      other = rival.lull else continue
+      lull.until = earlier(lull.until, other.until)
+      lull.in_pass = Gap {
+        since: later(lull.in_pass.since, other.in_pass.since),
+        until: earlier(lull.in_pass.until, other.in_pass.until),
+      }
+    }
   }
 
   standing
 }
+
+fn earlier(a: Ticks?, b: Ticks?) -> Ticks? { min(a else return b, b else return a) }
+
+fn later(a: Ticks?, b: Ticks?) -> Ticks? { max(a else return b, b else return a) }
 
 // A track that's running outranks one that has stopped, which outranks one that has yet to start.
 pub fn rank(standing: Standing) -> (Int, Int, Int) {

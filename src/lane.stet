@@ -2,7 +2,7 @@
 
 part laws/lane
 
-import ./contest { Lull, Span, Standing }
+import ./contest { Gap, Lull, Span, Standing }
 import ./stack { Stack }
 import ./ticks { Instant, Ticks, endless }
 import ./time_map { TimeMap }
@@ -190,33 +190,34 @@ inline fn Clip.standing(self, time: Instant, inner: Standing) -> Standing {
 // `inner` is the content's own lull, at the time of it that's shown.
 fn Clip.lull_at(self, time: Instant, inner: Lull?) -> Lull? {
   if time < @start {
-    return Lull { since: none, until: @span_of(@lane.extent).start }
+    return Lull.outside(since: none, until: @span_of(@lane.extent).start)
   }
 
   if time > @start + @map.length() {
-    return Lull { since: @span_of(@lane.extent).end, until: none }
+    return Lull.outside(since: @span_of(@lane.extent).end, until: none)
   }
 
   lull = try inner
-
-  // Content that takes no time lasts until its clip ends, so it has always only just stopped.
-  if @map.content == 0 and @map.pass_length > 0 { return Lull { since: time, until: time } }
-
   pass = @map.pass_at(time - @start)
-  (behind, ahead) = if @map.is_backward(pass) {
-    (lull.until, lull.since)
-  } else {
-    (lull.since, lull.until)
-  }
+  in_pass = @gap_in_pass(pass, lull.in_pass)
 
-  var since = behind.map(edge => @time_of(pass, edge))
-  var until = ahead.map(edge => @time_of(pass, edge))
+  // A squeeze skips times of the content, so a track whose edge is squeezed onto this instant may
+  // not be running at the one that's shown.
+  if @map.is_squeezed() and (in_pass.since == time or in_pass.until == time) { return none }
+
+  var Gap { since, until } = @gap_in_pass(pass, Gap { since: lull.since, until: lull.until })
   if since is none and pass > 0 { since = @span_in_pass(pass - 1, @lane.extent).end }
   if until is none and pass < @map.last_pass() {
     until = @span_in_pass(pass + 1, @lane.extent).start
   }
 
-  Lull { since, until }
+  Lull { since, until, in_pass }
+}
+
+fn Clip.gap_in_pass(self, pass: Int, gap: Gap) -> Gap {
+  a = gap.since.map(edge => @time_of(pass, edge))
+  b = gap.until.map(edge => @time_of(pass, edge))
+  if @map.is_backward(pass) { Gap { since: b, until: a } } else { Gap { since: a, until: b } }
 }
 
 // Returns when a span of the content first starts and last ends.

@@ -110,6 +110,8 @@ pub fn TimeMap.filling(self, length: Ticks) -> TimeMap {
 
 pub fn TimeMap.length(self) -> Ticks { min(@pass_length * @passes, endless) }
 
+pub fn TimeMap.is_squeezed(self) -> Bool { @pass_length < @content }
+
 pub fn TimeMap.last_pass(self) -> Int { @passes - 1 }
 
 pub fn TimeMap.is_backward(self, pass: Int) -> Bool {
