@@ -1,8 +1,10 @@
 // Laws about several calls. This file is only here for its proofs, and users can't import it.
 
+import ./src/easing { StepCount, steps_taken }
 import ./src/player { Player, cues_join }
 import ./src/playhead { Playhead, Speed }
 import ./src/ticks { Length, Ticks, endless }
+import ./src/time_map { TimeMap }
 
 // Cutting a frame in two leaves the playhead in the same state, and each instant that the whole
 // frame crosses is crossed by just one of the halves.
@@ -59,4 +61,23 @@ pub fn playing_and_dragging_agree(start: Player<Int, Int, Int>, elapsed: Length)
   frame = played.advance(elapsed, blend)
   if played.position() == start.position() { return true }
   dragged.scrub(played.position(), blend).cues == frame.cues
+}
+
+// The steps take `length`, from `start` of a clip's content. However that clip is stretched or
+// squeezed, a step has been taken once a forward pass is as far through as the step's exact moment.
+pub proof fn one_stretch_never_makes_a_step_late(
+  map: TimeMap,
+  time: Ticks,
+  start: Ticks,
+  length: Ticks,
+  count: StepCount,
+  step: Int,
+) {
+  require time < map.length() and not map.is_backward(time / map.pass_length)
+  require 0 < length and start + length <= map.content and 1 <= step <= count
+  require (start * count + step * length) * map.pass_length
+    <= (time % map.pass_length) * map.content * count
+
+  spec elapsed = map.content_time(time) - start
+  claim elapsed >= length or (elapsed >= 0 and steps_taken(count, elapsed, length) >= step)
 }

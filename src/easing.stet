@@ -20,11 +20,20 @@ pub fn Easing.progress(self, elapsed: Int, length: Int) -> F64 {
     :ease_in => cube(share)
     :ease_out => 1.0 - cube(1.0 - share)
     :ease_in_out => if share < 0.5 { 4.0 * cube(share) } else { 1.0 - 4.0 * cube(1.0 - share) }
-
-    // This is counted in integers, since a rounded share could make a jump come late.
-    :steps(count) => F64(count.mul_div(elapsed, length, :floor) else never) / F64(count)
+    :steps(count) => F64(steps_taken(count, elapsed, length)) / F64(count)
     :custom(curve) => curve(share)
   }
+}
+
+// This is counted in integers, since a rounded share could make a jump come late.
+pub fn steps_taken(count: StepCount, elapsed: Int, length: Int) -> Int {
+  require 0 <= elapsed < length
+
+  // A step comes at the last whole tick that isn't after its moment.
+  claim 0 <= result < count
+  claim every step in 1..=count { (step <= result) == (step * length / count <= elapsed) }
+
+  count.mul_div(elapsed, length, :floor) else never
 }
 
 fn cube(x: F64) -> F64 { x * x * x }

@@ -24,12 +24,16 @@ table easing(move: Move) -> Easing {
   :sprung          => :custom(spring)
 }
 
-table progress(move: Move, share: F64) -> F64 {
-  :linear  | _ => share
-  :eased   | _ => share * share * share
-  :stepped | _ => if share < 0.5 { 0.0 } else { 0.5 }
-  :sprung  | _ => if share == 0.0 { 0.0 } else { spring(share) }
-  :hold    | _ => 0.0
+fn Leg.progress(self, time: Int) -> F64 {
+  if time == 0 { return 0.0 }
+  share = F64(time) / F64(@length)
+  match @move {
+    :linear => share
+    :eased => share * share * share
+    :stepped => if time < @length / 2 { 0.0 } else { 0.5 }
+    :sprung => spring(share)
+    :hold => 0.0
+  }
 }
 
 fn describe(from: Text, to: Text, share: F64) -> Text { "{from} to {to} at {share}" }
@@ -46,7 +50,7 @@ test "at every moment a track is between the right two keyframes" (legs: List<Le
     }
 
     for time in 0..leg.length {
-      share = progress(leg.move, F64(time) / F64(leg.length))
+      share = leg.progress(time)
       expected.push(if share == 0.0 { copy value } else { describe(value, next, share) })
     }
 
@@ -98,7 +102,7 @@ test "open and fixed keyframes mix with any easing, over a value that moves" (le
     }
 
     for time in 0..leg.length {
-      share = progress(leg.move, F64(time) / F64(leg.length))
+      share = leg.progress(time)
       from = meaning(last.0, last.1, beneath[expected.size])
       to = meaning(kind, n, beneath[expected.size])
       expected.push(if share == 0.0 { from } else { describe(from, to, share) })

@@ -34,3 +34,53 @@ test "a step that falls between two microseconds comes at the earlier one" {
   expect x_at(animation, [83_332us, 83_333us, 249_999us, 250_000us, 999_999us, 1s])
     == [0.0, 1.0, 2.0, 3.0, 11.0, 12.0]
 }
+
+// The track waits for `delay` in a timeline that's stretched or squeezed. Reversing it twice on the
+// way leaves it going forward.
+fn delayed(track: Track<Text, F64>, delay: Length, timing: Timing, turns: Int) -> Built {
+  var scene = Scene.new()
+  scene.add(track, offset: delay)
+  var animation = scene.build()
+  for _ in 0..turns {
+    animation = animation.with_timing(Timing { course: :backward })
+  }
+
+  animation.with_timing(timing)
+}
+
+test "one stretch or squeeze never makes a step late, and a keyframe keeps its own instant" {
+  count = each(1..=8)
+  length = each(1..=8)
+  delay = each(0..=2)
+  turns = each(0, 2)
+  content = delay + length
+  for pass in 1..=30 {
+    timing = Timing { pass_length: pass * 1us }
+    animation = delayed(stairs(count, length * 1us), delay * 1us, timing, turns)
+    for time in 0..=pass {
+      shown = x_at(animation, [time * 1us])[0].round()
+      own_time = time * content / pass - delay
+      if own_time == 0 and time == (delay * pass).ceil_div(content) {
+        expect shown == 0.0
+        continue
+      }
+
+      // The steps whose exact moments have come, and those in a microsecond that has.
+      steps = List.filled_by(count, n => n + 1)
+      due = steps.count(step => (delay * count + step * length) * pass <= time * content * count)
+      expect F64(due) <= shown
+      expect shown == F64(steps.count(step => step * length / count <= own_time))
+    }
+  }
+}
+
+test "a stretched track's steps are mirrored when it runs backward" {
+  track = stairs(each(1..=6), each(1..=6) * 1us)
+  is_nested = each(false, true)
+  for pass in 1..=20 {
+    timing = Timing { pass_length: pass * 1us }
+    times = List.filled_by(pass + 1, time => time * 1us)
+    expect x_at(timed(track, Timing { ..timing, course: :backward }, is_nested), times)
+      == x_at(timed(track, timing, is_nested), times.reversed())
+  }
+}
