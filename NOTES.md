@@ -15,6 +15,7 @@ None.
 9. Once a track that it would beat has started in its own timeline, a track that's on an open keyframe with no function changes nothing that this timeline shows. So it takes over and hands back without a jump.
 10. A clip that repeats until a moment never ends before it, and unless it has just one pass, it has none to spare.
 11. However a timeline is squeezed, even to nothing, a track in it is running at both its first and last instant in the pass that's shown.
+12. One stretch or squeeze, of a track or of a timeline around it, never makes a step late going forward.
 
 ## Other rules
 - A later track wins only while it runs. Then the earlier one, if it's still running, takes the property back, so a track with one keyframe shows over it for just a microsecond.
@@ -41,6 +42,7 @@ None.
 - A cue that a frame lands on is reported in that frame. Turning around there crosses it again, the other way.
 - A cue at the very position of a seek is reported by the next move, in either direction. A new player's first frame forward reports the cues at 0.
 - A speed of 0 acts as a pause.
+- With more steps than microseconds, some steps share a microsecond with the keyframe before them. If that's stretched, the keyframe shows at just the instant that a cue beside it would have, and the steps show for the rest.
 - A custom easing may overshoot, and the interpolation function then gets a progress below 0 or above 1.
 - Either way of switching animations keeps the speed, the pause and the direction, and crosses no cues. Unless it goes with a followed entry, a cue that the change moved behind the playhead isn't reported, and one that it moved ahead is reported when it's reached, even if it was before.
 - Following an entry rounds the playhead's share of a pass down, before any nudge. A nudge is as long as the cues need: if passes are added while the entry's last cue is still due under the playhead, it stays with that cue.

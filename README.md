@@ -34,6 +34,8 @@ fn main() {
 ## Composing
 A `Track` has the keyframes of one property: `Track.new(property, value)`, and then any number of `.to(value, length, easing)` and `.hold(length)`. The easings are `:linear`, `:ease_in`, `:ease_out`, `:ease_in_out`, `:steps(n)` and `:custom(f)`.
 
+A step whose moment falls between two microseconds of its track comes at the earlier one, though a keyframe still shows its own value at its own time. So one stretch or squeeze, of the track or of a timeline around it, never makes a step late going forward. **Where several stretches are nested, a step may still be late by rounding,** since each rounds its content's time down to a microsecond. At a fixed frame rate, that can skip a picture.
+
 | `Timeline` | What it does |
 |-|-|
 | `add(track)`, `nest(animation)`, `wait(length)` | Adds a *clip*. |
@@ -184,6 +186,7 @@ The rest are proved of one step inside the package, for whatever that step is gi
 - **A clip that repeats until a moment never ends before it.** It lasts a whole number of passes, at least one, and unless it has just one, it has none to spare.
 - **A place, or a moment to repeat until, is refused only for a reason that's true** of the entry that the error names, however large the timeline. It really is in a circle, its name really is unknown or taken, and so on. Otherwise `build` refuses only a clip that's too long, or whose timing has no meaning.
 - **A clip has the timing that was asked for,** and its values keep in step with its cues. A track that fills its clip starts and ends with it.
+- **Steps are counted on time.** Each comes at the last whole microsecond that isn't after its moment, and one stretch or squeeze has reached that microsecond by the step's exact moment in a forward pass. Steps that share a microsecond with their keyframe are only tested.
 - **Loops and reversals are exact.** A loop is at the same moment of its content any even number of passes later. A single backward pass that takes some time mirrors the forward one.
 - **A timeline's clips are stacked as "Open keyframes" says,** given when each starts and stops. The winner is on top, and each clip that has started is read over the next one down. If none has started, the stack is those that tie to start first, with the last to be added on top.
 - **A track that's on an open keyframe with no function lets what's beneath show through unchanged,** once another of its timeline's tracks for that property has started. It can still change the picture if it's the property's first track, since it then supplies the written first value.
@@ -199,7 +202,7 @@ The proofs are for `Int` and the demo's types (a few for `Int` alone), and for t
 - **The value that stays while no track is running,** and that a whole reversed animation mirrors the original. These are tested on the same random animations. Overlaps of tracks are also checked against the plain times at which their clips start and end.
 - **That a squeezed track runs at its instant.** Random squeezed animations are compared with the frame-by-frame model, and with cues that mark each track's first and last instant. Those with no time left are compared with how they end.
 - **What's beneath an open keyframe,** from your calls to the value: when each clip counts as starting and stopping, and which written first value stands in. Random nested animations with open keyframes are compared with the frame-by-frame model, played, reversed, and with and without a track that should change nothing. Random reversed timelines are checked for a jump as they end. test/stacked.stet times 100,000 stacked tracks.
-- **A track's value between keyframes.** The proofs don't cover finding the two keyframes, or the easing. Random tracks, with fixed and open keyframes, are compared with a plain model, and the easings are also tested by examples.
+- **A track's value between keyframes.** The proofs don't cover finding the two keyframes, or the easing. Random tracks, with fixed and open keyframes, are compared with a plain model, and the easings are also tested by examples. Every small count of steps, length and stretch is compared with the steps' exact moments.
 - **Where `switch_following` puts the playhead after a change,** from your call to the result. Random moves and retimings are compared with a plain model, which lists every cue that goes with the entry and finds the nearest place that keeps them on their sides, in both directions. Nested timelines that never end, and changes of content, are tested by examples.
 - **Long runs of calls.** Random playing, pausing, turning, scrubbing, seeking and `switch_to`, at whole and fractional speeds, are compared with a model of the player.
 - `labels`, the marks inside a reversed or stretched timeline, duplicate names and the wording of errors are tested by examples.

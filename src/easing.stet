@@ -7,7 +7,7 @@ pub type Easing =
   | ease_in  // This and the next two are cubic.
   | ease_out
   | ease_in_out
-  | steps(StepCount)        // Moves in equal jumps, each at the end of its share of the time.
+  | steps(StepCount)        // Moves in equal jumps, each at the end of its share, rounded down.
   | custom(fn(F64) -> F64)  // It may return less than 0 or more than 1, to overshoot.
 
 // Returns the progress after `elapsed` out of `length`.
@@ -33,7 +33,7 @@ pub fn steps_taken(count: StepCount, elapsed: Int, length: Int) -> Int {
   claim 0 <= result < count
   claim every step in 1..=count { (step <= result) == (step * length / count <= elapsed) }
 
-  count.mul_div(elapsed, length, :floor) else never
+  (count.mul_div(elapsed + 1, length, :ceiling) else never) - 1
 }
 
 fn cube(x: F64) -> F64 { x * x * x }

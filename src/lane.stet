@@ -2,14 +2,15 @@
 
 part laws/lane
 
+import hint
 import ./contest { Gap, Lull, Span, Standing }
 import ./stack { Stack }
-import ./ticks { Instant, Ticks, endless }
+import ./ticks { Instant, Lean, Ticks, endless }
 import ./time_map { TimeMap }
 import ./track { Curve }
 
 // The extent runs from the first track's start to the last one's end.
-pub type Lane<Value: Owned> { extent: Span, source: Source<Value> }
+pub type Lane<Value: Owned> { extent: Span, has_crowded_steps: Bool, source: Source<Value> }
 
 type Source<Value: Owned> = curve(Frozen<Curve<Value>>) | rivals(List<Clip<Value>>)
 
@@ -33,7 +34,7 @@ pub spec fn Runner.gives<Value: Owned + Copy>(
   interpolate: fn(Value, Value, F64) -> Value,
 ) -> Bool {
   any beneath: Value {
-    identical(value, @curve.sample(@time).shown(beneath, interpolate))
+    identical(value, @curve.sample(@time, :on).shown(beneath, interpolate))
   }
 }
 
@@ -77,7 +78,11 @@ spec fn latest<Value: Owned>(runners: [Runner<Value>?]) -> Runner<Value>? {
 }
 
 pub fn Lane.of_curve(take curve: Curve<Value>) -> Lane<Value> {
-  Lane { extent: Span { start: 0, end: curve.length() }, source: :curve(Frozen.of(curve)) }
+  Lane {
+    extent: Span { start: 0, end: curve.length() },
+    has_crowded_steps: curve.has_crowded_steps(),
+    source: :curve(Frozen.of(curve)),
+  }
 }
 
 pub fn Lane.of_rivals(take clips: List<Clip<Value>>) -> Lane<Value> {
@@ -89,7 +94,11 @@ pub fn Lane.of_rivals(take clips: List<Clip<Value>>) -> Lane<Value> {
     extent = Span { start: min(extent.start, span.start), end: max(extent.end, span.end) }
   }
 
-  Lane { extent, source: :rivals(clips) }
+  Lane {
+    extent,
+    has_crowded_steps: clips.any(clip => clip.lane.has_crowded_steps),
+    source: :rivals(clips),
+  }
 }
 
 pub fn Lane.value_at<Value: Owned + Copy>(
@@ -99,10 +108,15 @@ pub fn Lane.value_at<Value: Owned + Copy>(
 ) -> Value {
   claim if @leader(time) is some(leader) { leader.gives(result, interpolate) }
 
-  // The losers are only put in order when the winner needs them.
-  control = @control(time)
-  control.curve.sample(control.time).fixed_value(interpolate)
-    else @stack(time).value_over(@first_value(), interpolate)
+  // The losers are only put in order when the winner needs them, or steps may need their lean.
+  if not @has_crowded_steps {
+    control = @control(time)
+    if control.curve.sample(control.time, :on).fixed_value(interpolate) is some(value) {
+      return value
+    }
+  }
+
+  @stack(time, :on).value_over(@first_value(), interpolate)
 }
 
 // Returns the written first value of the track that starts first, or on a tie was added first.
@@ -119,32 +133,38 @@ fn Lane.first_value(self) -> read Value {
 
 // Like `control`, but it keeps the tracks that are beneath the winner. Each is visited just once,
 // however deeply it's nested.
-fn Lane.stack(self, time: Instant) -> Stack<Value> {
+fn Lane.stack(self, time: Instant, lean: Lean) -> Stack<Value> {
   claim is_led_by(result, @leader(time))
 
   match @source {
-    :curve(curve) => Stack.of_track(curve.sample(time), Standing { span: @extent, lull: none })
+    :curve(curve) =>
+      Stack.of_track(curve.sample(time, lean), Standing { span: @extent, lull: none })
     :rivals(clips) => {
-      stacks = clips.map(clip => clip.stack(time))
-      spec runners =
-        clips.map(clip => clip.running(time, clip.lane.leader(clip.map.shown(time - clip.start))))
-
-      // Each clip has its own leader on top, so the winner among them has the lane's.
-      prove every index in 0..clips.size { is_led_by(stacks[index], runners[index]) }
-      spec standings = stacks.map(rival => rival.standing)
-      stack = Stack.of_rivals(stacks)
-      proof latest_is(runners, contest.winner(standings))
-      stack
+      inner = clips.map(
+        clip => clip.lane.stack(
+          clip.map.content_time(time - clip.start),
+          clip.content_lean(time, lean),
+        )
+      )
+      stacked(clips, inner, time)
     }
   }
 }
 
-fn Clip.stack(self, time: Instant) -> Stack<Value> {
-  claim is_led_by(result, @running(time, @lane.leader(@map.shown(time - @start))))
+// Like `winning`, for each clip's stack.
+fn stacked<Value: Owned>(
+  clips: [Clip<Value>],
+  take inner: List<Stack<Value>>,
+  time: Instant,
+) -> Stack<Value> {
+  require inner.size == clips.size and clips.size >= 1
 
-  inner = @lane.stack(@map.content_time(time - @start))
-  standing = @standing(time, inner.standing)
-  inner.with_standing(standing)
+  hint.no_inline()
+  for index, edit stack in inner {
+    stack.set_standing(clips[index].standing(time, stack.standing))
+  }
+
+  Stack.of_rivals(inner)
 }
 
 // A lane settles its own contests in its own time, and sends only the winner up. That's why a clip
@@ -155,31 +175,31 @@ fn Lane.control(self, time: Instant) -> Control<Value> {
   match @source {
     :curve(curve) => Control { curve, time, standing: Standing { span: @extent, lull: none } }
     :rivals(clips) => {
-      var controls = clips.map(clip => clip.control(time))
-      standings = controls.map(control => control.standing)
-      spec runners = controls.map(control => control.runner())
-
-      // These are the runners that `leader` chooses among.
-      prove identical(
-        runners,
-        clips.map(clip => clip.running(time, clip.lane.leader(clip.map.shown(time - clip.start)))),
-      )
-      winner = contest.winner(standings)
-      proof latest_is(runners, winner)
-      var control = controls.swap_remove(winner)
-      control.standing = contest.joint_standing(standings, winner)
-      control
+      inner = clips.map(clip => clip.lane.control(clip.map.content_time(time - clip.start)))
+      winning(clips, inner, time)
     }
   }
 }
 
-// Both `time` and the result's standing are in the time of the timeline that holds the clip.
-fn Clip.control(self, time: Instant) -> Control<Value> {
-  claim identical(result.runner(), @running(time, @lane.leader(@map.shown(time - @start))))
+// `inner` has each clip's control, with its standing in the time of that clip's content. Both
+// `time` and the result's standing are in the time of the timeline that holds the clips.
+fn winning<Value: Owned>(
+  clips: [Clip<Value>],
+  inner: [Control<Value>],
+  time: Instant,
+) -> Control<Value> {
+  require inner.size == clips.size and clips.size >= 1
 
-  var control = @lane.control(@map.content_time(time - @start))
-  control.standing = @standing(time, control.standing)
-  control
+  hint.no_inline()  // Its locals would make each level of nesting take more of the stack.
+  standings =
+    List.filled_by(clips.size, index => clips[index].standing(time, inner[index].standing))
+  winner = contest.winner(standings)
+  Control { ..inner[winner], standing: contest.joint_standing(standings, winner) }
+}
+
+// Only crowded steps depend on the lean, so other lanes don't pay for working it out.
+fn Clip.content_lean(self, time: Instant, lean: Lean) -> Lean {
+  if @lane.has_crowded_steps { @map.content_lean(time - @start, lean) } else { :on }
 }
 
 // `inner` is the content's own standing, at the time of it that's shown.
@@ -188,7 +208,7 @@ inline fn Clip.standing(self, time: Instant, inner: Standing) -> Standing {
 }
 
 // `inner` is the content's own lull, at the time of it that's shown.
-fn Clip.lull_at(self, time: Instant, inner: Lull?) -> Lull? {
+inline fn Clip.lull_at(self, time: Instant, inner: Lull?) -> Lull? {
   if time < @start {
     return Lull.outside(since: none, until: @span_of(@lane.extent).start)
   }
@@ -214,7 +234,7 @@ fn Clip.lull_at(self, time: Instant, inner: Lull?) -> Lull? {
   Lull { since, until, in_pass }
 }
 
-fn Clip.gap_in_pass(self, pass: Int, gap: Gap) -> Gap {
+inline fn Clip.gap_in_pass(self, pass: Int, gap: Gap) -> Gap {
   a = gap.since.map(edge => @time_of(pass, edge))
   b = gap.until.map(edge => @time_of(pass, edge))
   if @map.is_backward(pass) { Gap { since: b, until: a } } else { Gap { since: a, until: b } }

@@ -115,10 +115,10 @@ pub fn Stack.of_rivals(take rivals: List<Stack<Value>>) -> Stack<Value> {
   Stack { standing, is_open: stacked.all(rival => rival.is_open), layers: :clips(stacked) }
 }
 
-pub fn Stack.with_standing(take self, standing: Standing) -> Stack<Value> {
-  claim result.standing == standing and identical(result.top(), (old self).top())
+pub fn Stack.set_standing(edit self, standing: Standing) {
+  claim @standing == standing and identical(@top(), (old self).top())
 
-  Stack { ..self, standing }
+  @standing = standing
 }
 
 // Works upward, reading each track at most once, and none that's hidden under a fixed value.

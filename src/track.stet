@@ -1,7 +1,7 @@
 // A track says how one property changes over time.
 
 import ./easing { Easing }
-import ./ticks { Instant, Length, Ticks, endless }
+import ./ticks { Instant, Lean, Length, Ticks, endless }
 
 // Makes an open keyframe's value from the one that's beneath its track.
 pub type Adjust<Value: Owned> = fn(Value) -> Value
@@ -82,6 +82,16 @@ fn Track.then(
 
 pub fn Curve.length(self) -> Ticks { @keyframes[@keyframes.size - 1].time }
 
+// Says whether a step shares a tick with the keyframe before it, which takes more steps than ticks.
+pub fn Curve.has_crowded_steps(self) -> Bool {
+  for index in 1..@keyframes.size {
+    length = @keyframes[index].time - @keyframes[index - 1].time
+    if @keyframes[index].easing is :steps(count) and 0 < length < count { return true }
+  }
+
+  false
+}
+
 // Returns the first value as it was written, even if the first keyframe is open.
 pub fn Curve.first_value(self) -> read Value {
   match @keyframes[0].target {
@@ -93,12 +103,16 @@ pub fn Curve.first_value(self) -> read Value {
 // Where a track is at one moment. It's on `from` if `progress` is 0, and then `to` is the same.
 pub type Sample<Value: Owned> { from: read Target<Value>, to: read Target<Value>, progress: F64 }
 
-pub fn Curve.sample(self, time: Instant) -> Sample<Value> {
+pub fn Curve.sample(self, time: Instant, lean: Lean) -> Sample<Value> {
   if time < 0 { return @keyframes[0].sample() }
   reached = @keyframes.partition_point(keyframe => keyframe.time <= time)
   from = @keyframes[reached - 1]
   to = @keyframes.get(reached) else return from.sample()
-  if time == from.time { return from.sample() }
+
+  // A keyframe shows its own value at its own instant. Steps may share its tick, and a stretch of
+  // that tick mustn't hold them back.
+  may_have_stepped = lean is :after and to.easing is :steps(_)
+  if time == from.time and not may_have_stepped { return from.sample() }
 
   progress = to.easing.progress(time - from.time, to.time - from.time)
   if progress == 0.0 { return from.sample() }

@@ -1,6 +1,6 @@
 fn samples(track: Track<Text, F64>, times: [Ticks]) -> List<F64> {
   times.filter_map(
-    time => track.curve.sample(time)
+    time => track.curve.sample(time, :on)
       .fixed_value((from, to, progress) => from + (to - from) * progress)
   )
 }
@@ -20,7 +20,7 @@ fn describe(from: Text, to: Text, progress: F64) -> Text { "{from} to {to} at {p
 
 test "a value of any type is shown untouched at a keyframe and during a hold" {
   track = Track<Text, Text>.new("caption", "a").hold(2us).to("b", 2us)
-  shown = [0, 1, 2, 3, 4].filter_map(time => track.curve.sample(time).fixed_value(describe))
+  shown = [0, 1, 2, 3, 4].filter_map(time => track.curve.sample(time, :on).fixed_value(describe))
   expect shown == ["a", "a", "a", "a to b at 0.5", "b"]
 }
 
@@ -28,7 +28,7 @@ fn shout(words: Text) -> Text { words + "!" }
 
 test "an open keyframe of any type is exact, and so is a hold after it" {
   track = Track<Text, Text>.open("caption", "a").to_open(2us, adjust: shout).hold(2us).to("b", 2us)
-  shown = [0, 1, 2, 3, 5, 6].map(time => track.curve.sample(time).value_over("hi", describe))
+  shown = [0, 1, 2, 3, 5, 6].map(time => track.curve.sample(time, :on).value_over("hi", describe))
   expect shown == ["hi", "hi to hi! at 0.5", "hi!", "hi!", "hi! to b at 0.5", "b"]
   expect track.curve.first_value() == "a"
 }

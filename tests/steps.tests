@@ -84,3 +84,13 @@ test "a stretched track's steps are mirrored when it runs backward" {
       == x_at(timed(track, timing, is_nested), times.reversed())
   }
 }
+
+fn head_start(share: F64) -> F64 { 0.5 + share / 2.0 }
+
+test "steps that share a keyframe's microsecond come just after it, and no other easing does" {
+  track = stairs(4, 2us).to(8.0, 1us, :custom(head_start))
+  animation = timed(track, Timing { passes: :times(2), pass_length: 9us }, each(false, true))
+  first = each(0, 9)
+  expect x_at(animation, List.filled_by(9, time => (first + time) * 1us))
+    == [0.0, 1.0, 1.0, 3.0, 3.0, 3.0, 4.0, 4.0, 4.0]
+}

@@ -29,5 +29,5 @@ spec fn is_led_by<Value: Owned>(stack: Stack<Value>, leader: Runner<Value>?) -> 
   stack.standing.lull is none
     and stack.standing.span.start == runner.start
     and stack.standing.span.end == runner.end
-    and identical(stack.top(), runner.curve.sample(runner.time))
+    and identical(stack.top(), runner.curve.sample(runner.time, :on))
 }
