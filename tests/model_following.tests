@@ -2,7 +2,7 @@
 // and tries each place that the playhead could be put.
 
 import random
-import timeline { Direction, Player, Timing }
+import timeline { Direction, Player, Timing, Track }
 import ./drawn { Drawn, compose, draw, marker, properties, timing_of, whole_lerp }
 import ./film { Clip, Node }
 
@@ -243,5 +243,24 @@ test "no cue is lost when other entries are retimed or added in the same change"
     var player = player_at(old_animation, head, direction)
     player.switch_following(new_animation, "it")
     expect harm(cues, head, head_of(player), direction)[0] == 0
+  }
+}
+
+test "with an entry added, the last cue whose time has moved as far decides the nudge" {
+  var rng = random.new(each(0..4))
+  for _ in 0..500 {
+    clips = draw(edit rng) + draw(edit rng)
+    times = film.shoot(:group(clips), properties).events.map(event => event.time)
+    (start, shift) = (rng.below(40), 1 + rng.below(40))
+    var scene = compose(clips)
+    scene.add(Track.new(0, 0.0).hold(1us), at: :time(start * 1us), name: "it")
+    var player = player_at(scene.build(), Head { position: start + 1, side: 1 }, :forward)
+
+    scene.move("it", :time((start + shift) * 1us))
+    scene.retime("it", Timing { passes: :forever })
+    scene.label("new", at: :time(0s))
+    player.switch_following(scene.build(), "it")
+    matches = times.filter(time => time <= start and times.has(time + shift))
+    expect player.position().micros() == ([start + 1] + matches.map(time => time + shift)).max()
   }
 }
