@@ -1,7 +1,7 @@
 # Notes
 
 ## Open questions about the spec
-None.
+- Does rule 13 count a cue once, or once for each pass and each retimed timeline around it? I took the second. When an entry that's over is moved later and made endless, each cue that it moved past may have to be timed, through the rounding of every timeline that repeats, reverses or stretches it. So thousands of those, each nested in the next and each with a cue, still cost the square of their number, as a frame that crosses those cues does.
 
 ## Rules that must always hold
 1. The picture at a playhead position is the same however I got there.
@@ -16,6 +16,7 @@ None.
 10. A clip that repeats until a moment never ends before it, and unless it has just one pass, it has none to spare.
 11. However a timeline is squeezed, even to nothing, a track in it is running at both its first and last instant in the pass that's shown.
 12. One stretch or squeeze, of a track or of a timeline around it, never makes a step late going forward.
+13. The time that following takes never grows with the square of the number of entries or cues.
 
 ## Other rules
 - A later track wins only while it runs. Then the earlier one, if it's still running, takes the property back, so a track with one keyframe shows over it for just a microsecond.

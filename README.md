@@ -168,7 +168,7 @@ The limits are these:
 - Cues right under a playhead that has just jumped are due either way. If the change spreads them out, they all stay due only in the direction that it's playing.
 - Cues are never compared, but are recognized by their entries and times. If one change also adds, removes or retimes other entries, or alters the count of one that repeats until a moment, an unrelated cue can be taken for one that goes with the entry, which can nudge the playhead or repeat a cue on that microsecond. If you write the timeline afresh, keep its unnamed entries in the same order, and their content the same. Otherwise a cue at the followed entry's edge can be lost or repeated when another lands on the same microsecond.
 
-Following takes time in proportion to the number of entries: about 2 ms with 10,000 tracks and as many cues. It doesn't grow with the number of passes, except that when an entry that's over is both moved later and made endless, it may look at each of the other cues that it moved past.
+Following takes time in proportion to the number of entries: about 2 ms with 10,000 tracks and as many cues. It doesn't grow with the number of passes, except that when an entry that's over is both moved later and made endless, it may look once at each of the other cues that it moved past, in each of their passes. With 100,000 of those, that took under 0.1 s. Such a cue costs a step for each repeated, reversed or stretched timeline around it.
 
 ## What's proved
 These hold of any animation once it's built. That it's built as you described is only tested.
@@ -203,7 +203,7 @@ The proofs are for `Int` and the demo's types (a few for `Int` alone), and for t
 - **That a squeezed track runs at its instant.** Random squeezed animations are compared with the frame-by-frame model, and with cues that mark each track's first and last instant. Those with no time left are compared with how they end.
 - **What's beneath an open keyframe,** from your calls to the value: when each clip counts as starting and stopping, and which written first value stands in. Random nested animations with open keyframes are compared with the frame-by-frame model, played, reversed, and with and without a track that should change nothing. Random reversed timelines are checked for a jump as they end. test/stacked.stet times 100,000 stacked tracks.
 - **A track's value between keyframes.** The proofs don't cover finding the two keyframes, or the easing. Random tracks, with fixed and open keyframes, are compared with a plain model, and the easings are also tested by examples. Every small count of steps, length and stretch is compared with the steps' exact moments.
-- **Where `switch_following` puts the playhead after a change,** from your call to the result. Random moves and retimings are compared with a plain model, which lists every cue that goes with the entry and finds the nearest place that keeps them on their sides, in both directions. Nested timelines that never end, and changes of content, are tested by examples.
+- **Where `switch_following` puts the playhead after a change,** from your call to the result. Random moves and retimings are compared with a plain model, which lists every cue that goes with the entry and finds the nearest place that keeps them on their sides, in both directions. Nested timelines that never end, and changes of content, are tested by examples. test/following.stet times following past 100,000 cues, in several layouts.
 - **Long runs of calls.** Random playing, pausing, turning, scrubbing, seeking and `switch_to`, at whole and fractional speeds, are compared with a model of the player.
 - `labels`, the marks inside a reversed or stretched timeline, duplicate names and the wording of errors are tested by examples.
 

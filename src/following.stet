@@ -4,6 +4,7 @@ import ./cues { Clip, Schedule, Spot }
 import ./playhead { Companion, Direction, Playhead }
 import ./ticks { Ticks, endless }
 import ./time_map { TimeMap, Window }
+import ./walk { Walk }
 
 // One of a timeline's own entries, as it was built.
 pub data Placed<Cue: Owned> {
@@ -163,15 +164,13 @@ fn last_shifted<Cue: Owned>(
     List.filled(max(before.entries.size, after.entries.size), false)
   }
 
-  old_cues = before.cues_of_others(strays)
-  new_cues = after.cues_of_others(strays)
+  shifted = Window { from: window.from + shift, to: window.to + shift }
+  var old_cues = Walk.new(before.cues_of_others(strays), window, :backward)
+  var new_cues = Walk.new(after.cues_of_others(strays), shifted, :backward)
   var to = window.to
   loop {
-    was = try old_cues.first_met(Window { from: window.from, to }, :backward)
-    now = try new_cues.first_met(
-      Window { from: window.from + shift, to: was + shift + 1 },
-      :backward,
-    )
+    was = try old_cues.first_met(Window { ..window, to })
+    now = try new_cues.first_met(Window { ..shifted, to: was + shift + 1 })
     if now == was + shift { return Companion { was, now } }
     to = now - shift + 1
   }

@@ -110,6 +110,11 @@ pub fn TimeMap.filling(self, length: Ticks) -> TimeMap {
 
 pub fn TimeMap.length(self) -> Ticks { min(@pass_length * @passes, endless) }
 
+// Says whether the content just plays once, forward and at its own length.
+pub fn TimeMap.is_plain(self) -> Bool {
+  @passes == 1 and not @is_backward(0) and @pass_length == @content
+}
+
 pub fn TimeMap.is_squeezed(self) -> Bool { @pass_length < @content }
 
 pub fn TimeMap.last_pass(self) -> Int { @passes - 1 }

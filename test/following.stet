@@ -10,7 +10,11 @@ const count = 100_000
 
 // "late" is over, and is then moved past half of the cues and made endless. With a label added too,
 // cues can only be matched by their times.
-fn follow_late(layout: Str, take scene: Scene, expected: Duration = 5002s) -> Player<Text, F64, Text> {
+fn follow_late(
+  layout: Str,
+  take scene: Scene,
+  expected: Duration = 5002s,
+) -> Player<Text, F64, Text> {
   scene.add(Track.new("x", 0.0).to(1.0, 1s), at: :time(5000s), name: "late")
   var player = Player.new(scene.build())
   player.seek(5002s)
