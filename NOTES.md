@@ -45,6 +45,7 @@
 - A speed of 0 acts as a pause.
 - With more steps than microseconds, some steps share a microsecond with the keyframe before them. If that's stretched, the keyframe shows at just the instant that a cue beside it would have, and the steps show for the rest.
 - A custom easing may overshoot, and the interpolation function then gets a progress below 0 or above 1.
+- `lerp` is finite between two finite numbers, for a progress from 0 to 1. An overshoot can still overflow.
 - Either way of switching animations keeps the speed, the pause and the direction, and crosses no cues. Unless it goes with a followed entry, a cue that the change moved behind the playhead isn't reported, and one that it moved ahead is reported when it's reached, even if it was before.
 - Following an entry rounds the playhead's share of a pass down, before any nudge. A nudge is as long as the cues need: if passes are added while the entry's last cue is still due under the playhead, it stays with that cue.
 - When a followed entry that's over becomes endless, not repeating its cues comes before keeping the time. The playhead goes just past the last cue that would repeat.

@@ -50,5 +50,12 @@ pub type Crossing<Cue: Owned> = animation.Crossing<Cue>
 pub type Direction = playhead.Direction
 pub type Mark = mark.Mark
 
-// The interpolation function for plain numbers.
-pub fn lerp(from: F64, to: F64, progress: F64) -> F64 { from + (to - from) * progress }
+// The interpolation function for plain numbers. Between two finite numbers, with a progress from 0
+// to 1, the value is finite.
+pub fn lerp(from: F64, to: F64, progress: F64) -> F64 {
+  value = from + (to - from) * progress
+  has_overflowed = not value.is_finite() and from.is_finite() and to.is_finite()
+
+  // This form needs no distance between the two, but it rounds differently.
+  if has_overflowed and 0.0 <= progress <= 1.0 { from * (1.0 - progress) + to * progress } else { value }
+}
