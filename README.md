@@ -143,7 +143,7 @@ An `Animation` can also be read with no player, by `values_at`, `value_at`, `cue
 
 A frame's cost grows with the number of tracks and cues, and with the crossings that it reports, but not with the position. With 10,000 tracks and as many cues, a frame took about 1.3 ms. A nested timeline's tracks count each time that it's nested. While a property's winner depends on what's beneath it, that property's tracks are also sorted, and those that show through are read once each. With 100,000 of them stacked, a frame took under 0.1 s, and with a million about 1 s. A frame's cues come as one list, so use `seek` to skip hours of a fast loop.
 
-Each `with_timing` adds a level of nesting, and a few hundred thousand levels overflow a native stack, or about 140,000 with open keyframes. So to follow a slider, apply it to the original animation, and not to the last result. `move` and `retime` search the entries for their name, so moving every one of 20,000 took about a second.
+Each `with_timing` adds a level of nesting, and a few hundred thousand levels overflow a native stack, or as few as 150,000 with open keyframes. So to follow a slider, apply it to the original animation, and not to the last result. `move` and `retime` search the entries for their name, so moving every one of 20,000 took about a second.
 
 ## Following an entry
 To retime a clip while it plays and keep the viewer's place, follow the entry that you changed:
@@ -175,7 +175,7 @@ These hold of any animation once it's built. That it's built as you described is
 - **A frame shows its position.** `advance` and `scrub` give the values that `values_at` does for where the playhead ends up, however it got there.
 - **A frame reports just the cues that it newly passed,** once for each pass and in order, with the right time and direction, through any nesting, repeats, reversal and stretch. So does a scrub, and so does `cues_between` for its two positions.
 - **It doesn't matter how time is cut into frames.** Cutting a frame in two gives the same cues, and leaves the player in the same state. If a frame moves the playhead, scrubbing there instead gives the same cues.
-- **The later start wins.** While any of a property's tracks is running, the value comes from the one that started last. A loop started with its first pass. A nested timeline picks its own winner first, so in a reversed one that's the track that starts last going forward. What the winner's keyframes then give, and what's beneath an open one, is only tested.
+- **The later start wins.** While any of a property's tracks is running, the value comes from the one that started last. A loop started with its first pass. A nested timeline picks its own winner first, so in a reversed one that's the track that starts last going forward. Where a squeezed timeline is between tracks, the proof takes the package's word for when its nearest tracks start and stop, and for which one it shows, so those are only tested. What the winner's keyframes then give, and what's beneath an open one, is only tested.
 - **Playback doesn't drift.** Unless the player is paused, a frame moves the playhead by exactly its time times the speed, until an end stops it. Turning around drops less than a microsecond. A seek, or a scrub to another position, puts it exactly there, or at the nearest end.
 - **Each control changes just its own setting.** `play`, `pause`, `set_speed`, `set_direction` and `reverse` leave the position alone, and don't change which cues have been passed.
 - **Switching animations keeps the speed, the pause and the direction.** `switch_to` leaves the playhead alone, unless it's past the new end. `switch_following` drops the carried part of a microsecond only if the playhead moves.

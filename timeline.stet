@@ -57,5 +57,9 @@ pub fn lerp(from: F64, to: F64, progress: F64) -> F64 {
   has_overflowed = not value.is_finite() and from.is_finite() and to.is_finite()
 
   // This form needs no distance between the two, but it rounds differently.
-  if has_overflowed and 0.0 <= progress <= 1.0 { from * (1.0 - progress) + to * progress } else { value }
+  if has_overflowed and 0.0 <= progress <= 1.0 {
+    from * (1.0 - progress) + to * progress
+  } else {
+    value
+  }
 }

@@ -61,9 +61,14 @@ pub fn winner(rivals: [Standing]) -> Size {
 
 // Returns the standing that rivals have together, which is the one that their winner earns.
 pub inline fn joint_standing(rivals: [Standing], winner: Size) -> Standing {
+  require winner < rivals.size
+
+  claim result.span == rivals[winner].span and result.lull?.since == rivals[winner].lull?.since
+  claim (result.lull is none) == (rivals[winner].lull is none)
+
   var standing = rivals[winner]
 
-  // The winner stopped last, but another track may be the next to run.
+  // The winner stopped last, but another track may be the next to run, or be nearer in its pass.
   if edit standing.lull is some(lull) {
     for rival in rivals {
       other = rival.lull else continue

@@ -11,6 +11,7 @@ import ./track { Curve }
 
 // The extent runs from the first track's start to the last one's end.
 pub type Lane<Value: Owned> { extent: Span, has_crowded_steps: Bool, source: Source<Value> }
+  claim if @source is :rivals(clips) { clips.size >= 1 }
 
 type Source<Value: Owned> = curve(Frozen<Curve<Value>>) | rivals(List<Clip<Value>>)
 
@@ -33,8 +34,8 @@ pub spec fn Runner.gives<Value: Owned + Copy>(
   value: Value,
   interpolate: fn(Value, Value, F64) -> Value,
 ) -> Bool {
-  any beneath: Value {
-    identical(value, @curve.sample(@time, :on).shown(beneath, interpolate))
+  any beneath: Value, lean: Lean {
+    identical(value, @curve.sample(@time, lean).shown(beneath, interpolate))
   }
 }
 
@@ -48,20 +49,39 @@ pub spec fn Lane.leader(self, time: Instant) -> Runner<Value>? {
   }
 }
 
-// A clip is running from its first instant to its last, whenever its content is.
-spec fn Clip.running(self, time: Int, inner: Runner<Value>?) -> Runner<Value>? {
-  if not (0 <= time - @start <= @map.passes * @map.pass_length) { return none }
-  runner = try inner
-  if @map.content == 0 {
-    return Runner { ..runner, start: @start, end: min(@start + @map.length(), endless) }
-  }
+// A clip is running from its first instant to its last, whenever its content is. If the content is
+// at rest, it runs with the track that's held there, just where a squeeze puts an edge.
+spec fn Clip.running(self, time: Instant, inner: Runner<Value>?) -> Runner<Value>? {
+  if not @is_under_way(time) { return none }
+  held = @lane.held(@map.shown(time - @start))
+  if inner is none and not @squeezes_edge_onto(time, held.standing.lull) { return none }
+  runner = inner else held.as_runner()
+  (start, end) = @edges_of(runner.start, runner.end)
+  Runner { ..runner, start, end }
+}
 
+spec fn Clip.is_under_way(self, time: Instant) -> Bool {
+  0 <= time - @start <= @map.passes * @map.pass_length
+}
+
+spec fn Clip.squeezes_edge_onto(self, time: Instant, inner: Lull?) -> Bool {
+  lull = inner else return false
+  @map.pass_length < @map.content
+    and (@is_due(time, lull.in_pass.since) or @is_due(time, lull.in_pass.until))
+}
+
+spec fn Clip.is_due(self, time: Instant, edge: Ticks?) -> Bool {
+  edge is some(at) and min(@start + @map.due(@map.pass_at(time - @start), at), endless) == time
+}
+
+// When a track of the content first starts and last ends.
+spec fn Clip.edges_of(self, start: Int, end: Int) -> (Int, Int) {
+  if @map.content == 0 { return (@start, min(@start + @map.length(), endless)) }
   last = @map.passes - 1
-  Runner {
-    ..runner,
-    start: min(@start + min(@map.due(0, runner.start), @map.due(0, runner.end)), endless),
-    end: min(@start + max(@map.due(last, runner.start), @map.due(last, runner.end)), endless),
-  }
+  (
+    min(@start + min(@map.due(0, start), @map.due(0, end)), endless),
+    min(@start + max(@map.due(last, start), @map.due(last, end)), endless),
+  )
 }
 
 // The one that starts last, or on a tie the one that was added last.
@@ -134,67 +154,72 @@ fn Lane.first_value(self) -> read Value {
 // Like `control`, but it keeps the tracks that are beneath the winner. Each is visited just once,
 // however deeply it's nested.
 fn Lane.stack(self, time: Instant, lean: Lean) -> Stack<Value> {
-  claim is_led_by(result, @leader(time))
+  claim is_topped_by(result, @held(time)) and identical(@held(time).runner(), @leader(time))
 
   match @source {
     :curve(curve) =>
       Stack.of_track(curve.sample(time, lean), Standing { span: @extent, lull: none })
     :rivals(clips) => {
-      inner = clips.map(
+      stacks = clips.map(
         clip => clip.lane.stack(
           clip.map.content_time(time - clip.start),
           clip.content_lean(time, lean),
         )
       )
-      stacked(clips, inner, time)
+
+      prove every index, clip in clips {
+        shown = clip.map.content_time(time - clip.start)
+        is_topped_by(stacks[index], clip.lane.held(shown))
+          and identical(clip.lane.held(shown).runner(), clip.lane.leader(shown))
+      }
+
+      own = stacks.map(stack => stack.standing)
+      prove own == helds(clips, time).map(held => held.standing)
+      standings = standings_of(clips, own, time)
+      proof @leader_is_held(clips, time)
+      Stack.of_clips(stacks, standings)
     }
   }
-}
-
-// Like `winning`, for each clip's stack.
-fn stacked<Value: Owned>(
-  clips: [Clip<Value>],
-  take inner: List<Stack<Value>>,
-  time: Instant,
-) -> Stack<Value> {
-  require inner.size == clips.size and clips.size >= 1
-
-  hint.no_inline()
-  for index, edit stack in inner {
-    stack.set_standing(clips[index].standing(time, stack.standing))
-  }
-
-  Stack.of_rivals(inner)
 }
 
 // A lane settles its own contests in its own time, and sends only the winner up. That's why a clip
 // that's reversed shows just what it would if it were played backward.
 fn Lane.control(self, time: Instant) -> Control<Value> {
-  claim identical(result.runner(), @leader(time))
+  claim identical(result, @held(time)) and identical(result.runner(), @leader(time))
 
   match @source {
     :curve(curve) => Control { curve, time, standing: Standing { span: @extent, lull: none } }
     :rivals(clips) => {
       inner = clips.map(clip => clip.lane.control(clip.map.content_time(time - clip.start)))
-      winning(clips, inner, time)
+      prove identical(inner, helds(clips, time))
+      standings = standings_of(clips, inner.map(control => control.standing), time)
+      proof @leader_is_held(clips, time)
+      winning(inner, standings)
     }
   }
 }
 
-// `inner` has each clip's control, with its standing in the time of that clip's content. Both
-// `time` and the result's standing are in the time of the timeline that holds the clips.
-fn winning<Value: Owned>(
+fn winning<Value: Owned>(controls: [Control<Value>], standings: [Standing]) -> Control<Value> {
+  require controls.size == standings.size and standings.size >= 1
+
+  hint.no_inline()
+  winner = contest.winner(standings)
+  Control { ..controls[winner], standing: contest.joint_standing(standings, winner) }
+}
+
+// Takes each clip's standing from its content's time to that of the timeline that holds the clips.
+fn standings_of<Value: Owned>(
   clips: [Clip<Value>],
-  inner: [Control<Value>],
+  inner: [Standing],
   time: Instant,
-) -> Control<Value> {
-  require inner.size == clips.size and clips.size >= 1
+) -> List<Standing> {
+  require inner.size == clips.size
+
+  claim result.size == clips.size
+  claim every index, clip in clips { clip.sends_up(time, inner[index], result[index]) }
 
   hint.no_inline()  // Its locals would make each level of nesting take more of the stack.
-  standings =
-    List.filled_by(clips.size, index => clips[index].standing(time, inner[index].standing))
-  winner = contest.winner(standings)
-  Control { ..inner[winner], standing: contest.joint_standing(standings, winner) }
+  List.filled_by(clips.size, index => clips[index].standing(time, inner[index]))
 }
 
 // Only crowded steps depend on the lean, so other lanes don't pay for working it out.
@@ -204,6 +229,8 @@ fn Clip.content_lean(self, time: Instant, lean: Lean) -> Lean {
 
 // `inner` is the content's own standing, at the time of it that's shown.
 inline fn Clip.standing(self, time: Instant, inner: Standing) -> Standing {
+  claim @sends_up(time, inner, result)
+
   Standing { span: @span_of(inner.span), lull: @lull_at(time, inner.lull) }
 }
 

@@ -3,6 +3,7 @@
 
 part laws/stack
 
+import hint
 import ./contest { Standing }
 import ./in_order { any_stable_sort_agrees, filter_in_order, in_order, in_order_keeps }
 import ./ticks { endless }
@@ -89,6 +90,8 @@ pub fn Stack.of_rivals(take rivals: List<Stack<Value>>) -> Stack<Value> {
 
   // The winner of the contest is on top.
   claim identical(result.top(), best.top())
+  spec each_standing = all.map(rival => rival.standing)
+  claim result.standing == contest.joint_standing(each_standing, contest.winner(each_standing))
   claim result.standing.span == best.standing.span
   claim (result.standing.lull is none) == (best.standing.lull is none)
 
@@ -115,10 +118,18 @@ pub fn Stack.of_rivals(take rivals: List<Stack<Value>>) -> Stack<Value> {
   Stack { standing, is_open: stacked.all(rival => rival.is_open), layers: :clips(stacked) }
 }
 
-pub fn Stack.set_standing(edit self, standing: Standing) {
-  claim @standing == standing and identical(@top(), (old self).top())
+// Stacks a timeline's clips, given the standing that each has in that timeline.
+pub fn Stack.of_clips(take clips: List<Stack<Value>>, standings: [Standing]) -> Stack<Value> {
+  require clips.size == standings.size and clips.size >= 1
 
-  @standing = standing
+  spec winner = contest.winner(standings)
+  claim result.standing == contest.joint_standing(standings, winner)
+  claim identical(result.top(), (old clips)[winner].top())
+
+  hint.no_inline()
+  for index, edit clip in clips { clip.standing = standings[index] }
+  prove clips.map(clip => clip.standing) == standings
+  Stack.of_rivals(clips)
 }
 
 // Works upward, reading each track at most once, and none that's hidden under a fixed value.

@@ -24,6 +24,7 @@ fn Walk.empty(direction: Direction) -> Walk<Cue> { Walk { direction, leads: Heap
 // Returns the time of the first cue that's met in a window. That has to be the window that was last
 // given, or what's left of it further on.
 pub fn Walk.first_met(edit self, window: Window) -> Int? {
+  // allow(may-not-terminate): each call goes one level into the schedule, and each lead moves on.
   loop {
     time = (try @leads.peek()).time
     if window.has(time) { return time }
