@@ -84,9 +84,6 @@ pub proof fn one_stretch_never_makes_a_step_late(
   // The tick that the step comes at is no later than its moment, so rounding down still reaches it.
   spec tick = start + step * length / count
   spec into = time % map.pass_length
-  prove tick * count <= start * count + step * length
-  prove tick * count * map.pass_length <= (start * count + step * length) * map.pass_length
   prove tick * map.pass_length <= into * map.content
-  prove map.content_time(time) == into * map.content / map.pass_length
   prove tick <= map.content_time(time)
 }

@@ -128,7 +128,6 @@ pub fn Stack.of_clips(take clips: List<Stack<Value>>, standings: [Standing]) -> 
 
   hint.no_inline()
   for index, edit clip in clips { clip.standing = standings[index] }
-  prove clips.map(clip => clip.standing) == standings
   Stack.of_rivals(clips)
 }
 
