@@ -195,7 +195,7 @@ The rest are proved of one step inside the package, for whatever that step is gi
 
 The proofs are for `Int` and the demo's types (a few for `Int` alone), and for this project's interpolation functions. Your own types run the same code. The proofs say what a call does if it returns, and not that it can't panic.
 
-`stet prove` lists six steps as not proved "since this program doesn't build their code". They're checked through the other programs here, such as the demo, and a false one fails the proof.
+`stet prove` lists seven steps as not proved "since this program doesn't build their code". They're checked through the other programs here, such as the demo, and a false one fails the proof.
 
 ## What's only tested
 - **Building,** by `Timeline`'s methods, `build` and `with_timing`. Random timelines, with moves, retimings and clips that repeat until a moment, are compared with a plain model of placement, and each refusal has to name an entry that's at fault. Such clips are also compared with ones that were given their count, in values, cues and following. With times at the edge of a Duration's range, it has to give a true reason. Random nested animations are compared with a frame-by-frame model, as are endless loops a trillion passes in.
