@@ -2,7 +2,6 @@
 
 part laws/lane
 
-import hint
 import ./contest { Gap, Lull, Span, Standing }
 import ./stack { Stack }
 import ./ticks { Instant, Lean, Ticks, endless }
@@ -202,12 +201,12 @@ fn Lane.control(self, time: Instant) -> Control<Value> {
 fn winning<Value: Owned>(controls: [Control<Value>], standings: [Standing]) -> Control<Value> {
   require controls.size == standings.size and standings.size >= 1
 
-  hint.no_inline()
   winner = contest.winner(standings)
   Control { ..controls[winner], standing: contest.joint_standing(standings, winner) }
 }
 
 // Takes each clip's standing from its content's time to that of the timeline that holds the clips.
+// It's apart from the recursion so that each level of nesting takes little of the stack.
 fn standings_of<Value: Owned>(
   clips: [Clip<Value>],
   inner: [Standing],
@@ -218,7 +217,6 @@ fn standings_of<Value: Owned>(
   claim result.size == clips.size
   claim every index, clip in clips { clip.sends_up(time, inner[index], result[index]) }
 
-  hint.no_inline()  // Its locals would make each level of nesting take more of the stack.
   List.filled_by(clips.size, index => clips[index].standing(time, inner[index]))
 }
 

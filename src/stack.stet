@@ -3,7 +3,6 @@
 
 part laws/stack
 
-import hint
 import ./contest { Standing }
 import ./in_order { any_stable_sort_agrees, filter_in_order, in_order, in_order_keeps }
 import ./ticks { endless }
@@ -126,7 +125,6 @@ pub fn Stack.of_clips(take clips: List<Stack<Value>>, standings: [Standing]) -> 
   claim result.standing == contest.joint_standing(standings, winner)
   claim identical(result.top(), (old clips)[winner].top())
 
-  hint.no_inline()
   for index, edit clip in clips { clip.standing = standings[index] }
   Stack.of_rivals(clips)
 }
