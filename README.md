@@ -202,7 +202,7 @@ The proofs are for `Int` and the demo's types (a few for `Int` alone), and for t
 - **The value that stays while no track is running,** and that a whole reversed animation mirrors the original. These are tested on the same random animations. Overlaps of tracks are also checked against the plain times at which their clips start and end.
 - **That a squeezed track runs at its instant.** Random squeezed animations are compared with the frame-by-frame model, and with cues that mark each track's first and last instant. Those with no time left are compared with how they end.
 - **What's beneath an open keyframe,** from your calls to the value: when each clip counts as starting and stopping, and which written first value stands in. Random nested animations with open keyframes are compared with the frame-by-frame model, played, reversed, and with and without a track that should change nothing. Random reversed timelines are checked for a jump as they end. test/stacked.stet times 100,000 stacked tracks.
-- **A track's value between keyframes.** The proofs don't cover finding the two keyframes, or the easing. Random tracks, with fixed and open keyframes, are compared with a plain model, and the easings are also tested by examples. Every small count of steps, length and stretch is compared with the steps' exact moments.
+- **A track's value between keyframes.** The proofs don't cover finding the two keyframes, or the easing, apart from counting its steps. Random tracks, with fixed and open keyframes, are compared with a plain model, and the easings are also tested by examples. Every small count of steps, length and stretch is compared with the steps' exact moments.
 - **That `lerp` is finite** between two finite numbers, for a progress from 0 to 1. It's tried on extreme numbers and on random huge ones.
 - **Where `switch_following` puts the playhead after a change,** from your call to the result. Random moves and retimings are compared with a plain model, which lists every cue that goes with the entry and finds the nearest place that keeps them on their sides, in both directions. Nested timelines that never end, and changes of content, are tested by examples. test/following.stet times following past 100,000 cues, in several layouts.
 - **Long runs of calls.** Random playing, pausing, turning, scrubbing, seeking and `switch_to`, at whole and fractional speeds, are compared with a model of the player.
