@@ -1,9 +1,5 @@
 # Notes
 
-## Open questions about the spec
-- Under rule 11, does a short track that's squeezed onto an instant also beat the other tracks of its own timeline there? I took it that it doesn't. A timeline settles its own overlaps in its own time, and one with no time left has to show what it ends on.
-- Does rule 13 count a cue once, or once for each pass and each retimed timeline around it? I took the second. When an entry that's over is moved later and made endless, each cue that it moved past may have to be timed, through the rounding of every timeline that repeats, reverses or stretches it. So thousands of those, each nested in the next and each with a cue, still cost the square of their number, as a frame that crosses those cues does.
-
 ## Rules that must always hold
 1. The picture at a playhead position is the same however I got there.
 2. Each cue that the playhead crosses is reported once for each pass, and in order, however the time was cut into frames.
@@ -17,7 +13,7 @@
 10. A clip that repeats until a moment never ends before it, and unless it has just one pass, it has none to spare.
 11. However a timeline is squeezed, even to nothing, a track in it is running at both its first and last instant in the pass that's shown.
 12. One stretch or squeeze, of a track or of a timeline around it, never makes a step late going forward.
-13. The time that following takes never grows with the square of the number of entries or cues.
+13. The time that following takes never grows with the square of the number of entries or cues. A cue counts once for each pass, and for each repeated, reversed or stretched timeline around it.
 
 ## Other rules
 - A later track wins only while it runs. Then the earlier one, if it's still running, takes the property back, so a track with one keyframe shows over it for just a microsecond.
@@ -36,7 +32,7 @@
 - Labels and cues count toward a timeline's length.
 - A position past either end means that end, though `cues_between` finds nothing in a range that's wholly outside the animation. A scrub past an end counts as a move, even from that end. A player that has reached an end stays unpaused, so reversing it plays on.
 - A track is running at both its first and last instant. Where two passes meet, the later one is shown, and the cues of both are reported.
-- A track that's squeezed onto an instant makes its timeline compete there as running. What that timeline shows, and the start that it competes by, are still those of its winner at the one time of its own that's shown.
+- A track that's squeezed onto an instant makes its timeline compete there as running. That timeline still picks its own winner in its own time, so what it shows, and the start that it competes by, are those of its winner at the one time of its own that's shown.
 - A jump at a track's first instant is made when the track starts, and not before. A pass that runs backward undoes it just after its last instant.
 - Stretching something that takes no time holds it: its tracks run for the whole of each pass, and its cues and marks are where a forward pass starts, or a backward one ends.
 - Each pass of a nested timeline looks the same, so its values go back to their first ones when it comes around.
