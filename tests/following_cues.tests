@@ -146,3 +146,25 @@ test "a cue that leads up to an entry isn't repeated when that's moved later and
   player.switch_following(scene.build(), "rise")
   expect player.position() == 8.25s and heard(edit player, 9s) == ""
 }
+
+// "fade" takes 4s, and the cue "dim" is placed 1.5s after its start.
+fn fade_with_cue() -> Scene {
+  var scene = Scene.new()
+  scene.add(ramp(0, 4), name: "fade")
+  scene.cue("dim", at: :start_of("fade"), offset: 1.5s)
+  scene
+}
+
+test "a cue that's placed part of the way through an entry is lost, unless it's nested with it" {
+  var beside = fade_with_cue(), nested = Scene.new()
+  nested.nest(fade_with_cue().build(), name: "fade")
+  var losing = played(beside, 1s), keeping = played(nested, 1s)
+
+  beside.retime("fade", Timing { pass_length: 8s })
+  losing.switch_following(beside.build(), "fade")
+  expect losing.position() == 2s and heard(edit losing, 9s) == ""
+
+  nested.retime("fade", Timing { pass_length: 8s })
+  keeping.switch_following(nested.build(), "fade")
+  expect keeping.position() == 2s and heard(edit keeping, 9s) == "dim>3s"
+}

@@ -1,5 +1,5 @@
-import timeline { BuildError, Timing }
-import ./helpers { Built, Scene, each_second, ramp }
+import timeline { BuildError, Timing, Track }
+import ./helpers { Built, Scene, each_second, ramp, x_at }
 
 // x runs 10 to 11 in the first second, rests, and runs 20 to 21 from 4s to 5s.
 fn two_bursts() -> Built {
@@ -69,4 +69,21 @@ test "a timeline that's squeezed to no time and stretched again is held, though 
   scene.add(ramp(30, 1), at: :time(1s))
   scene.wait(2s, at: :after_all)
   expect each_second(scene.build(), 6) == [11, 30, 31, 11, 11, 11, 11]
+}
+
+// Nests a timeline at 0s, and then adds a track that holds x at 500 from 1s to 3s.
+fn with_rival(inner: Built, timing: Timing) -> Built {
+  var scene = Scene.new()
+  scene.nest(inner, timing: timing)
+  scene.add(Track.new("x", 500.0).hold(2s), at: :time(1s))
+  scene.build()
+}
+
+test "rounding in a stretch can move a track's start, and so decide a tie" {
+  var inner = Scene.new()
+  inner.add(Track.new("x", 100.0).hold(2s), at: :time(1s))
+  expect x_at(with_rival(inner.build(), Timing {}), [1s, 2s]) == [500.0, 500.0]
+
+  squeezed = inner.build().with_timing(Timing { pass_length: 1s })
+  expect x_at(with_rival(squeezed, Timing { pass_length: 3s }), [1s, 2s]) == [500.0, 100.0]
 }

@@ -1,7 +1,7 @@
 // Open keyframes, which stand for the value that's beneath their track.
 
 import timeline { Length, Player, Timeline, Timing, Track, lerp }
-import ./helpers { Built, Scene, x_at }
+import ./helpers { Built, Scene, written, x_at }
 
 fn plus(value: F64, amount: F64) -> F64 { value + amount }
 
@@ -9,7 +9,7 @@ fn slide(from: F64, to: F64, length: Length) -> Track<Text, F64> {
   Track<Text, F64>.new("x", from).to(to, length)
 }
 
-fn open(written: F64) -> Track<Text, F64> { Track<Text, F64>.open("x", written) }
+fn open(first: F64) -> Track<Text, F64> { Track<Text, F64>.open("x", first) }
 
 test "a track takes over and hands back without a jump, however I get there" {
   var scene = Scene.new()
@@ -64,6 +64,24 @@ test "steps in a row build on one another, but passes don't" {
   looped.add(step(), timing: Timing { passes: :times(3) })
   expect x_at(row.build(), [2.5s, 3s]) == [125.0, 150.0]
   expect x_at(looped.build(), [2.5s, 3s]) == [25.0, 50.0]
+}
+
+test "a skipped outro's steps still build on one another, and its cues come in order" {
+  var outro = Scene.new()
+  outro.cue("a")
+  outro.add(step())
+  outro.cue("b")
+  outro.add(step())
+  outro.wait(1s)
+  outro.cue("c")
+  var scene = Scene.new()
+  scene.add(slide(0.0, 100.0, 1s))
+  scene.nest(outro.build(), timing: Timing { pass_length: 0s })
+
+  var player = Player.new(scene.build())
+  frame = player.advance(9s, lerp)
+  expect player.is_finished() and player.position() == 1s
+  expect frame.values["x"] == 200.0 and written(frame.cues) == "a>1s b>1s c>1s"
 }
 
 test "a step that has stopped goes beneath the track that it was laid over" {

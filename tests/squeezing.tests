@@ -51,6 +51,16 @@ test "over a running track, a skipped outro shows for an instant, as one keyfram
   expect x_at(scene.build(), around) == x_at(plain.build(), around)
 }
 
+test "a skipped timeline picks its own winner in its own time" {
+  var inner = Scene.new()
+  inner.add(slide("x", 0.0, 200.0, 2s))
+  inner.add(slide("x", 500.0, 600.0, 0.5s), at: :time(0.5s))
+  var scene = Scene.new()
+  scene.add(slide("x", 900.0, 1300.0, 4s))
+  scene.nest(inner.build(), at: :time(1s), timing: skipped)
+  expect x_at(scene.build(), [1s, 2s]) == [200.0, 1100.0]
+}
+
 test "an outro that's skipped backward shows what it begins with" {
   var scene = Scene.new()
   scene.add(slide("opacity", 0.0, 0.5, 1s))

@@ -29,6 +29,13 @@ test "a stretched or squeezed sprite shows each of its pictures in turn" {
   expect x_at(animation, List.filled_by(13, n => n * frame)) == pictures
 }
 
+test "a sprite that's squeezed and then stretched can skip pictures" {
+  animation = timed(stairs(12, 1s), Timing { pass_length: 0.5s }, false)
+    .with_timing(Timing { pass_length: 1.2s })
+  expect x_at(animation, List.filled_by(13, n => n * 100ms))
+    == [0.0, 0.0, 2.0, 3.0, 3.0, 5.0, 6.0, 6.0, 8.0, 9.0, 9.0, 11.0, 12.0]
+}
+
 test "a step that falls between two microseconds comes at the earlier one" {
   animation = timed(stairs(12, 1s), Timing {}, false)
   expect x_at(animation, [83_332us, 83_333us, 249_999us, 250_000us, 999_999us, 1s])
@@ -93,4 +100,22 @@ test "steps that share a keyframe's microsecond come just after it, and no other
   first = each(0, 9)
   expect x_at(animation, List.filled_by(9, time => (first + time) * 1us))
     == [0.0, 1.0, 1.0, 3.0, 3.0, 3.0, 4.0, 4.0, 4.0]
+}
+
+test "crowded steps come just after their keyframe in a track that has won a tie" {
+  var scene = Scene.new()
+  scene.add(Track.new("x", 7.0))
+  scene.add(stairs(4, 2us), at: :time(0s))
+  animation = scene.build().with_timing(Timing { pass_length: 6us })
+  expect x_at(animation, List.filled_by(7, time => time * 1us))
+    == [0.0, 1.0, 1.0, 3.0, 3.0, 3.0, 4.0]
+}
+
+test "crowded steps are already undone when a stretch holds a backward track on its keyframe" {
+  var scene = Scene.new()
+  scene.add(stairs(4, 2us), timing: Timing { course: :backward })
+  scene.wait(1us)
+  animation = scene.build().with_timing(Timing { pass_length: 9us })
+  expect x_at(animation, List.filled_by(10, time => time * 1us))
+    == [4.0, 4.0, 4.0, 3.0, 3.0, 3.0, 0.0, 0.0, 0.0, 0.0]
 }
