@@ -1,11 +1,11 @@
 fn running(start: Ticks) -> Standing { Standing { span: Span { start, end: 99 }, lull: none } }
 
 fn stopped(start: Ticks, end: Ticks) -> Standing {
-  Standing { span: Span { start, end }, lull: Lull.outside(end, none) }
+  Standing { span: Span { start, end }, lull: Lull.outside(Gap { since: end, until: none }) }
 }
 
 fn coming(start: Ticks) -> Standing {
-  Standing { span: Span { start, end: 99 }, lull: Lull.outside(none, start) }
+  Standing { span: Span { start, end: 99 }, lull: Lull.outside(Gap { since: none, until: start }) }
 }
 
 expect winner([running(5), running(1)]) == 0

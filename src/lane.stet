@@ -235,11 +235,11 @@ inline fn Clip.standing(self, time: Instant, inner: Standing) -> Standing {
 // `inner` is the content's own lull, at the time of it that's shown.
 inline fn Clip.lull_at(self, time: Instant, inner: Lull?) -> Lull? {
   if time < @start {
-    return Lull.outside(since: none, until: @span_of(@lane.extent).start)
+    return Lull.outside(Gap { since: none, until: @span_of(@lane.extent).start })
   }
 
   if time > @start + @map.length() {
-    return Lull.outside(since: @span_of(@lane.extent).end, until: none)
+    return Lull.outside(Gap { since: @span_of(@lane.extent).end, until: none })
   }
 
   lull = try inner
@@ -250,13 +250,17 @@ inline fn Clip.lull_at(self, time: Instant, inner: Lull?) -> Lull? {
   // not be running at the one that's shown.
   if @map.is_squeezed() and (in_pass.since == time or in_pass.until == time) { return none }
 
-  var Gap { since, until } = @gap_in_pass(pass, Gap { since: lull.since, until: lull.until })
-  if since is none and pass > 0 { since = @span_in_pass(pass - 1, @lane.extent).end }
-  if until is none and pass < @map.last_pass() {
-    until = @span_in_pass(pass + 1, @lane.extent).start
+  // Where this pass has nothing on one side, the gap reaches into the pass beside it.
+  var overall = @gap_in_pass(pass, lull.overall)
+  if overall.since is none and pass > 0 {
+    overall.since = @span_in_pass(pass - 1, @lane.extent).end
   }
 
-  Lull { since, until, in_pass }
+  if overall.until is none and pass < @map.last_pass() {
+    overall.until = @span_in_pass(pass + 1, @lane.extent).start
+  }
+
+  Lull { overall, in_pass }
 }
 
 inline fn Clip.gap_in_pass(self, pass: Int, gap: Gap) -> Gap {

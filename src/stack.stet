@@ -59,7 +59,7 @@ spec fn in_place<Value: Owned>(rivals: [Stack<Value>]) -> [Stack<Value>] {
 // The last to stop is on top, as if a running track stopped last of all, and then the last to
 // start.
 spec fn Stack.height(self) -> Int {
-  stopped = if @standing.lull is some(lull) { lull.since else 0 } else { endless + 1 }
+  stopped = if @standing.lull is some(lull) { lull.overall.since else 0 } else { endless + 1 }
   stopped * (endless + 1) + @standing.span.start
 }
 
