@@ -176,7 +176,7 @@ fn Lane.stack(self, time: Instant, lean: Lean) -> Stack<Value> {
       prove own == helds(clips, time).map(held => held.standing)
       standings = standings_of(clips, own, time)
       proof @leader_is_held(clips, time)
-      Stack.of_clips(stacks, standings)
+      Stack.of_rivals(stacks, standings)
     }
   }
 }

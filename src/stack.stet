@@ -50,6 +50,15 @@ pub spec fn Stack.top(self) -> Sample<Value> {
   }
 }
 
+spec fn with_standings<Value: Owned>(
+  stacks: [Stack<Value>],
+  standings: [Standing],
+) -> [Stack<Value>] {
+  require stacks.size == standings.size
+
+  range_list(0, stacks.size).map(index => Stack { ..stacks[index], standing: standings[index] })
+}
+
 // The rivals that have started, lowest first. Those that tie stay in the order that they were
 // added.
 spec fn in_place<Value: Owned>(rivals: [Stack<Value>]) -> [Stack<Value>] {
@@ -67,37 +76,36 @@ pub fn Stack.of_track(sample: Sample<Value>, standing: Standing) -> Stack<Value>
   Stack { standing, is_open: sample.is_open(), layers: :track(sample) }
 }
 
-// The rivals are in the order that they were added.
-pub fn Stack.of_rivals(take rivals: List<Stack<Value>>) -> Stack<Value> {
-  require rivals.size >= 1
+// Stacks a timeline's clips, in the order that they were added. Each comes with its content's own
+// standing, and competes by the one that `standings` gives it in this timeline.
+pub fn Stack.of_rivals(take rivals: List<Stack<Value>>, standings: [Standing]) -> Stack<Value> {
+  require rivals.size == standings.size and rivals.size >= 1
 
-  spec all = old rivals
+  spec all = with_standings(old rivals, standings)
   claim if all.any(rival => rival.standing.has_started()) {
     result.layers is :clips(stacks) and identical(stacks, in_place(all))
   }
 
   // Until one has started, it's those that tie to start first, in the order that they were added.
-  spec best = all[contest.winner(all.map(rival => rival.standing))]
+  spec best = contest.winner(standings)
   claim if not all.any(rival => rival.standing.has_started()) {
-    all.all(rival => best.standing.span.start <= rival.standing.span.start)
+    all.all(rival => standings[best].span.start <= rival.standing.span.start)
       and result.layers is :clips(stacks)
       and identical(
         stacks,
-        all.filter(rival => rival.standing.span.start == best.standing.span.start),
+        all.filter(rival => rival.standing.span.start == standings[best].span.start),
       )
   }
 
   // The winner of the contest is on top.
-  claim identical(result.top(), best.top())
-  spec each_standing = all.map(rival => rival.standing)
-  claim result.standing == contest.joint_standing(each_standing, contest.winner(each_standing))
-  claim result.standing.span == best.standing.span
-  claim (result.standing.lull is none) == (best.standing.lull is none)
+  claim identical(result.top(), (old rivals)[best].top())
+  claim result.standing == contest.joint_standing(standings, best)
 
-  standings = rivals.map(rival => rival.standing)
   winner = contest.winner(standings)
   standing = contest.joint_standing(standings, winner)
   var stacked = take rivals
+  for index, edit rival in stacked { rival.standing = standings[index] }
+  prove identical(stacked, all)
   if standing.has_started() {
     stacked.retain(rival => rival.standing.has_started())
 
@@ -115,18 +123,6 @@ pub fn Stack.of_rivals(take rivals: List<Stack<Value>>) -> Stack<Value> {
   }
 
   Stack { standing, is_open: stacked.all(rival => rival.is_open), layers: :clips(stacked) }
-}
-
-// Stacks a timeline's clips, given the standing that each has in that timeline.
-pub fn Stack.of_clips(take clips: List<Stack<Value>>, standings: [Standing]) -> Stack<Value> {
-  require clips.size == standings.size and clips.size >= 1
-
-  spec winner = contest.winner(standings)
-  claim result.standing == contest.joint_standing(standings, winner)
-  claim identical(result.top(), (old clips)[winner].top())
-
-  for index, edit clip in clips { clip.standing = standings[index] }
-  Stack.of_rivals(clips)
 }
 
 // Works upward, reading each track at most once, and none that's hidden under a fixed value.

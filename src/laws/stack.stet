@@ -6,26 +6,32 @@ part of stack
 // that its timeline shows, wherever it's stacked and whatever is beneath that timeline.
 pub proof fn clear_track_changes_nothing<Value: Owned + Copy>(
   rivals: List<Stack<Value>>,
+  standings: [Standing],
   index: Size,
   others: List<Stack<Value>>,
+  other_standings: [Standing],
   beneath: Value,
   interpolate: fn(Value, Value, F64) -> Value,
 ) {
-  require index < rivals.size and rivals[index].is_clear()
+  require rivals.size == standings.size and index < rivals.size and rivals[index].is_clear()
   require identical(others, rivals[..index] + rivals[index + 1..])
-  require others.any(other => other.standing.has_started())
+  require other_standings == standings[..index] + standings[index + 1..]
+  require other_standings.any(standing => standing.has_started())
 
   // `value_over` claims to return just what `shown` says.
   claim identical(
-    Stack.of_rivals(rivals).shown(beneath, interpolate),
-    Stack.of_rivals(others).shown(beneath, interpolate),
+    Stack.of_rivals(rivals, standings).shown(beneath, interpolate),
+    Stack.of_rivals(others, other_standings).shown(beneath, interpolate),
   )
 
-  prove identical(rivals, rivals[..index] + [rivals[index]] + rivals[index + 1..])
-  prove identical(unclear(rivals), unclear(others))
+  all = with_standings(rivals, standings)
+  rest = with_standings(others, other_standings)
+  prove identical(rest, all[..index] + all[index + 1..])
+  prove identical(all, all[..index] + [all[index]] + all[index + 1..])
+  prove identical(unclear(all), unclear(rest))
 
-  clear_tracks_drop_out(rivals, beneath, interpolate)
-  clear_tracks_drop_out(others, beneath, interpolate)
+  clear_tracks_drop_out(all, beneath, interpolate)
+  clear_tracks_drop_out(rest, beneath, interpolate)
 }
 
 spec fn Stack.is_clear(self) -> Bool { @layers is :track(sample) and sample.is_clear() }
