@@ -1,4 +1,5 @@
-// A lane has all of a timeline's tracks for one property.
+// A lane has all of a timeline's tracks for one property, and works out what they show together.
+// Its claims are about the `leader`, which laws/lane.stet defines.
 
 part laws/lane
 
@@ -18,83 +19,6 @@ pub data Clip<Value: Owned> { start: Ticks, map: TimeMap, lane: Frozen<Lane<Valu
 
 // The track that controls a lane, and the track's own time.
 type Control<Value: Owned> { curve: Frozen<Curve<Value>>, time: Instant, standing: Standing }
-
-// A track that's running, with its own time, and when it first starts and last ends.
-pub spec data Runner<Value: Owned> {
-  curve: Frozen<Curve<Value>>,
-  time: Instant,
-  start: Int,
-  end: Int,
-}
-
-// Says that a value is the track's own, with its open keyframes standing for one value beneath it.
-pub spec fn Runner.gives<Value: Owned + Copy>(
-  self,
-  value: Value,
-  interpolate: fn(Value, Value, F64) -> Value,
-) -> Bool {
-  any beneath: Value, lean: Lean {
-    identical(value, @curve.sample(@time, lean).shown(beneath, interpolate))
-  }
-}
-
-// The running track that has the property, or none if no track is running.
-pub spec fn Lane.leader(self, time: Instant) -> Runner<Value>? {
-  match @source {
-    :curve(curve) => Runner { curve, time, start: @extent.start, end: @extent.end }
-    :rivals(clips) => latest(
-      clips.map(clip => clip.running(time, clip.lane.leader(clip.map.shown(time - clip.start))))
-    )
-  }
-}
-
-// A clip is running from its first instant to its last, whenever its content is. If the content is
-// at rest, it runs with the track that's held there, just where a squeeze puts an edge.
-spec fn Clip.running(self, time: Instant, inner: Runner<Value>?) -> Runner<Value>? {
-  if not @is_under_way(time) { return none }
-  held = @lane.held(@map.shown(time - @start))
-  if inner is none and not @squeezes_edge_onto(time, held.standing.lull) { return none }
-  runner = inner else held.as_runner()
-  (start, end) = @edges_of(runner.start, runner.end)
-  Runner { ..runner, start, end }
-}
-
-spec fn Clip.is_under_way(self, time: Instant) -> Bool {
-  0 <= time - @start <= @map.passes * @map.pass_length
-}
-
-spec fn Clip.squeezes_edge_onto(self, time: Instant, inner: Lull?) -> Bool {
-  lull = inner else return false
-  @map.pass_length < @map.content
-    and (@is_due(time, lull.in_pass.since) or @is_due(time, lull.in_pass.until))
-}
-
-spec fn Clip.is_due(self, time: Instant, edge: Ticks?) -> Bool {
-  edge is some(at) and min(@start + @map.due(@map.pass_at(time - @start), at), endless) == time
-}
-
-// When a track of the content first starts and last ends.
-spec fn Clip.edges_of(self, start: Int, end: Int) -> (Int, Int) {
-  if @map.content == 0 { return (@start, min(@start + @map.length(), endless)) }
-  last = @map.passes - 1
-  (
-    min(@start + min(@map.due(0, start), @map.due(0, end)), endless),
-    min(@start + max(@map.due(last, start), @map.due(last, end)), endless),
-  )
-}
-
-// The one that starts last, or on a tie the one that was added last.
-spec fn latest<Value: Owned>(runners: [Runner<Value>?]) -> Runner<Value>? {
-  // A running track never loses to one that started before it, or to one that isn't running.
-  claim every each in runners {
-    if each is some(runner) { result is some(leader) and runner.start <= leader.start }
-  }
-
-  if runners.size == 0 { return none }
-  best = latest(runners[..runners.size - 1])
-  last = runners[runners.size - 1] else return best
-  if best is some(other) and other.start > last.start { best } else { last }
-}
 
 pub fn Lane.of_curve(take curve: Curve<Value>) -> Lane<Value> {
   Lane {
