@@ -4,13 +4,17 @@
 part laws/lane
 
 import ./contest { Gap, Lull, Span, Standing }
+import ./crowded_steps { Lean }
 import ./stack { Stack }
-import ./ticks { Instant, Lean, Ticks, endless }
+import ./ticks { Instant, Ticks, endless }
 import ./time_map { TimeMap }
 import ./track { Curve }
 
-// The extent runs from the first track's start to the last one's end.
-pub type Lane<Value: Owned> { extent: Span, has_crowded_steps: Bool, source: Source<Value> }
+pub type Lane<Value: Owned> {
+  extent: Span,      // From the first track's start to the last one's end.
+  needs_lean: Bool,  // See crowded_steps.stet.
+  source: Source<Value>,
+}
   claim if @source is :rivals(clips) { clips.size >= 1 }
 
 type Source<Value: Owned> = curve(Frozen<Curve<Value>>) | rivals(List<Clip<Value>>)
@@ -23,7 +27,7 @@ type Control<Value: Owned> { curve: Frozen<Curve<Value>>, time: Instant, standin
 pub fn Lane.of_curve(take curve: Curve<Value>) -> Lane<Value> {
   Lane {
     extent: Span { start: 0, end: curve.length() },
-    has_crowded_steps: curve.has_crowded_steps(),
+    needs_lean: curve.has_crowded_steps(),
     source: :curve(Frozen.of(curve)),
   }
 }
@@ -37,11 +41,7 @@ pub fn Lane.of_rivals(take clips: List<Clip<Value>>) -> Lane<Value> {
     extent = Span { start: min(extent.start, span.start), end: max(extent.end, span.end) }
   }
 
-  Lane {
-    extent,
-    has_crowded_steps: clips.any(clip => clip.lane.has_crowded_steps),
-    source: :rivals(clips),
-  }
+  Lane { extent, needs_lean: clips.any(clip => clip.lane.needs_lean), source: :rivals(clips) }
 }
 
 pub fn Lane.value_at<Value: Owned + Copy>(
@@ -51,15 +51,19 @@ pub fn Lane.value_at<Value: Owned + Copy>(
 ) -> Value {
   claim if @leader(time) is some(leader) { leader.gives(result, interpolate) }
 
-  // The losers are only put in order when the winner needs them, or steps may need their lean.
-  if not @has_crowded_steps {
-    control = @control(time)
-    if control.curve.sample(control.time, :on).fixed_value(interpolate) is some(value) {
-      return value
-    }
-  }
+  @winner_alone(time, interpolate) else @stack(time, :on).value_over(@first_value(), interpolate)
+}
 
-  @stack(time, :on).value_over(@first_value(), interpolate)
+// A shortcut for most frames, which spares putting the losers in order. Returns none if the value
+// may depend on what only a stack has: the tracks beneath the winner, or a lean.
+inline fn Lane.winner_alone<Value: Owned + Copy>(
+  self,
+  time: Ticks,
+  interpolate: fn(Value, Value, F64) -> Value,
+) -> Value? {
+  if @needs_lean { return none }
+  control = @control(time)
+  control.curve.sample(control.time, :on).fixed_value(interpolate)
 }
 
 // Returns the written first value of the track that starts first, or on a tie was added first.
@@ -86,7 +90,7 @@ fn Lane.stack(self, time: Instant, lean: Lean) -> Stack<Value> {
       stacks = clips.map(
         clip => clip.lane.stack(
           clip.map.content_time(time - clip.start),
-          clip.content_lean(time, lean),
+          if clip.lane.needs_lean { lean.through(clip.map, time - clip.start) } else { :on },
         )
       )
 
@@ -142,11 +146,6 @@ fn standings_of<Value: Owned>(
   claim every index, clip in clips { clip.sends_up(time, inner[index], result[index]) }
 
   List.filled_by(clips.size, index => clips[index].standing(time, inner[index]))
-}
-
-// Only crowded steps depend on the lean, so other lanes don't pay for working it out.
-fn Clip.content_lean(self, time: Instant, lean: Lean) -> Lean {
-  if @lane.has_crowded_steps { @map.content_lean(time - @start, lean) } else { :on }
 }
 
 // `inner` is the content's own standing, at the time of it that's shown.

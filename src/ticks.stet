@@ -9,16 +9,6 @@ pub type Ticks = Int where 0 <= it <= endless
 // at the very first or last tick, so those don't say what's shown before and after.
 pub type Instant = Int where -1 <= it <= endless
 
-// A stretch shows one tick of its content for several of its own. This says where the moment that's
-// shown lies, beside the very instant that the tick is due.
-pub type Lean = before | on | after
-
-pub table Lean.reversed(self) -> Lean {
-  :before => :after
-  :on     => :on
-  :after  => :before
-}
-
 // How long something takes.
 pub type Length = Duration where it >= 0s
 

@@ -4,7 +4,7 @@
 part laws/time_map
 
 import ./problem { Reason }
-import ./ticks { Instant, Lean, Length, Ticks, endless }
+import ./ticks { Instant, Length, Ticks, endless }
 
 pub type PassCount = Int where it >= 1
 
@@ -232,14 +232,6 @@ pub fn TimeMap.content_time(self, time: Int) -> Instant {
   }
 
   @shrink(if is_backward { @pass_length - offset } else { offset })
-}
-
-// Returns the lean of the content's time, given that of the clip's own.
-pub fn TimeMap.content_lean(self, time: Int, lean: Lean) -> Lean {
-  pass = @pass_at(time)
-  is_stretching = @pass_length > @content and 0 <= time < @length()
-  if is_stretching and time != @clip_time(pass, @content_time(time)) { return :after }
-  if @is_backward(pass) { lean.reversed() } else { lean }
 }
 
 // What `clip_time` returns, for claims about lists of times.

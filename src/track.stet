@@ -1,7 +1,8 @@
 // A track says how one property changes over time.
 
+import ./crowded_steps { Lean, are_crowded }
 import ./easing { Easing }
-import ./ticks { Instant, Lean, Length, Ticks, endless }
+import ./ticks { Instant, Length, Ticks, endless }
 
 // Makes an open keyframe's value from the one that's beneath its track.
 pub type Adjust<Value: Owned> = fn(Value) -> Value
@@ -82,11 +83,10 @@ fn Track.then(
 
 pub fn Curve.length(self) -> Ticks { @keyframes[@keyframes.size - 1].time }
 
-// Says whether a step shares a tick with the keyframe before it, which takes more steps than ticks.
 pub fn Curve.has_crowded_steps(self) -> Bool {
   for index in 1..@keyframes.size {
     length = @keyframes[index].time - @keyframes[index - 1].time
-    if @keyframes[index].easing is :steps(count) and 0 < length < count { return true }
+    if are_crowded(@keyframes[index].easing, length) { return true }
   }
 
   false
@@ -108,11 +108,7 @@ pub fn Curve.sample(self, time: Instant, lean: Lean) -> Sample<Value> {
   reached = @keyframes.partition_point(keyframe => keyframe.time <= time)
   from = @keyframes[reached - 1]
   to = @keyframes.get(reached) else return from.sample()
-
-  // A keyframe shows its own value at its own instant. Steps may share its tick, and a stretch of
-  // that tick mustn't hold them back.
-  may_have_stepped = lean is :after and to.easing is :steps(_)
-  if time == from.time and not may_have_stepped { return from.sample() }
+  if time == from.time and not lean.shows_steps(to.easing) { return from.sample() }
 
   progress = to.easing.progress(time - from.time, to.time - from.time)
   if progress == 0.0 { return from.sample() }
