@@ -1,4 +1,8 @@
-// Finds each time that a cue occurs in a window of time.
+// Finds the cues in a window of time. There are three ways:
+// - `Schedule.within` lists them all, as a frame has to.
+// - `Schedule.first_time` and `Clip.first_spot` find just the first. They keep nothing, and look at
+//   every clip, so they're for a single search.
+// - A `Walk`, in walk.stet, finds the first again and again as the window shrinks.
 
 part laws/cues
 
@@ -114,16 +118,15 @@ pub data Spot { pass: Int, time: Ticks }
 
 // Returns the time of the first cue in a window that's met going in `direction`. Unlike `within`,
 // it doesn't visit the rest, so the window may hold any number of passes.
-pub fn Schedule.first_met(self, window: Window, direction: Direction) -> Int? {
+pub fn Schedule.first_time(self, window: Window, direction: Direction) -> Int? {
   claim if result is some(time) { window.has(time) }
 
   match self {
     :cue(_) => if window.has(0) { 0 } else { none }
     :clips(clips) => {
-      times = clips.filter_map(clip => {
-        spot = try clip.first_met(window, direction, clip.map.passes)
-        clip.start + clip.map.clip_time(spot.pass, spot.time)
-      })
+      times = clips.filter_map(
+        clip => clip.time_of(try clip.first_spot(window, direction, clip.map.passes))
+      )
 
       if direction is :forward { times.min() } else { times.max() }
     }
@@ -131,25 +134,50 @@ pub fn Schedule.first_met(self, window: Window, direction: Direction) -> Int? {
 }
 
 // The same for one clip, of which only the first `pass_count` passes are looked at.
-pub fn Clip.first_met(self, outer: Window, direction: Direction, pass_count: Int) -> Spot? {
+pub fn Clip.first_spot(self, outer: Window, direction: Direction, pass_count: Int) -> Spot? {
   claim if result is some(spot) {
     0 <= spot.pass < min(pass_count, @map.passes)
       and spot.time <= @map.content
       and outer.has(@start + @map.due(spot.pass, spot.time))
   }
 
+  @search_passes(
+    outer,
+    direction,
+    pass_count,
+    (pass, content) => @schedule.first_time(content, @way_in(pass, direction)),
+  )
+}
+
+// Tries the passes that a window touches, in the order that they're met, until one has a cue.
+// `search` is given a pass and its window of the content, and returns the first cue's time there.
+pub inline fn Clip.search_passes(
+  self,
+  outer: Window,
+  direction: Direction,
+  pass_count: Int,
+  search: fn(Int, Window) -> Int?,
+) -> Spot? {
   window = Window { from: outer.from - @start, to: outer.to - @start }
-  touched = @map.passes_in(window)
-  count = min(touched.to, pass_count) - touched.from
+  var left = @map.passes_in(window)
+  left.to = min(left.to, pass_count)
 
   // Each whole pass has a cue, so this ends within a few of them.
-  for step in 0..count {
-    pass = touched.from + if direction is :forward { step } else { count - 1 - step }
-    way = if @map.is_backward(pass) { direction.opposite() } else { direction }
-    if @schedule.first_met(@map.content_window(pass, window), way) is some(time) {
-      return Spot { pass, time }
-    }
+  while left.from < left.to {
+    pass = if direction is :forward { left.from } else { left.to - 1 }
+    if search(pass, @map.content_window(pass, window)) is some(time) { return Spot { pass, time } }
+    if direction is :forward { left.from += 1 } else { left.to -= 1 }
   }
 
   none
+}
+
+// Returns the direction that a search takes through the content in one pass.
+pub fn Clip.way_in(self, pass: Int, direction: Direction) -> Direction {
+  if @map.is_backward(pass) { direction.opposite() } else { direction }
+}
+
+// Returns when a spot comes, in the timeline that holds the clip.
+pub inline fn Clip.time_of(self, spot: Spot) -> Int {
+  @start + @map.clip_time(spot.pass, spot.time)
 }

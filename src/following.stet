@@ -115,10 +115,10 @@ fn own_cues<Cue: Owned>(position: Ticks, was: Placed<Cue>, now: Placed<Cue>) -> 
   ]
 
   searches.filter_map(((window, direction)) => {
-    Spot { pass, time } = try clip.first_met(window, direction, now.map.passes)
+    Spot { pass, time } = try clip.first_spot(window, direction, now.map.passes)
 
     // If it isn't there any more, the content has changed.
-    _ = try schedule.first_met(Window { from: time, to: time + 1 }, :forward)
+    _ = try schedule.first_time(Window { from: time, to: time + 1 }, :forward)
     Companion {
       was: was.start + was.map.clip_time(pass, time),
       now: now.start + now.map.clip_time(pass, time),
@@ -169,8 +169,8 @@ fn last_shifted<Cue: Owned>(
   var new_cues = Walk.new(after.cues_of_others(strays), shifted, :backward)
   var to = window.to
   loop {
-    was = try old_cues.first_met(Window { ..window, to })
-    now = try new_cues.first_met(Window { ..shifted, to: was + shift + 1 })
+    was = try old_cues.skip_to(Window { ..window, to })
+    now = try new_cues.skip_to(Window { ..shifted, to: was + shift + 1 })
     if now == was + shift { return Companion { was, now } }
     to = now - shift + 1
   }

@@ -21,9 +21,9 @@ pub fn Walk.new(schedule: Schedule<Cue>, window: Window, direction: Direction) -
 
 fn Walk.empty(direction: Direction) -> Walk<Cue> { Walk { direction, leads: Heap() } }
 
-// Returns the time of the first cue that's met in a window. That has to be the window that was last
-// given, or what's left of it further on.
-pub fn Walk.first_met(edit self, window: Window) -> Int? {
+// Skips the cues that come before a window, and returns the time of the first that's met in it. The
+// window has to be the one that was last given, or what's left of it further on.
+pub fn Walk.skip_to(edit self, window: Window) -> Int? {
   // allow(may-not-terminate): each call goes one level into the schedule, and each lead moves on.
   loop {
     time = (try @leads.peek()).time
@@ -59,7 +59,7 @@ fn Walk.add(edit self, schedule: Schedule<Cue>, start: Int, window: Window) {
 }
 
 fn Walk.resume(edit self, take rest: Box<ClipWalk<Cue>>, window: Window) {
-  if rest.first_met(window, @direction) is some(time) { @push(Lead { time, rest }) }
+  if rest.next_time(window, @direction) is some(time) { @push(Lead { time, rest }) }
 }
 
 fn Walk.push(edit self, take lead: Lead<Cue>) {
@@ -70,25 +70,17 @@ fn Lead.is_before(self, other: Lead<Cue>, direction: Direction) -> Bool {
   if direction is :forward { @time < other.time } else { @time > other.time }
 }
 
-fn ClipWalk.first_met(edit self, outer: Window, direction: Direction) -> Int? {
-  window = Window { from: outer.from - @clip.start, to: outer.to - @clip.start }
-  touched = @clip.map.passes_in(window)
-
-  // Each whole pass has a cue, so this ends within a few of them.
-  for step in 0..touched.to - touched.from {
-    pass = if direction is :forward { touched.from + step } else { touched.to - 1 - step }
-    content = @clip.map.content_window(pass, window)
+// Like `Clip.first_spot`, but it carries on with the walk through the pass that it's in.
+fn ClipWalk.next_time(edit self, outer: Window, direction: Direction) -> Int? {
+  spot = @clip.search_passes(outer, direction, @clip.map.passes, (pass, content) => {
     if @pass != pass {
       @pass = pass
-      way = if @clip.map.is_backward(pass) { direction.opposite() } else { direction }
-      @inner.restart(way)
+      @inner.restart(@clip.way_in(pass, direction))
       @inner.add(@clip.schedule, 0, content)
     }
 
-    if @inner.first_met(content) is some(time) {
-      return @clip.start + @clip.map.clip_time(pass, time)
-    }
-  }
+    @inner.skip_to(content)
+  })
 
-  none
+  @clip.time_of(try spot)
 }
