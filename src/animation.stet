@@ -160,7 +160,8 @@ internal spec fn Animation.has_entry(self, name: Str) -> Bool {
   any entry in @entries { entry.name == name }
 }
 
-internal fn Animation.following(self, name: Str) -> Version<Cue> fails EditError {
+// Looks up the entry that's to be followed.
+internal fn Animation.version_for(self, name: Str) -> Version<Cue> fails EditError {
   followed = @entries.find_where(entry => entry.name == name) else fail :no_entry(name)
   Version { entries: @entries, followed }
 }

@@ -152,21 +152,39 @@ fn last_shifted<Cue: Owned>(
   before: Version<Cue>,
   after: Version<Cue>,
 ) -> Companion? {
-  // Cues can't be compared, so they're recognized by their times. But if the entries are the same
-  // ones, it's known that an entry that has only moved, and by some other amount, has no such cue.
-  strays = if before.lines_up_with(after) {
-    List.filled_by(before.entries.size, index => {
-      was = before.entries[index]
-      now = after.entries[index]
-      was.map == now.map and now.start - was.start != shift
-    })
-  } else {
-    List.filled(max(before.entries.size, after.entries.size), false)
+  is_left_out = moved_otherwise(shift, before, after)
+  last_match(before.cues_of_others(is_left_out), after.cues_of_others(is_left_out), window, shift)
+}
+
+// Says of each entry whether it has only moved, and by some other amount than `shift`, so that none
+// of its cues can have moved that far. That's only known if the entries are the same ones.
+fn moved_otherwise<Cue: Owned>(
+  shift: Int,
+  before: Version<Cue>,
+  after: Version<Cue>,
+) -> List<Bool> {
+  if not before.lines_up_with(after) {
+    return List.filled(max(before.entries.size, after.entries.size), false)
   }
 
+  List.filled_by(before.entries.size, index => {
+    was = before.entries[index]
+    now = after.entries[index]
+    was.map == now.map and now.start - was.start != shift
+  })
+}
+
+// Returns the last old cue in a window that has a new cue just `shift` later. Cues can't be
+// compared, so that's how one is recognized. The two walks take turns to skip back to each other.
+fn last_match<Cue: Owned>(
+  before: Schedule<Cue>,
+  after: Schedule<Cue>,
+  window: Window,
+  shift: Int,
+) -> Companion? {
   shifted = Window { from: window.from + shift, to: window.to + shift }
-  var old_cues = Walk.new(before.cues_of_others(strays), window, :backward)
-  var new_cues = Walk.new(after.cues_of_others(strays), shifted, :backward)
+  var old_cues = Walk.new(before, window, :backward)
+  var new_cues = Walk.new(after, shifted, :backward)
   var to = window.to
   loop {
     was = try old_cues.skip_to(Window { ..window, to })

@@ -159,8 +159,8 @@ pub fn Player.switch_following(
     @playhead.exact() == @playhead.position * 1_000_000
   }
 
-  before = @animation.following(name)
-  @playhead = following.follow(@playhead, before, animation.following(name), animation.end)
+  before = @animation.version_for(name)
+  @playhead = following.follow(@playhead, before, animation.version_for(name), animation.end)
   @animation = Frozen.of(animation)
 }
 
