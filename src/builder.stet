@@ -2,11 +2,12 @@
 // placements, and gives an Animation.
 
 import ./animation { Animation }
+import ./assembly { Assembly }
 import ./cues { Schedule }
 import ./following { Placed }
 import ./lane { Lane }
 import ./mark { Range }
-import ./placement { Place, Request }
+import ./placement { Place, Request, Slot }
 import ./problem { BuildError, EditError, Reason }
 import ./ticks { Length, endless }
 import ./time_map { TimeMap, Timing }
@@ -133,48 +134,18 @@ pub fn Timeline.build<Property: Key + Owned + Copy, Value: Owned, Cue: Owned>(
 
   maps = @time_maps()
   requests = @requests(maps)
-  var animation = Animation<Property, Value, Cue>.empty(0)
-  animation.entries.reserve(@entries.size)
-  var rivals = Map<Property, List<lane.Clip<Value>>>(), cued = List<cues.Clip<Cue>>()
+  var assembly = Assembly<Property, Value, Cue>.new(@entries.size)
   for index, slot in placement.resolve(requests) {
-    animation.end = max(animation.end, slot.end)
-    Entry { kind, content, name, .. } = @entries[index]
-    if name is some(own) {
-      animation.ranges[own] = Range {
-        name: own,
-        start: slot.start,
-        end: slot.end,
-        is_label: kind is :label,
-        never_ends: slot.end == endless,
-      }
-    }
-
-    for range in requests[index].inner { animation.ranges[range.name] = range.delayed(slot.start) }
-    map = if requests[index].until is none {
-      maps[index]
-    } else {
-      maps[index].filling(slot.end - slot.start)
-    }
-
-    animation.entries.push(Placed { name, start: slot.start, map, schedule: content.schedule })
-
-    if content.schedule is some(schedule) {
-      cued.push(cues.Clip { start: slot.start, map, schedule })
-    }
-
-    for property, inner in content.lanes {
-      rivals.get_or_insert(property, []).push(lane.Clip { start: slot.start, map, lane: inner })
-    }
+    entry = @entries[index]
+    if entry.name is some(name) { assembly.add_mark(name, entry.range(name, slot)) }
+    for range in requests[index].inner { assembly.add_mark(range.name, range.delayed(slot.start)) }
+    assembly.add_entry(entry.placed(slot, maps[index]), entry.content.lanes)
   }
 
-  for property, clips in take rivals {
-    animation.lanes[property] = Frozen.of(Lane.of_rivals(clips))
-  }
-
-  if not cued.is_empty() { animation.schedule = Frozen.of(Schedule<Cue>.clips(cued)) }
-  animation
+  assembly.finish()
 }
 
+// A clip that repeats until a moment has just its first pass here, since it isn't placed yet.
 fn Timeline.time_maps(self) -> List<TimeMap> fails BuildError {
   claim if fails BuildError(refusal) {
     @entries.get(refusal.entry) is some(entry)
@@ -183,6 +154,7 @@ fn Timeline.time_maps(self) -> List<TimeMap> fails BuildError {
   }
 
   var maps = List<TimeMap>()
+  maps.reserve(@entries.size)
   for index, entry in @entries {
     maps.push(entry.time_map() catch reason {
       fail BuildError { entry: index, name: entry.name, reason }
@@ -224,6 +196,21 @@ fn Entry.time_map(self) -> TimeMap fails Reason {
   // A track or a wait that has reached the limit mustn't be taken for one that never ends.
   if @content.end == endless and @kind is not :nested { fail :too_long }
   TimeMap.new(@content.end, @timing)
+}
+
+// An entry that repeats until a moment gets the rest of its passes here, to fill its slot.
+fn Entry.placed(self, slot: Slot, map: TimeMap) -> Placed<Cue> {
+  Placed {
+    name: @name,
+    start: slot.start,
+    map: if @timing.passes is :until(_) { map.filling(slot.end - slot.start) } else { map },
+    schedule: @content.schedule,
+  }
+}
+
+fn Entry.range(self, name: Str, slot: Slot) -> Range {
+  Slot { start, end } = slot
+  Range { name, start, end, is_label: @kind is :label, never_ends: end == endless }
 }
 
 // Returns the names inside an entry, with times that count from its start. They stay hidden if it

@@ -14,10 +14,12 @@ pub data Placed<Cue: Owned> {
   schedule: Frozen<Schedule<Cue>>?,
 }
 
-fn Placed.end(self) -> Ticks { min(@start + @map.length(), endless) }
+pub fn Placed.end(self) -> Ticks { min(@start + @map.length(), endless) }
 
 // Returns none if the entry has no cues.
-fn Placed.cues(self) -> Clip<Cue>? { Clip { start: @start, map: @map, schedule: try @schedule } }
+pub fn Placed.cues(self) -> Clip<Cue>? {
+  Clip { start: @start, map: @map, schedule: try @schedule }
+}
 
 // Where a playhead is, compared with an entry.
 type Region = before | within | after
