@@ -33,9 +33,9 @@ pub data Slot { start: Ticks, end: Ticks }
 
 // How much of a slot is known. Only a clip that repeats until a moment has a start before it has an
 // end, and that moment may be placed by its start.
-type Progress = unplaced | started(Ticks) | placed(Slot)
+type Stage = unplaced | started(Ticks) | placed(Slot)
 
-fn Progress.start(self) -> Ticks? {
+fn Stage.start(self) -> Ticks? {
   match self {
     :unplaced => none
     :started(start) => start
@@ -43,7 +43,7 @@ fn Progress.start(self) -> Ticks? {
   }
 }
 
-fn Progress.slot(self) -> Slot {
+fn Stage.slot(self) -> Slot {
   :placed(slot) = self else panic("the entry has been placed")
   slot
 }
@@ -55,7 +55,10 @@ type Anchor =
   | end_of(Size)
   | end_of_first(Size)  // The latest end among this many entries.
 
-type Edges { start: Anchor, end: Anchor }
+// What a name, or "previous", refers to.
+type Landmark { start: Anchor, end: Anchor }
+
+// What an entry starts by, and what it repeats until.
 type Anchors { place: Anchor, until: Anchor? }
 
 // Says whether an entry starts just where it asked to, given where the others are.
@@ -143,7 +146,7 @@ pub fn resolve(requests: [Request]) -> List<Slot> fails BuildError {
   claim if fails BuildError(refusal) { is_true_of(requests, refusal) }
 
   anchors = find_anchors(requests)
-  var slots = List<Progress>.filled(requests.size, :unplaced)
+  var stages = List<Stage>.filled(requests.size, :unplaced)
 
   // Item n is the latest end among the first n entries.
   var latest_ends: List<Ticks> = [0]
@@ -152,29 +155,29 @@ pub fn resolve(requests: [Request]) -> List<Slot> fails BuildError {
   // because a chain of placements can be as long as the timeline. `depths` has their positions.
   var waiting = List<Size>(), depths = List<Size?>.filled(requests.size, none)
   for first in 0..requests.size {
-    invariant is_settled(requests, anchors, slots, latest_ends) and latest_ends.size == first + 1
+    invariant is_settled(requests, anchors, stages, latest_ends) and latest_ends.size == first + 1
     invariant waiting.is_empty() and are_depths_of(waiting, depths)
 
     var entry: Size = first
-    while slots[first] is not :placed(_) {
-      invariant is_settled(requests, anchors, slots, latest_ends)
+    while stages[first] is not :placed(_) {
+      invariant is_settled(requests, anchors, stages, latest_ends)
       invariant are_depths_of(waiting, depths) and entry < requests.size and depths[entry] is none
       invariant if waiting.is_empty() {
         entry == first
       } else {
-        waiting[0] == first and is_waiting_for(requests, slots, waiting, entry)
+        waiting[0] == first and is_waiting_for(requests, stages, waiting, entry)
       }
 
-      found = look_up(anchors[entry].awaited(slots[entry]), slots, latest_ends)
-      proof lookup_is_true(requests, anchors, slots, latest_ends, entry, found)
+      found = look_up(anchors[entry].awaited(stages[entry]), stages, latest_ends)
+      proof lookup_is_true(requests, anchors, stages, latest_ends, entry, found)
       match found {
         :known(time) => {
-          spec before = slots
-          slots[entry] = slots[entry].advanced(time, requests[entry]) catch reason {
+          spec before = stages
+          stages[entry] = stages[entry].advanced(time, requests[entry]) catch reason {
             fail error(requests, entry, reason)
           }
 
-          proof stays_settled(requests, anchors, before, slots, latest_ends, entry)
+          proof stays_settled(requests, anchors, before, stages, latest_ends, entry)
 
           // It may have no end yet, but what's waiting for it may need just its start.
           if waiting.pop() is some(resumed) {
@@ -186,44 +189,44 @@ pub fn resolve(requests: [Request]) -> List<Slot> fails BuildError {
         :endless => fail error(
           requests,
           entry,
-          if slots[entry] is :unplaced { :after_endless } else { :until_endless },
+          if stages[entry] is :unplaced { :after_endless } else { :until_endless },
         )
         :too_late => fail error(requests, entry, :too_long)
         :needs(other) => {
           depths[entry] = waiting.size
           waiting.push(entry)
-          if depths[other] is some(depth) { fail circle_error(requests, slots, waiting[depth..]) }
+          if depths[other] is some(depth) { fail circle_error(requests, stages, waiting[depth..]) }
           entry = other
         }
       }
     }
 
-    latest_ends.push(max(latest_ends[first], slots[first].slot().end))
+    latest_ends.push(max(latest_ends[first], stages[first].slot().end))
   }
 
-  placed = slots.map(progress => progress.slot())
+  slots = stages.map(stage => stage.slot())
   prove every entry in 0..requests.size {
-    is_placed(requests, placed, entry) and is_ended(requests, placed, entry)
+    is_placed(requests, slots, entry) and is_ended(requests, slots, entry)
   } by {
-    settled_is_placed(requests, anchors, slots, latest_ends, placed, entry)
+    settled_is_placed(requests, anchors, stages, latest_ends, slots, entry)
   }
 
-  placed
+  slots
 }
 
 // An anchor is `endless` if it's the end of something that never ends.
 type Lookup = known(Int) | endless | too_late | needs(Size)
 
-fn look_up(anchor: Anchor, slots: [Progress], latest_ends: [Ticks]) -> Lookup {
+fn look_up(anchor: Anchor, stages: [Stage], latest_ends: [Ticks]) -> Lookup {
   match anchor {
     :fixed(time) => :known(time)
-    :within(entry, delay) => if slots[entry].start() is some(start) {
+    :within(entry, delay) => if stages[entry].start() is some(start) {
       time = delay else return :endless
       if time == endless { :too_late } else { :known(start + time) }
     } else {
       :needs(entry)
     }
-    :end_of(entry) => if slots[entry] is :placed(slot) {
+    :end_of(entry) => if stages[entry] is :placed(slot) {
       if slot.end == endless { :endless } else { :known(slot.end) }
     } else {
       :needs(entry)
@@ -237,8 +240,8 @@ fn look_up(anchor: Anchor, slots: [Progress], latest_ends: [Ticks]) -> Lookup {
 }
 
 // Returns the anchor that an entry is waiting for.
-fn Anchors.awaited(self, progress: Progress) -> Anchor {
-  if progress is :unplaced {
+fn Anchors.awaited(self, stage: Stage) -> Anchor {
+  if stage is :unplaced {
     @place
   } else {
     @until else panic("only a clip that repeats until a moment waits twice")
@@ -246,7 +249,7 @@ fn Anchors.awaited(self, progress: Progress) -> Anchor {
 }
 
 // Takes an entry a step further, now that the anchor it was waiting for is known to be at `time`.
-fn Progress.advanced(self, time: Int, request: Request) -> Progress fails Reason {
+fn Stage.advanced(self, time: Int, request: Request) -> Stage fails Reason {
   if self is :started(start) {
     end = end_of_passes(start, request.length, time)
     if end >= endless { fail :too_long }
@@ -282,12 +285,12 @@ fn slot_at(anchor_time: Int, request: Request) -> Slot fails Reason {
 
 // Each member is waiting for the next, and the last for the first. If one is waiting for the moment
 // to repeat until, it's the one at fault.
-fn circle_error(requests: [Request], slots: [Progress], circle: [Size]) -> BuildError {
-  proved require is_deadlock(requests, slots, circle)
+fn circle_error(requests: [Request], stages: [Stage], circle: [Size]) -> BuildError {
+  proved require is_deadlock(requests, stages, circle)
 
   claim is_true_of(requests, result)
 
-  if circle.last_where(member => slots[member] is :started(_)) is some(member) {
+  if circle.last_where(member => stages[member] is :started(_)) is some(member) {
     return error(requests, member, :until_circular)
   }
 
@@ -299,7 +302,7 @@ fn find_anchors(requests: [Request]) -> List<Anchors> fails BuildError {
   claim if fails BuildError(refusal) { is_true_of(requests, refusal) }
 
   named = index_names(requests)
-  var anchors = List<Anchors>(), previous = Edges { start: :fixed(0), end: :fixed(0) }
+  var anchors = List<Anchors>(), previous = Landmark { start: :fixed(0), end: :fixed(0) }
   anchors.reserve(requests.size)
   for entry, request in requests {
     invariant is_previous(requests, entry, previous.start, false)
@@ -316,7 +319,7 @@ fn find_anchors(requests: [Request]) -> List<Anchors> fails BuildError {
     }
 
     anchors.push(Anchors { place, until })
-    if request.is_clip { previous = own_edges(entry) }
+    if request.is_clip { previous = own_landmark(entry) }
   }
 
   anchors
@@ -324,7 +327,7 @@ fn find_anchors(requests: [Request]) -> List<Anchors> fails BuildError {
 
 type UnknownName { name: Text }
 
-fn anchor_of(place: Place, entry: Size, previous: Edges, named: Map<Text, Edges>) -> Anchor
+fn anchor_of(place: Place, entry: Size, previous: Landmark, named: Map<Text, Landmark>) -> Anchor
     fails UnknownName {
   match place {
     :after_previous => previous.end
@@ -336,9 +339,9 @@ fn anchor_of(place: Place, entry: Size, previous: Edges, named: Map<Text, Edges>
   }
 }
 
-fn index_names(requests: [Request]) -> Map<Text, Edges> fails BuildError {
+fn index_names(requests: [Request]) -> Map<Text, Landmark> fails BuildError {
   claim if succeeds {
-    every name, found in result { are_edges_of(requests, name, found) }
+    every name, found in result { is_landmark_of(requests, name, found) }
   }
 
   claim if succeeds {
@@ -351,13 +354,13 @@ fn index_names(requests: [Request]) -> Map<Text, Edges> fails BuildError {
 
   claim if fails BuildError(refusal) { is_true_of(requests, refusal) }
 
-  var named = Map<Text, Edges>()
+  var named = Map<Text, Landmark>()
   for entry, request in requests {
     invariant every name: Text { named.has(name) == is_taken(requests, entry, name) }
 
     if request.name is some(name) {
       if named.has(name) { fail error(requests, entry, :duplicate_name(name)) }
-      named[name] = own_edges(entry)
+      named[name] = own_landmark(entry)
     }
 
     for index, range in request.inner {
@@ -369,17 +372,19 @@ fn index_names(requests: [Request]) -> Map<Text, Edges> fails BuildError {
       }
 
       if named.has(range.name) { fail error(requests, entry, :duplicate_name(range.name)) }
-      named[range.name] = inner_edges(entry, range)
+      named[range.name] = inner_landmark(entry, range)
     }
   }
 
   named
 }
 
-fn own_edges(entry: Size) -> Edges { Edges { start: :within(entry, 0), end: :end_of(entry) } }
+fn own_landmark(entry: Size) -> Landmark {
+  Landmark { start: :within(entry, 0), end: :end_of(entry) }
+}
 
-fn inner_edges(entry: Size, range: Range) -> Edges {
-  Edges {
+fn inner_landmark(entry: Size, range: Range) -> Landmark {
+  Landmark {
     start: :within(entry, range.start),
     end: :within(entry, if range.never_ends { none } else { range.end }),
   }

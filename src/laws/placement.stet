@@ -16,7 +16,7 @@ spec fn is_own_edge(anchor: Anchor, entry: Int, is_end: Bool) -> Bool {
   }
 }
 
-spec fn are_edges_of(requests: [Request], name: Text, found: Edges) -> Bool {
+spec fn is_landmark_of(requests: [Request], name: Text, found: Landmark) -> Bool {
   is_named(requests, name, found.start, false) and is_named(requests, name, found.end, true)
 }
 
@@ -62,17 +62,17 @@ spec fn are_anchors_of(requests: [Request], anchors: [Anchors]) -> Bool {
 }
 
 // Returns none if it isn't known yet.
-spec fn time_at(anchor: Anchor, slots: [Progress], latest_ends: [Ticks]) -> Int? {
+spec fn time_at(anchor: Anchor, stages: [Stage], latest_ends: [Ticks]) -> Int? {
   match anchor {
     :fixed(at) => at
-    :within(entry, delay) => if entry < slots.size
-        and slots[entry].start() is some(start)
+    :within(entry, delay) => if entry < stages.size
+        and stages[entry].start() is some(start)
         and delay is some(after) {
       start + after
     } else {
       none
     }
-    :end_of(entry) => if entry < slots.size and slots[entry] is :placed(slot) {
+    :end_of(entry) => if entry < stages.size and stages[entry] is :placed(slot) {
       slot.end
     } else {
       none
@@ -81,43 +81,43 @@ spec fn time_at(anchor: Anchor, slots: [Progress], latest_ends: [Ticks]) -> Int?
   }
 }
 
-// Every start and end so far agrees with its anchor, and the latest ends agree with the slots.
+// Every start and end so far agrees with its anchor, and the latest ends agree with the stages.
 spec fn is_settled(
   requests: [Request],
   anchors: [Anchors],
-  slots: [Progress],
+  stages: [Stage],
   latest_ends: [Ticks],
 ) -> Bool {
   anchors.size == requests.size
-    and slots.size == requests.size
-    and 1 <= latest_ends.size <= slots.size + 1
+    and stages.size == requests.size
+    and 1 <= latest_ends.size <= stages.size + 1
     and latest_ends[0] == 0
     and (every count in 1..latest_ends.size {
-      slots[count - 1] is :placed(slot)
+      stages[count - 1] is :placed(slot)
         and latest_ends[count] == max(latest_ends[count - 1], slot.end)
     })
-    and every entry, progress in slots {
-      is_anchored(progress, requests[entry], anchors[entry], slots, latest_ends)
+    and every entry, stage in stages {
+      is_anchored(stage, requests[entry], anchors[entry], stages, latest_ends)
     }
 }
 
 spec fn is_anchored(
-  progress: Progress,
+  stage: Stage,
   request: Request,
   anchors: Anchors,
-  slots: [Progress],
+  stages: [Stage],
   latest_ends: [Ticks],
 ) -> Bool {
-  start = progress.start() else return true
-  time_at(anchors.place, slots, latest_ends) is some(time)
+  start = stage.start() else return true
+  time_at(anchors.place, stages, latest_ends) is some(time)
     and start == time + request.offset.micros()
-    and if progress is :placed(slot) {
+    and if stage is :placed(slot) {
       (slot.end == endless) == (request.length == endless)
         and if request.until is none {
           slot.end == min(start + request.length, endless)
         } else {
           anchors.until is some(until)
-            and time_at(until, slots, latest_ends) is some(moment)
+            and time_at(until, stages, latest_ends) is some(moment)
             and lasts_until(start, slot.end, request.length, moment)
         }
     } else {
@@ -129,8 +129,8 @@ spec fn is_anchored(
 proof fn stays_settled(
   requests: [Request],
   anchors: [Anchors],
-  before: [Progress],
-  after: [Progress],
+  before: [Stage],
+  after: [Stage],
   latest_ends: [Ticks],
   entry: Int,
 ) {
@@ -147,53 +147,53 @@ proof fn stays_settled(
 proof fn settled_is_placed(
   requests: [Request],
   anchors: [Anchors],
-  slots: [Progress],
+  stages: [Stage],
   latest_ends: [Ticks],
-  placed: [Slot],
+  slots: [Slot],
   entry: Int,
 ) {
-  require is_settled(requests, anchors, slots, latest_ends) and latest_ends.size == slots.size + 1
-  require placed.size == slots.size
-    and every index, slot in placed { slots[index] == :placed(slot) }
+  require is_settled(requests, anchors, stages, latest_ends) and latest_ends.size == stages.size + 1
+  require slots.size == stages.size
+    and every index, slot in slots { stages[index] == :placed(slot) }
   require 0 <= entry < requests.size and are_anchors_of(requests, anchors)
 
-  claim is_placed(requests, placed, entry) and is_ended(requests, placed, entry)
+  claim is_placed(requests, slots, entry) and is_ended(requests, slots, entry)
 
   anchor_is_time_of(
     requests,
     anchors,
-    slots,
+    stages,
     latest_ends,
-    placed,
+    slots,
     entry,
     requests[entry].place,
     anchors[entry].place,
   )
   if requests[entry].until is some(until) and anchors[entry].until is some(anchor) {
-    anchor_is_time_of(requests, anchors, slots, latest_ends, placed, entry, until, anchor)
+    anchor_is_time_of(requests, anchors, stages, latest_ends, slots, entry, until, anchor)
   }
 }
 
 proof fn anchor_is_time_of(
   requests: [Request],
   anchors: [Anchors],
-  slots: [Progress],
+  stages: [Stage],
   latest_ends: [Ticks],
-  placed: [Slot],
+  slots: [Slot],
   entry: Int,
   place: Place,
   anchor: Anchor,
 ) {
-  require is_settled(requests, anchors, slots, latest_ends) and latest_ends.size == slots.size + 1
-  require placed.size == slots.size
-    and every index, slot in placed { slots[index] == :placed(slot) }
+  require is_settled(requests, anchors, stages, latest_ends) and latest_ends.size == stages.size + 1
+  require slots.size == stages.size
+    and every index, slot in slots { stages[index] == :placed(slot) }
   require 0 <= entry < requests.size and means(requests, entry, place, anchor)
 
-  claim if time_at(anchor, slots, latest_ends) is some(time) {
-    is_time_of(requests, placed, entry, place, time)
+  claim if time_at(anchor, stages, latest_ends) is some(time) {
+    is_time_of(requests, slots, entry, place, time)
   }
 
-  latest_ends_agree(placed, latest_ends, entry)
+  latest_ends_agree(slots, latest_ends, entry)
 }
 
 proof fn latest_ends_agree(slots: [Slot], latest_ends: [Ticks], count: Int) {

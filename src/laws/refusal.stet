@@ -16,21 +16,21 @@ pub spec fn is_true_of(requests: [Request], error: BuildError) -> Bool {
     :unknown_name(name) => is_unknown(requests, request.place, name)
     :circular => any circle: List<Size> { is_circle(requests, circle, entry) }
     :after_endless => never_comes(requests, entry, request.place)
-    :before_start => any slots: List<Progress>, time: Int {
-      would_start(requests, slots, entry, time) and time < 0
+    :before_start => any stages: List<Stage>, time: Int {
+      would_start(requests, stages, entry, time) and time < 0
     }
     :too_long => is_out_of_range(requests, request.place)
       or (request.until is some(until) and is_out_of_range(requests, until))
-      or (any slots: List<Progress>, time: Int {
-        would_start(requests, slots, entry, time)
+      or (any stages: List<Stage>, time: Int {
+        would_start(requests, stages, entry, time)
           and time + (if request.length == endless { 0 } else { request.length }) >= endless
       })
-      or (request.until is not none and any slots: List<Progress>, time: Int {
-        would_end(requests, slots, entry, time) and time >= endless
+      or (request.until is not none and any stages: List<Stage>, time: Int {
+        would_end(requests, stages, entry, time) and time >= endless
       })
     :until_unknown(name) => request.until is some(until) and is_unknown(requests, until, name)
-    :until_circular => any slots: List<Progress>, circle: List<Size> {
-      is_deadlock(requests, slots, circle) and circle.has(entry) and slots[entry] is :started(_)
+    :until_circular => any stages: List<Stage>, circle: List<Size> {
+      is_deadlock(requests, stages, circle) and circle.has(entry) and stages[entry] is :started(_)
     }
     :until_endless => request.until is some(until) and never_comes(requests, entry, until)
     :endless_content | :empty_loop | :until_empty_pass | :until_whole_animation => false
@@ -77,25 +77,25 @@ spec fn refers_to(requests: [Request], entry: Int, place: Place, other: Int) -> 
   }
 }
 
-// Each member waits for the next, and the last for the first. `slots` only says what each lacks:
+// Each member waits for the next, and the last for the first. `stages` only says what each lacks:
 // its start, or else its end, which is up to the moment that it repeats until.
-spec fn is_deadlock(requests: [Request], slots: [Progress], circle: [Size]) -> Bool {
-  circle.size > 0 and is_waiting_for(requests, slots, circle, circle[0])
+spec fn is_deadlock(requests: [Request], stages: [Stage], circle: [Size]) -> Bool {
+  circle.size > 0 and is_waiting_for(requests, stages, circle, circle[0])
 }
 
-spec fn is_waiting_for(requests: [Request], slots: [Progress], chain: [Size], last: Int) -> Bool {
+spec fn is_waiting_for(requests: [Request], stages: [Stage], chain: [Size], last: Int) -> Bool {
   every link, member in chain {
-    waits_for(requests, slots, member, if link + 1 < chain.size { chain[link + 1] } else { last })
+    waits_for(requests, stages, member, if link + 1 < chain.size { chain[link + 1] } else { last })
   }
 }
 
 // Says whether what `entry` lacks depends on what `other` lacks.
-spec fn waits_for(requests: [Request], slots: [Progress], entry: Int, other: Int) -> Bool {
-  slots.size == requests.size
+spec fn waits_for(requests: [Request], stages: [Stage], entry: Int, other: Int) -> Bool {
+  stages.size == requests.size
     and 0 <= entry < requests.size
-    and awaited_place(requests[entry], slots[entry]) is some(place)
+    and awaited_place(requests[entry], stages[entry]) is some(place)
     and refers_to(requests, entry, place, other)
-    and match slots[other] {
+    and match stages[other] {
       :unplaced => true
       :started(_) => match place {
         :after_previous | :after_all => true
@@ -106,8 +106,8 @@ spec fn waits_for(requests: [Request], slots: [Progress], entry: Int, other: Int
     }
 }
 
-spec fn awaited_place(request: Request, progress: Progress) -> Place? {
-  match progress {
+spec fn awaited_place(request: Request, stage: Stage) -> Place? {
+  match stage {
     :unplaced => request.place
     :started(_) => request.until
     :placed(_) => none
@@ -141,34 +141,34 @@ spec fn is_out_of_range(requests: [Request], place: Place) -> Bool {
   }
 }
 
-// `slots` puts some of the entries where they asked to be, and by those `entry` asks for `start`.
-spec fn would_start(requests: [Request], slots: [Progress], entry: Int, start: Int) -> Bool {
-  is_as_asked(requests, slots) and asks_to_start(requests, slots, entry, start)
+// `stages` puts some of the entries where they asked to be, and by those `entry` asks for `start`.
+spec fn would_start(requests: [Request], stages: [Stage], entry: Int, start: Int) -> Bool {
+  is_as_asked(requests, stages) and asks_to_start(requests, stages, entry, start)
 }
 
-spec fn would_end(requests: [Request], slots: [Progress], entry: Int, end: Int) -> Bool {
-  is_as_asked(requests, slots) and asks_to_end(requests, slots, entry, end)
+spec fn would_end(requests: [Request], stages: [Stage], entry: Int, end: Int) -> Bool {
+  is_as_asked(requests, stages) and asks_to_end(requests, stages, entry, end)
 }
 
-spec fn is_as_asked(requests: [Request], slots: [Progress]) -> Bool {
-  every entry, progress in slots {
-    (if progress.start() is some(start) { asks_to_start(requests, slots, entry, start) })
-      and if progress is :placed(slot) { asks_to_end(requests, slots, entry, slot.end) }
+spec fn is_as_asked(requests: [Request], stages: [Stage]) -> Bool {
+  every entry, stage in stages {
+    (if stage.start() is some(start) { asks_to_start(requests, stages, entry, start) })
+      and if stage is :placed(slot) { asks_to_end(requests, stages, entry, slot.end) }
   }
 }
 
-spec fn asks_to_start(requests: [Request], slots: [Progress], entry: Int, start: Int) -> Bool {
+spec fn asks_to_start(requests: [Request], stages: [Stage], entry: Int, start: Int) -> Bool {
   request = requests.get(entry) else return false
-  asks_for(requests, slots, entry, request.place, start - request.offset.micros())
+  asks_for(requests, stages, entry, request.place, start - request.offset.micros())
 }
 
-spec fn asks_to_end(requests: [Request], slots: [Progress], entry: Int, end: Int) -> Bool {
+spec fn asks_to_end(requests: [Request], stages: [Stage], entry: Int, end: Int) -> Bool {
   request = requests.get(entry) else return false
-  progress = slots.get(entry) else return false
-  start = progress.start() else return false
+  stage = stages.get(entry) else return false
+  start = stage.start() else return false
   until = request.until else return end == min(start + request.length, endless)
   any moment: Int {
-    asks_for(requests, slots, entry, until, moment)
+    asks_for(requests, stages, entry, until, moment)
       and lasts_until(start, end, request.length, moment)
   }
 }
@@ -176,26 +176,26 @@ spec fn asks_to_end(requests: [Request], slots: [Progress], entry: Int, end: Int
 // Like `is_time_of`, while some entries have yet to be placed.
 spec fn asks_for(
   requests: [Request],
-  slots: [Progress],
+  stages: [Stage],
   entry: Int,
   place: Place,
   time: Int,
 ) -> Bool {
   opaque
 
-  claim if result { slots.size == requests.size and 0 <= entry < requests.size }
+  claim if result { stages.size == requests.size and 0 <= entry < requests.size }
 
-  if not (slots.size == requests.size and 0 <= entry < requests.size) { return false }
+  if not (stages.size == requests.size and 0 <= entry < requests.size) { return false }
   match place {
     :after_previous | :with_previous => if previous_clip(requests, entry) is some(clip) {
-      is_edge(slots[clip], place is :after_previous, time)
+      is_edge(stages[clip], place is :after_previous, time)
     } else {
       time == 0
     }
-    :after_all => is_latest_end(slots, entry, time)
+    :after_all => is_latest_end(stages, entry, time)
     :start_of(name) | :end_of(name) => any owner, request in requests {
-      (request.name == name and is_edge(slots[owner], place is :end_of(_), time))
-        or slots[owner].start() is some(start) and any range in request.inner {
+      (request.name == name and is_edge(stages[owner], place is :end_of(_), time))
+        or stages[owner].start() is some(start) and any range in request.inner {
           range.name == name
             and time == start + if place is :start_of(_) { range.start } else { range.end }
         }
@@ -204,18 +204,18 @@ spec fn asks_for(
   }
 }
 
-spec fn is_edge(progress: Progress, is_end: Bool, time: Int) -> Bool {
+spec fn is_edge(stage: Stage, is_end: Bool, time: Int) -> Bool {
   if is_end {
-    progress is :placed(slot) and slot.end == time
+    stage is :placed(slot) and slot.end == time
   } else {
-    progress.start() is some(start) and start == time
+    stage.start() is some(start) and start == time
   }
 }
 
-spec fn is_latest_end(slots: [Progress], count: Int, time: Int) -> Bool {
-  0 <= count <= slots.size
-    and (every entry in 0..count { slots[entry] is :placed(slot) and slot.end <= time })
-    and (time == 0 or any entry in 0..count { is_edge(slots[entry], true, time) })
+spec fn is_latest_end(stages: [Stage], count: Int, time: Int) -> Bool {
+  0 <= count <= stages.size
+    and (every entry in 0..count { stages[entry] is :placed(slot) and slot.end <= time })
+    and (time == 0 or any entry in 0..count { is_edge(stages[entry], true, time) })
 }
 
 spec fn are_depths_of(waiting: [Size], depths: [Size?]) -> Bool {
@@ -228,64 +228,64 @@ spec fn are_depths_of(waiting: [Size], depths: [Size?]) -> Bool {
 proof fn latest_ends_are_latest(
   requests: [Request],
   anchors: [Anchors],
-  slots: [Progress],
+  stages: [Stage],
   latest_ends: [Ticks],
   count: Int,
 ) {
-  require is_settled(requests, anchors, slots, latest_ends) and 0 <= count < latest_ends.size
+  require is_settled(requests, anchors, stages, latest_ends) and 0 <= count < latest_ends.size
 
-  claim is_latest_end(slots, count, latest_ends[count])
+  claim is_latest_end(stages, count, latest_ends[count])
 
   if count > 0 {
-    latest_ends_are_latest(requests, anchors, slots, latest_ends, count - 1)
+    latest_ends_are_latest(requests, anchors, stages, latest_ends, count - 1)
   }
 }
 
 proof fn anchor_is_asked_for(
   requests: [Request],
   anchors: [Anchors],
-  slots: [Progress],
+  stages: [Stage],
   latest_ends: [Ticks],
   entry: Int,
   place: Place,
   anchor: Anchor,
 ) {
-  require is_settled(requests, anchors, slots, latest_ends)
+  require is_settled(requests, anchors, stages, latest_ends)
   require 0 <= entry < requests.size and means(requests, entry, place, anchor)
 
-  claim if time_at(anchor, slots, latest_ends) is some(time) {
-    asks_for(requests, slots, entry, place, time)
+  claim if time_at(anchor, stages, latest_ends) is some(time) {
+    asks_for(requests, stages, entry, place, time)
   }
 
   if place is :after_all and entry < latest_ends.size {
-    latest_ends_are_latest(requests, anchors, slots, latest_ends, entry)
+    latest_ends_are_latest(requests, anchors, stages, latest_ends, entry)
   }
 }
 
 proof fn settled_is_as_asked(
   requests: [Request],
   anchors: [Anchors],
-  slots: [Progress],
+  stages: [Stage],
   latest_ends: [Ticks],
   entry: Int,
 ) {
-  require is_settled(requests, anchors, slots, latest_ends) and are_anchors_of(requests, anchors)
+  require is_settled(requests, anchors, stages, latest_ends) and are_anchors_of(requests, anchors)
   require 0 <= entry < requests.size
 
-  claim if slots[entry].start() is some(start) { asks_to_start(requests, slots, entry, start) }
-  claim if slots[entry] is :placed(slot) { asks_to_end(requests, slots, entry, slot.end) }
+  claim if stages[entry].start() is some(start) { asks_to_start(requests, stages, entry, start) }
+  claim if stages[entry] is :placed(slot) { asks_to_end(requests, stages, entry, slot.end) }
 
   anchor_is_asked_for(
     requests,
     anchors,
-    slots,
+    stages,
     latest_ends,
     entry,
     requests[entry].place,
     anchors[entry].place,
   )
   if requests[entry].until is some(until) and anchors[entry].until is some(anchor) {
-    anchor_is_asked_for(requests, anchors, slots, latest_ends, entry, until, anchor)
+    anchor_is_asked_for(requests, anchors, stages, latest_ends, entry, until, anchor)
   }
 }
 
@@ -293,40 +293,40 @@ proof fn settled_is_as_asked(
 proof fn lookup_is_true(
   requests: [Request],
   anchors: [Anchors],
-  slots: [Progress],
+  stages: [Stage],
   latest_ends: [Ticks],
   entry: Int,
   found: Lookup,
 ) {
-  require is_settled(requests, anchors, slots, latest_ends) and are_anchors_of(requests, anchors)
-  require 0 <= entry < requests.size and slots[entry] is not :placed(_)
-  require latest_ends.size <= slots.size and slots[latest_ends.size - 1] is not :placed(_)
-  require found == look_up(anchors[entry].awaited(slots[entry]), slots, latest_ends)
+  require is_settled(requests, anchors, stages, latest_ends) and are_anchors_of(requests, anchors)
+  require 0 <= entry < requests.size and stages[entry] is not :placed(_)
+  require latest_ends.size <= stages.size and stages[latest_ends.size - 1] is not :placed(_)
+  require found == look_up(anchors[entry].awaited(stages[entry]), stages, latest_ends)
 
-  claim is_as_asked(requests, slots)
-  claim awaited_place(requests[entry], slots[entry]) is some(place) and match found {
-    :known(time) => asks_for(requests, slots, entry, place, time)
+  claim is_as_asked(requests, stages)
+  claim awaited_place(requests[entry], stages[entry]) is some(place) and match found {
+    :known(time) => asks_for(requests, stages, entry, place, time)
     :endless => never_comes(requests, entry, place)
     :too_late => is_out_of_range(requests, place)
-    :needs(other) => waits_for(requests, slots, entry, other)
+    :needs(other) => waits_for(requests, stages, entry, other)
   }
 
-  prove every other, progress in slots {
-    (if progress.start() is some(start) { asks_to_start(requests, slots, other, start) })
-      and if progress is :placed(slot) { asks_to_end(requests, slots, other, slot.end) }
+  prove every other, stage in stages {
+    (if stage.start() is some(start) { asks_to_start(requests, stages, other, start) })
+      and if stage is :placed(slot) { asks_to_end(requests, stages, other, slot.end) }
   } by {
-    settled_is_as_asked(requests, anchors, slots, latest_ends, other)
+    settled_is_as_asked(requests, anchors, stages, latest_ends, other)
   }
 
-  if awaited_place(requests[entry], slots[entry]) is some(place) {
+  if awaited_place(requests[entry], stages[entry]) is some(place) {
     anchor_is_asked_for(
       requests,
       anchors,
-      slots,
+      stages,
       latest_ends,
       entry,
       place,
-      anchors[entry].awaited(slots[entry]),
+      anchors[entry].awaited(stages[entry]),
     )
   }
 }
