@@ -36,23 +36,18 @@ fn draw_ramp(edit rng: random.Rng) -> Ramp {
   Ramp { property: rng.below(properties), first, from, length: rng.below(5) }
 }
 
-pub fn marker(cue: Int, start: Int) -> Clip {
-  Clip {
-    start,
-    passes: 1,
-    starts_backward: false,
-    alternates: false,
-    pass_length: none,
-    node: :cue(cue),
-  }
+pub fn marker(cue: Int, start: Int) -> Clip { Clip { start, node: :cue(cue) } }
+
+// A test that calls this runs twice: with fixed keyframes, and with the same clips opened.
+pub fn draw_fixed_and_open(edit rng: random.Rng, depth: Int = 2) -> List<Clip> {
+  clips = draw(edit rng, depth)
+  if each(false, true) { opened(clips, edit rng) } else { clips }
 }
 
-// If `is_open`, it opens most of the keyframes, and moves most tracks to one property to stack
-// them.
-pub fn opened(clips: [Clip], is_open: Bool, edit rng: random.Rng) -> List<Clip> {
-  if not is_open { return clips }
+// Opens most of the keyframes, and moves most tracks to one property to stack them.
+pub fn opened(clips: [Clip], edit rng: random.Rng) -> List<Clip> {
   clips.map(clip => match clip.node {
-    :group(inner) => Clip { ..clip, node: :group(opened(inner, true, edit rng)) }
+    :group(inner) => Clip { ..clip, node: :group(opened(inner, edit rng)) }
     :track(ramp) => {
       var styles = [draw_style(edit rng), draw_style(edit rng), draw_style(edit rng)]
       if ramp.first == ramp.from { styles[1] = styles[0] }

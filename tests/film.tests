@@ -1,14 +1,18 @@
 // A slow model of an animation, as a strip of film with a frame for each microsecond. Repeating,
 // reversing and stretching are done by copying frames. It uses nothing of the package.
 
+// By default it plays once, forward and at its own length.
 pub data Clip {
   start: Int,
-  passes: Int,
-  starts_backward: Bool,
-  alternates: Bool,
-  pass_length: Int?,
+  passes: Int = 1,
+  starts_backward: Bool = false,
+  alternates: Bool = false,
+  pass_length: Int? = none,
   node: Node,
 }
+
+// How long each pass takes, whether or not it's stretched. That's the same for any property.
+pub fn Clip.pass(self) -> Int { @pass_length else shoot(@node, 0).length }
 
 fn Clip.is_backward(self, pass: Int) -> Bool { @starts_backward != (@alternates and pass % 2 == 1) }
 

@@ -1,13 +1,17 @@
 import random
 import timeline { Player, Timeline, Timing, Track }
-import ./drawn { build, compose, course, draw, events, opened, properties, timing_of, whole_lerp }
+import ./drawn {
+  build, compose, course, draw, draw_fixed_and_open, events, opened, properties, timing_of,
+  whole_lerp,
+}
 import ./film { Clip, Event, Node, Ramp }
 
 test "the value at every position is the one on the film" {
   var rng = random.new(each(0..8))
   is_open = each(false, true)
   for _ in 0..500 {
-    clips = opened(draw(edit rng), is_open, edit rng)
+    var clips = draw(edit rng)
+    if is_open { clips = opened(clips, edit rng) }
     animation = build(clips)
     for property in 0..properties {
       strip = film.shoot(:group(clips), property)
@@ -23,7 +27,7 @@ test "the value at every position is the one on the film" {
 
 test "one property reads as it does among them all, and past an end as at that end" (seed: u32) {
   var rng = random.new(seed)
-  animation = build(opened(draw(edit rng), each(false, true), edit rng))
+  animation = build(draw_fixed_and_open(edit rng))
   length = animation.length() else panic("it's finite")
   for time in -3..=length.micros() + 3 {
     all = animation.values_at(time.clamp(0, length.micros()) * 1us, whole_lerp)
@@ -36,7 +40,7 @@ test "one property reads as it does among them all, and past an end as at that e
 
 test "the cues between any two positions are the ones on the film" (seed: u32) {
   var rng = random.new(seed)
-  clips = opened(draw(edit rng), each(false, true), edit rng)
+  clips = draw_fixed_and_open(edit rng)
   animation = build(clips)
   strip = film.shoot(:group(clips), properties)
   for from in 0..=strip.length {
@@ -48,7 +52,7 @@ test "the cues between any two positions are the ones on the film" (seed: u32) {
 
 test "a reversed animation shows what the original does when it's played backward" (seed: u32) {
   var rng = random.new(seed)
-  animation = build(opened(draw(edit rng), each(false, true), edit rng))
+  animation = build(draw_fixed_and_open(edit rng))
   mirror = animation.with_timing(Timing { course: :backward })
   length = animation.length() else panic("it's finite")
   for time in 0..=length.micros() {
@@ -62,15 +66,7 @@ test "grouping clips into a nested timeline changes nothing" (seed: u32) {
   first = draw(edit rng, 0)
   middle = draw(edit rng, rng.below(2))
   last = draw(edit rng, 0)
-  group = Clip {
-    start: rng.below(4),
-    passes: 1,
-    starts_backward: false,
-    alternates: false,
-    pass_length: none,
-    node: :group(middle),
-  }
-
+  group = Clip { start: rng.below(4), node: :group(middle) }
   flat = build(first + middle.map(clip => Clip { ..clip, start: clip.start + group.start }) + last)
   nested = build(first + [group] + last)
   expect nested.cues_between(0s, 1s) == flat.cues_between(0s, 1s)
@@ -85,7 +81,7 @@ test "an endless loop shows and reports what the film does, a trillion passes la
   alternates: Bool,
 ) {
   var rng = random.new(seed)
-  inner = opened(draw(edit rng, 1), each(false, true), edit rng)
+  inner = draw_fixed_and_open(edit rng, 1)
   pass = 1 + rng.below(20)
   looping = build(inner).with_timing(Timing {
     passes: :forever,
@@ -120,7 +116,7 @@ test "an endless loop shows and reports what the film does, a trillion passes la
 test "a track that's open with no function changes nothing, once an earlier one has started" {
   var rng = random.new(each(0..4))
   for _ in 0..500 {
-    clips = opened(draw(edit rng), true, edit rng)
+    clips = opened(draw(edit rng), edit rng)
     strip = film.shoot(:group(clips), 0)
     first_start = strip.edges.min() else continue
     ramp = Ramp { property: 0, first: -1, from: -1, length: rng.below(9), styles: [:open; 3] }
@@ -154,7 +150,7 @@ test "a reversed timeline doesn't jump as it ends" {
   var rng = random.new(each(0..4))
   depth = each(0, 2)
   for _ in 0..500 {
-    clips = opened(draw(edit rng, depth) + draw(edit rng, depth), true, edit rng)
+    clips = opened(draw(edit rng, depth) + draw(edit rng, depth), edit rng)
     inner = build(without_jumps(clips, edit rng))
     end = inner.length() else panic("it's finite")
 
@@ -169,10 +165,10 @@ test "a reversed timeline doesn't jump as it ends" {
 
 test "a clip that repeats until a moment is in every way one that was given its count" (seed: u32) {
   var rng = random.new(seed)
-  clips = opened(draw(edit rng), true, edit rng)
+  clips = opened(draw(edit rng), edit rng)
   for index in 0..clips.size {
     clip = clips[index]
-    pass = clip.pass_length else film.shoot(clip.node, properties).length
+    pass = clip.pass()
     if clip.node is :cue(_) or pass == 0 { continue }
     moment = rng.below(30)
     var passes = 1

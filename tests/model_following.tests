@@ -4,18 +4,14 @@
 import random
 import timeline { Direction, Player, Timing, Track }
 import ./drawn { Drawn, compose, draw, marker, properties, timing_of, whole_lerp }
-import ./film { Clip, Node }
+import ./film { Clip }
 
 // An endless loop is filmed this far, and the playhead never gets there.
 const horizon = 2000
 
 type Draft { clips: List<Clip>, followed: Int, is_endless: Bool }
 
-fn content_length(node: Node) -> Int { film.shoot(node, properties).length }
-
-fn pass_length(clip: Clip) -> Int { clip.pass_length else content_length(clip.node) }
-
-fn end_of(clip: Clip) -> Int { clip.start + clip.passes * pass_length(clip) }
+fn end_of(clip: Clip) -> Int { clip.start + clip.passes * clip.pass() }
 
 // In order of pass, and then as each pass meets them. So a cue keeps its index when it's retimed.
 fn cue_times(clip: Clip) -> List<Int> {
@@ -50,8 +46,8 @@ fn Draft.change(edit self, edit rng: random.Rng) {
   if @is_endless { clip.passes = 2 }
   if rng.below(2) == 0 { clip.start = rng.below(30) }
   retime(edit clip, edit rng)
-  @is_endless = clip.node is :track(_) | :group(_) and pass_length(clip) > 0 and rng.below(5) == 0
-  if @is_endless { clip.passes = horizon / pass_length(clip) }
+  @is_endless = clip.node is :track(_) | :group(_) and clip.pass() > 0 and rng.below(5) == 0
+  if @is_endless { clip.passes = horizon / clip.pass() }
 }
 
 // Returns a timeline before and after a change. Other clips stay put, or go with an edge.
@@ -140,9 +136,9 @@ fn target(head: Head, direction: Direction, before: Draft, after: Draft) -> (Int
     return (end_of(now) + head.position - end_of(was), not takes_no_time)
   }
 
-  pass = into / pass_length(was)
+  pass = into / was.pass()
   if pass >= now.passes { return (end_of(now), true) }
-  (now.start + into * pass_length(now) / pass_length(was), true)
+  (now.start + into * now.pass() / was.pass(), true)
 }
 
 // How many cues would be lost and how many repeated, going `way` from `to` in place of `from`.

@@ -2,7 +2,7 @@
 
 import random
 import timeline { Frame, Player, Speed }
-import ./drawn { build, draw, events, opened, properties, whole_lerp }
+import ./drawn { build, draw, draw_fixed_and_open, events, opened, properties, whole_lerp }
 import ./film { Clip, Event, Film }
 
 const million = 1_000_000
@@ -126,7 +126,8 @@ fn make_a_call(edit player: Player<Int, F64, Int>, edit model: Model, edit rng: 
       model.seek(target)
     }
     6 => {
-      clips = opened(draw(edit rng, rng.below(3)), rng.below(2) == 0, edit rng)
+      var clips = draw(edit rng, rng.below(3))
+      if rng.below(2) == 0 { clips = opened(clips, edit rng) }
       player.switch_to(build(clips))
       model.switch_to(clips)
     }
@@ -147,7 +148,7 @@ test "any mix of playing, reversing, scrubbing, seeking and switching agrees wit
   seed: u32,
 ) {
   var rng = random.new(seed)
-  clips = opened(draw(edit rng), each(false, true), edit rng)
+  clips = draw_fixed_and_open(edit rng)
   var player = Player.new(build(clips)), model = Model { strips: shoot(clips) }
   for _ in 0..150 {
     make_a_call(edit player, edit model, edit rng)

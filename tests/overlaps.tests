@@ -11,6 +11,8 @@ fn rivals_for(property: Int, clips: [Clip]) -> List<Rival> {
   clips.filter_map(clip => {
     :track(ramp) = clip.node else return none
     if ramp.property != property { return none }
+
+    // This isn't `clip.pass()`, which would ask the film.
     end = clip.start + clip.passes * (clip.pass_length else ramp.length)
     Rival { clip, start: clip.start, end }
   })
@@ -30,7 +32,7 @@ test "a property shows the running track that started last, or else the last one
     clips = draw(edit rng, 0) + draw(edit rng, 0)
     together = build(clips)
     length = together.length() else panic("it's finite")
-    wait = Clip { ..clips[0], start: 0, passes: 1, pass_length: none, node: :wait(length.micros()) }
+    wait = Clip { start: 0, node: :wait(length.micros()) }
     for property in 0..properties {
       rivals = rivals_for(property, clips)
       for time in 0..=length.micros() {
@@ -45,20 +47,12 @@ test "a property shows the running track that started last, or else the last one
 
 test "once shorter clips are over, a held timeline shows what it would alone" (seed: u32) {
   var rng = random.new(seed)
-  held = Clip {
-    start: 0,
-    passes: 1 + rng.below(2),
-    starts_backward: false,
-    alternates: false,
-    pass_length: 100,
-    node: :group([]),
-  }
+  passes = 1 + rng.below(2)
+  squeezed = Clip { start: 0, pass_length: 0, node: :group(draw(edit rng, 1)) }
+  held = Clip { start: 0, passes, pass_length: 100, node: :group([squeezed]) }
+  end = passes * 100
 
-  squeezed = Clip { ..held, passes: 1, pass_length: 0, node: :group(draw(edit rng, 1)) }
-  end = held.passes * 100
-  wait = Clip { ..held, start: end, pass_length: none, node: :wait(1) }
-
-  own: List<Clip> = [Clip { ..held, node: :group([squeezed]) }, wait]
+  own: List<Clip> = [held, Clip { start: end, node: :wait(1) }]
   alone = build(own)
   together = build(own + draw(edit rng, 0))
 

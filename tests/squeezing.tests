@@ -112,7 +112,7 @@ const seam = -1
 // Puts a track's property as a cue at each of its ends, and leaves no other cues but seams.
 fn with_edge_cues(clips: [Clip]) -> List<Clip> {
   clips.flat_map(clip => {
-    pass = clip.pass_length else film.shoot(clip.node, properties).length
+    pass = clip.pass()
     match clip.node {
       :track(ramp) =>
         [copy clip] + [0, clip.passes].map(n => marker(ramp.property, clip.start + n * pass))
