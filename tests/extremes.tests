@@ -1,7 +1,7 @@
 import timeline {
   BuildError, Course, Direction, Passes, Place, Player, Reason, Timing, Track, lerp,
 }
-import ./helpers { Built, Scene }
+import ./helpers { Built, Scene, jumped }
 
 const longest = 1 << 60
 const times: List<Int> = [0, 1, 7, 1_000_003, longest / 3, longest / 2, longest - 1, longest]
@@ -94,10 +94,8 @@ test "an entry can be followed at such times, and following it again changes not
   position: Time,
   direction: Direction,
 ) {
-  var player = Player.new(with_cues(before) else return)
+  var player = jumped(with_cues(before) else return, time(position), direction)
   animation = with_cues(after) else return
-  player.seek(time(position))
-  player.set_direction(direction)
   player.switch_following(animation, "inner")
   expect player.position() <= (animation.length() else longest * 1us)
 

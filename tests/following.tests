@@ -1,21 +1,11 @@
 // Where the playhead goes when a player switches animations and follows an entry.
 
-import timeline { Direction, Player, Timing, Track, lerp }
-import ./helpers { Playing, Scene, bouncing, heard, played, ramp, three_cues }
-
-fn story() -> Scene {
-  var scene = Scene.new()
-  scene.cue("open")
-  scene.add(Track.new("x", 0.0).to(100.0, 2s), name: "first")
-  scene.cue("turn")
-  scene.add(Track.new("y", 0.0).to(100.0, 2s), name: "second")
-  scene.cue("close")
-  scene
-}
+import timeline { Direction, Timing, lerp }
+import ./helpers { Playing, Scene, bouncing, heard, jumped, played, ramp, story, three_cues }
 
 test "lengthening a clip that has played keeps the picture, and repeats no cue" {
   var scene = story()
-  var player = played(scene, 3s), by_the_clock = played(scene, 3s)
+  var player = played(scene.build(), 3s), by_the_clock = played(scene.build(), 3s)
   scene.retime("first", Timing { pass_length: 6s })
   player.switch_following(scene.build(), "first")
   expect player.position() == 7s
@@ -28,7 +18,7 @@ test "lengthening a clip that has played keeps the picture, and repeats no cue" 
 
 test "shortening the clip that's playing keeps the share that has played" {
   var scene = story()
-  var player = played(scene, 1.5s)
+  var player = played(scene.build(), 1.5s)
   scene.retime("first", Timing { pass_length: 1s })
   player.switch_following(scene.build(), "first")
   expect player.position() == 0.75s and player.values(lerp)["x"] == 75.0
@@ -37,7 +27,7 @@ test "shortening the clip that's playing keeps the share that has played" {
 
 test "the playhead waits for a clip that's still to come, and goes with one that's moved" {
   var scene = story()
-  var player = played(scene, 1s)
+  var player = played(scene.build(), 1s)
   scene.retime("second", Timing { pass_length: 4s })
   player.switch_following(scene.build(), "second")
   expect player.position() == 1s and player.advance(3s, lerp).values["y"] == 50.0
@@ -50,9 +40,7 @@ test "the playhead waits for a clip that's still to come, and goes with one that
 
 test "a player that's going backward follows too" {
   var scene = story()
-  var player = Player.new(scene.build())
-  player.seek(4s)
-  player.reverse()
+  var player = jumped(scene.build(), 4s, :backward)
   expect heard(edit player, 1s) == "close<4s"
   scene.retime("first", Timing { pass_length: 6s })
   player.switch_following(scene.build(), "first")
@@ -63,7 +51,7 @@ test "a player that's going backward follows too" {
 test "in a loop, the playhead keeps its pass" {
   var scene = bouncing(0.5s)
   scene.cue("done")
-  var player = played(scene, 1.75s)
+  var player = played(scene.build(), 1.75s)
   scene.retime("bounce", Timing { passes: :times(4), pass_length: 2s })
   player.switch_following(scene.build(), "bounce")
   expect player.position() == 3.5s and heard(edit player, 9s) == "thud>5s thud>7s done>8s"
@@ -72,7 +60,7 @@ test "in a loop, the playhead keeps its pass" {
 test "if its pass is gone, the playhead goes to the entry's end, with the cue there still to come" {
   var scene = bouncing(0.5s)
   scene.cue("done")
-  var player = played(scene, 1.75s)
+  var player = played(scene.build(), 1.75s)
   scene.retime("bounce", Timing { pass_length: 1s })
   player.switch_following(scene.build(), "bounce")
   expect player.position() == 1s and not player.is_finished()
@@ -82,8 +70,7 @@ test "if its pass is gone, the playhead goes to the entry's end, with the cue th
 test "an endless loop keeps its pass, a trillion passes in" {
   var scene = bouncing(0.5s)
   scene.retime("bounce", Timing { passes: :forever, pass_length: 4ms })
-  var player = Player.new(scene.build())
-  player.seek(1_000_000_000_000 * 4ms + 3ms)
+  var player = jumped(scene.build(), 1_000_000_000_000 * 4ms + 3ms)
   scene.retime("bounce", Timing { passes: :forever, pass_length: 8ms })
   player.switch_following(scene.build(), "bounce")
   expect player.position() == 1_000_000_000_000 * 8ms + 6ms
@@ -92,7 +79,7 @@ test "an endless loop keeps its pass, a trillion passes in" {
 test "ending an endless loop early takes the playhead to just before what comes next" {
   var scene = bouncing(0.5s)
   scene.retime("bounce", Timing { passes: :forever })
-  var player = played(scene, 9s)
+  var player = played(scene.build(), 9s)
   scene.retime("bounce", Timing { passes: :times(2) })
   scene.cue("done")
   player.switch_following(scene.build(), "bounce")
@@ -102,7 +89,7 @@ test "ending an endless loop early takes the playhead to just before what comes 
 test "after an entry that has become endless, the playhead keeps its time" {
   var scene = bouncing(0.5s)
   scene.wait(5s, at: :time(0s))
-  var player = played(scene, 4s)
+  var player = played(scene.build(), 4s)
   scene.retime("bounce", Timing { passes: :forever })
   player.switch_following(scene.build(), "bounce")
   expect player.position() == 4s and heard(edit player, 1s) == "thud>4.5s"
@@ -118,7 +105,7 @@ fn nesting(start: Duration, timing: Timing) -> Scene {
 
 test "in a nested timeline that never ends, the playhead keeps its distance from the start" {
   (forever, thrice) = (Timing { passes: :forever }, Timing { passes: :times(3) })
-  var player = played(nesting(1s, forever), 8s)
+  var player = played(nesting(1s, forever).build(), 8s)
   player.switch_following(nesting(3s, forever).build(), "inner")
   expect player.position() == 10s
 
@@ -136,15 +123,17 @@ test "an entry that took no time is ahead or behind, as a cue there would be" {
   scene.add(ramp(0, 1))
   scene.wait(0s, name: "gap")
   scene.add(ramp(0, 1))
-  var landed = played(scene, 1s), jumped = Player.new(scene.build())
-  jumped.seek(1s)
-  var jumped_back = copy jumped, landed_back = played(scene, 2s)
-  jumped_back.reverse()
+  var landed = played(scene.build(), 1s), landed_back = played(scene.build(), 2s)
   landed_back.reverse()
   _ = landed_back.advance(1s, lerp)
 
+  var players: List<Playing> = [
+    landed,
+    jumped(scene.build(), 1s),
+    jumped(scene.build(), 1s, :backward),
+    landed_back,
+  ]
   scene.retime("gap", Timing { pass_length: 5s })
-  var players: List<Playing> = [landed, jumped, jumped_back, landed_back]
   for edit player in players { player.switch_following(scene.build(), "gap") }
   expect players.map(player => player.position()) == [6s, 1s, 6s, 1s]
 }
@@ -152,7 +141,7 @@ test "an entry that took no time is ahead or behind, as a cue there would be" {
 test "a position past either end means that end, and the cues there stay on their side" {
   var scene = story()
   scene.label("mark", at: :time(2s))
-  var early = played(scene, 1s), late = played(scene, 3s)
+  var early = played(scene.build(), 1s), late = played(scene.build(), 3s)
   scene.move("mark", :time(0s))
   early.switch_following(scene.build(), "mark")
   expect early.position() == 0s and heard(edit early, 1s) == "open>0s"
@@ -164,7 +153,7 @@ test "a position past either end means that end, and the cues there stay on thei
 
 test "following keeps the speed, the pause and the direction" {
   var scene = story()
-  var player = played(scene, 3s)
+  var player = played(scene.build(), 3s)
   direction = each(Direction.all)
   player.set_direction(direction)
   player.set_speed(0.25)
@@ -176,7 +165,7 @@ test "following keeps the speed, the pause and the direction" {
 
 test "part of a microsecond is dropped only if the playhead moves" {
   var scene = story()
-  var still = played(scene, 3s)
+  var still = played(scene.build(), 3s)
   still.set_speed(0.5)
   _ = still.advance(1us, lerp)
   var moved = copy still
@@ -190,7 +179,7 @@ test "part of a microsecond is dropped only if the playhead moves" {
 
 test "a name that isn't the timeline's own in both is refused, and the player is left as it was" {
   var scene = story()
-  var player = played(scene, 3s)
+  var player = played(scene.build(), 3s)
   scene.retime("first", Timing { pass_length: 6s })
   expect player.switch_following(scene.build(), "third") fails :no_entry("third")
   twice = scene.build().with_timing(Timing { passes: :times(2) })
@@ -204,7 +193,7 @@ test "a name inside a nested timeline is refused, but an entry's own name may ha
   var scene = Scene.new()
   scene.nest(story().build(), name: "story")
   scene.cue("end", name: "story/end")
-  var player = played(scene, 1s)
+  var player = played(scene.build(), 1s)
   expect player.switch_following(scene.build(), "story/first") fails :no_entry("story/first")
   player.switch_following(scene.build(), "story/end")
   expect player.position() == 1s

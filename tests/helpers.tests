@@ -1,4 +1,4 @@
-import timeline { Animation, Crossing, Length, Player, Timeline, Timing, Track, lerp }
+import timeline { Animation, Crossing, Direction, Length, Player, Timeline, Timing, Track, lerp }
 
 pub type Scene = Timeline<Text, F64, Text>
 pub type Built = Animation<Text, F64, Text>
@@ -7,6 +7,10 @@ pub type Playing = Player<Text, F64, Text>
 // A track for x that rises by 1 each second, so a value tells which track it's from, and when.
 pub fn ramp(from: Int, seconds: Int) -> Track<Text, F64> {
   Track<Text, F64>.new("x", F64(from)).to(F64(from + seconds), seconds * 1s)
+}
+
+pub fn slide(from: F64, to: F64, length: Length, property: Str = "x") -> Track<Text, F64> {
+  Track<Text, F64>.new(property, from).to(to, length)
 }
 
 // The value of x at each whole second, from 0 to `last`.
@@ -41,6 +45,17 @@ pub fn three_cues() -> Built {
   scene.build()
 }
 
+// "first" slides x for 2s, and then "second" slides y. There's a cue before, between and after.
+pub fn story() -> Scene {
+  var scene = Scene.new()
+  scene.cue("open")
+  scene.add(slide(0.0, 100.0, 2s), name: "first")
+  scene.cue("turn", name: "turn")
+  scene.add(slide(0.0, 100.0, 2s, "y"), name: "second")
+  scene.cue("close")
+  scene
+}
+
 // "bounce" has three passes of 1s, each with the cue "thud" this far in.
 pub fn bouncing(thud: Duration) -> Scene {
   var bounce = Scene.new()
@@ -52,9 +67,21 @@ pub fn bouncing(thud: Duration) -> Scene {
 }
 
 // Returns a new player that has played one frame.
-pub fn played(scene: Scene, elapsed: Length) -> Playing {
-  var player = Player.new(scene.build())
+pub fn played(animation: Built, elapsed: Length) -> Playing {
+  var player = Player.new(animation)
   _ = player.advance(elapsed, lerp)
+  player
+}
+
+// Returns a new player that has just been put at a position, so the cues there are due either way.
+pub fn jumped<Property: Key + Owned + Copy, Cue: Owned + Copy>(
+  animation: Animation<Property, F64, Cue>,
+  position: Duration,
+  direction: Direction = :forward,
+) -> Player<Property, F64, Cue> {
+  var player = Player.new(animation)
+  player.seek(position)
+  player.set_direction(direction)
   player
 }
 

@@ -5,6 +5,7 @@ import random
 import timeline { Direction, Player, Timing, Track }
 import ./drawn { Drawn, compose, draw, marker, properties, timing_of, whole_lerp }
 import ./film { Clip }
+import ./helpers { jumped }
 
 // An endless loop is filmed this far, and the playhead never gets there.
 const horizon = 2000
@@ -151,14 +152,11 @@ fn harm(cues: [Going], from: Head, to: Head, way: Direction) -> List<Int> {
 
 type Trial = Player<Int, F64, Int>
 
+// A frame of no time crosses the cues under the playhead, which puts it on that side of them.
 fn player_at(animation: Drawn, head: Head, direction: Direction) -> Trial {
-  var player = Player.new(animation)
-  player.seek(head.position * 1us)
-  if head.side != 0 {
-    player.set_direction(if head.side > 0 { :forward } else { :backward })
-    _ = player.advance(0s, whole_lerp)
-  }
-
+  var player =
+    jumped(animation, head.position * 1us, if head.side > 0 { :forward } else { :backward })
+  if head.side != 0 { _ = player.advance(0s, whole_lerp) }
   player.set_direction(direction)
   player
 }

@@ -1,13 +1,9 @@
 // Open keyframes, which stand for the value that's beneath their track.
 
-import timeline { Length, Player, Timeline, Timing, Track, lerp }
-import ./helpers { Built, Scene, written, x_at }
+import timeline { Player, Timeline, Timing, Track, lerp }
+import ./helpers { Built, Scene, slide, written, x_at }
 
 fn plus(value: F64, amount: F64) -> F64 { value + amount }
-
-fn slide(from: F64, to: F64, length: Length) -> Track<Text, F64> {
-  Track<Text, F64>.new("x", from).to(to, length)
-}
 
 fn open(first: F64) -> Track<Text, F64> { Track<Text, F64>.open("x", first) }
 

@@ -1,5 +1,5 @@
 import timeline { Multiple, Player, Timing, lerp }
-import ./helpers { Scene, three_cues, written }
+import ./helpers { Scene, heard, played, three_cues, written }
 
 test "one frame that spans several loops reports every cue of every pass" {
   var player = Player.new(three_cues().with_timing(Timing { passes: :forever }))
@@ -10,12 +10,12 @@ test "one frame that spans several loops reports every cue of every pass" {
 
 test "playback stops at each end, and can be turned around" {
   var player = Player.new(three_cues())
-  expect written(player.advance(9s, lerp).cues) == "a>0s b>1s c>3s"
-  expect player.is_finished() and player.advance(1s, lerp).cues.is_empty()
+  expect heard(edit player, 9s) == "a>0s b>1s c>3s"
+  expect player.is_finished() and heard(edit player, 1s) == ""
 
   player.reverse()
   expect not player.is_finished()
-  expect written(player.advance(9s, lerp).cues) == "c<3s b<1s a<0s"
+  expect heard(edit player, 9s) == "c<3s b<1s a<0s"
   expect player.is_finished() and player.position() == 0s
 }
 
@@ -24,7 +24,7 @@ test "an animation that takes no time isn't finished until its cue is reported" 
   scene.cue("only")
   var player = Player.new(scene.build())
   expect not player.is_finished()
-  expect written(player.advance(0s, lerp).cues) == "only>0s" and player.is_finished()
+  expect heard(edit player, 0s) == "only>0s" and player.is_finished()
 }
 
 test "a backward player at the start isn't finished until the cue there is reported" {
@@ -32,20 +32,20 @@ test "a backward player at the start isn't finished until the cue there is repor
   player.reverse()
   player.seek(0s)
   expect not player.is_finished()
-  expect written(player.advance(0s, lerp).cues) == "a<0s" and player.is_finished()
+  expect heard(edit player, 0s) == "a<0s" and player.is_finished()
 }
 
 test "a seek is silent, but keeps the cue that it lands on" {
   var player = Player.new(three_cues())
   player.seek(1s)
   expect player.values(lerp)["x"] == 1.0
-  expect written(player.advance(1s, lerp).cues) == "b>1s"
+  expect heard(edit player, 1s) == "b>1s"
 }
 
 test "a paused player can be scrubbed, and holding the playhead still repeats nothing" {
   var player = Player.new(three_cues())
   player.pause()
-  expect player.advance(1s, lerp).cues.is_empty() and player.position() == 0s
+  expect heard(edit player, 1s) == "" and player.position() == 0s
   expect written(player.scrub(1s, lerp).cues) == "a>0s b>1s"
   held = player.scrub(1s, lerp)
   expect held.cues.is_empty() and held.values["x"] == 1.0
@@ -54,8 +54,7 @@ test "a paused player can be scrubbed, and holding the playhead still repeats no
 }
 
 test "a change of speed takes effect from where the playhead is" {
-  var player = Player.new(three_cues())
-  _ = player.advance(1s, lerp)
+  var player = played(three_cues(), 1s)
   player.set_speed(0.25)
   expect player.advance(2s, lerp).values["x"] == 1.5
 }
@@ -67,13 +66,13 @@ test "a speed can be taken from a slider's float" {
 }
 
 test "players that are put at one position stay in step, however each got there" {
-  var played = Player.new(three_cues()), fresh = Player.new(three_cues())
-  played.set_speed(0.5)
+  var used = Player.new(three_cues()), fresh = Player.new(three_cues())
+  used.set_speed(0.5)
   fresh.set_speed(0.5)
-  _ = played.advance(1us, lerp)
-  if each(true, false) { played.seek(1s) } else { _ = played.scrub(1s, lerp) }
+  _ = used.advance(1us, lerp)
+  if each(true, false) { used.seek(1s) } else { _ = used.scrub(1s, lerp) }
   fresh.seek(1s)
-  expect played.advance(1us, lerp).values == fresh.advance(1us, lerp).values
+  expect used.advance(1us, lerp).values == fresh.advance(1us, lerp).values
 }
 
 test "time spent waiting at the end isn't played when the animation grows" {

@@ -1,15 +1,5 @@
 import timeline { Player, Timing, lerp }
-import ./helpers { Scene, ramp, written }
-
-fn story() -> Scene {
-  var scene = Scene.new()
-  scene.cue("open")
-  scene.add(ramp(10, 2), name: "first")
-  scene.cue("turn", name: "turn")
-  scene.add(ramp(20, 2), name: "second")
-  scene.cue("close")
-  scene
-}
+import ./helpers { Scene, heard, jumped, played, story, written }
 
 fn cues(scene: Scene) -> Text { written(scene.build().cues_between(0s, 1h)) }
 
@@ -31,33 +21,31 @@ test "an edit that can't be made changes nothing" {
 test "a player carries on through a retiming, without repeating the cue that it's on" {
   var scene = story()
   var player = Player.new(scene.build())
-  expect written(player.advance(2s, lerp).cues) == "open>0s turn>2s"
+  expect heard(edit player, 2s) == "open>0s turn>2s"
 
   scene.retime("second", Timing { pass_length: 4s })
   player.switch_to(scene.build())
   frame = player.advance(2s, lerp)
-  expect frame.cues.is_empty() and frame.values["x"] == 21.0
-  expect written(player.advance(2s, lerp).cues) == "close>6s"
+  expect frame.cues.is_empty() and frame.values == Map.of_pairs([("x", 100.0), ("y", 50.0)])
+  expect heard(edit player, 2s) == "close>6s"
 }
 
 test "a player that's past the end of a shorter animation is finished, and can play back" {
   var scene = story()
-  var player = Player.new(scene.build())
-  _ = player.advance(4s, lerp)
+  var player = played(scene.build(), 4s)
   scene.retime("second", Timing { pass_length: 1s })
   player.switch_to(scene.build())
   expect player.position() == 3s and player.is_finished()
-  expect player.advance(1s, lerp).cues.is_empty()
+  expect heard(edit player, 1s) == ""
 
   player.reverse()
-  expect written(player.advance(1s, lerp).cues) == "close<3s turn<2s"
+  expect heard(edit player, 1s) == "close<3s turn<2s"
 }
 
 test "a cue at the new end is still due under a playhead that has just jumped there" {
   var scene = story()
-  var player = Player.new(scene.build())
-  player.seek(3s)
+  var player = jumped(scene.build(), 3s)
   scene.retime("second", Timing { pass_length: 1s })
   player.switch_to(scene.build())
-  expect not player.is_finished() and written(player.advance(1s, lerp).cues) == "close>3s"
+  expect not player.is_finished() and heard(edit player, 1s) == "close>3s"
 }

@@ -4,13 +4,9 @@ import random
 import timeline { Length, Player, Timeline, Timing, Track, lerp }
 import ./drawn { Drawn, build, course, draw, marker, properties, whole_lerp }
 import ./film { Clip }
-import ./helpers { Built, Scene, x_at }
+import ./helpers { Built, Scene, slide, x_at }
 
 const skipped = Timing { pass_length: 0s }
-
-fn slide(property: Str, from: F64, to: F64, length: Length) -> Track<Text, F64> {
-  Track<Text, F64>.new(property, from).to(to, length)
-}
 
 fn picture(x: F64, opacity: F64) -> Map<Text, F64> {
   Map.of_pairs([("x", x), ("opacity", opacity)])
@@ -18,14 +14,14 @@ fn picture(x: F64, opacity: F64) -> Map<Text, F64> {
 
 fn outro() -> Built {
   var scene = Scene.new()
-  scene.add(slide("x", 100.0, 500.0, 1s))
-  scene.add(slide("opacity", 1.0, 0.0, 1s))
+  scene.add(slide(100.0, 500.0, 1s))
+  scene.add(slide(1.0, 0.0, 1s, "opacity"))
   scene.build()
 }
 
 test "a skipped outro leaves all of the picture that it ends on" {
   var scene = Scene.new()
-  scene.add(slide("x", 0.0, 100.0, 1s), name: "intro")
+  scene.add(slide(0.0, 100.0, 1s), name: "intro")
   scene.nest(outro(), name: "outro")
   scene.retime("outro", skipped)
   expect scene.build().values_at(0.5s, lerp) == picture(50.0, 1.0)
@@ -41,7 +37,7 @@ test "a skipped outro leaves all of the picture that it ends on" {
 
 test "over a running track, a skipped outro shows for an instant, as one keyframe would" {
   var scene = Scene.new()
-  scene.add(slide("x", 0.0, 100.0, 4s))
+  scene.add(slide(0.0, 100.0, 4s))
   var plain = copy scene
   scene.nest(outro(), at: :time(1s), timing: skipped)
   plain.add(Track.new("x", 500.0), at: :time(1s))
@@ -53,17 +49,17 @@ test "over a running track, a skipped outro shows for an instant, as one keyfram
 
 test "a skipped timeline picks its own winner in its own time" {
   var inner = Scene.new()
-  inner.add(slide("x", 0.0, 200.0, 2s))
-  inner.add(slide("x", 500.0, 600.0, 0.5s), at: :time(0.5s))
+  inner.add(slide(0.0, 200.0, 2s))
+  inner.add(slide(500.0, 600.0, 0.5s), at: :time(0.5s))
   var scene = Scene.new()
-  scene.add(slide("x", 900.0, 1300.0, 4s))
+  scene.add(slide(900.0, 1300.0, 4s))
   scene.nest(inner.build(), at: :time(1s), timing: skipped)
   expect x_at(scene.build(), [1s, 2s]) == [200.0, 1100.0]
 }
 
 test "an outro that's skipped backward shows what it begins with" {
   var scene = Scene.new()
-  scene.add(slide("opacity", 0.0, 0.5, 1s))
+  scene.add(slide(0.0, 0.5, 1s, "opacity"))
   scene.nest(outro(), timing: Timing { ..skipped, course: :backward })
   expect scene.build().values_at(1s, lerp) == picture(100.0, 1.0)
 }
@@ -72,10 +68,10 @@ test "an outro that's skipped backward shows what it begins with" {
 fn with_bar(beat: Length, start: Duration) -> Built {
   var bar = Scene.new()
   bar.wait(1s)
-  bar.add(slide("x", 100.0, 200.0, beat), at: :time(0s), timing: Timing { passes: :times(3) })
+  bar.add(slide(100.0, 200.0, beat), at: :time(0s), timing: Timing { passes: :times(3) })
 
   var inner = Scene.new()
-  inner.add(slide("x", 10.0, 20.0, 1s), at: :time(start))
+  inner.add(slide(10.0, 20.0, 1s), at: :time(start))
   timing = Timing { course: :backward, pass_length: 0.5s }
   inner.nest(bar.build(), at: :with_previous, timing: timing)
   inner.build()
@@ -155,7 +151,7 @@ test "a timeline with no time left shows where its last pass ends" (
 
 test "where two passes meet, the later one is shown, however they're squeezed" {
   var pass = Scene.new()
-  pass.add(slide("x", 100.0, 200.0, 1s), offset: 1s)
+  pass.add(slide(100.0, 200.0, 1s), offset: 1s)
   looping = pass.build().with_timing(Timing { passes: :times(2) })
 
   var scene = Scene.new()
