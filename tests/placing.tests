@@ -72,6 +72,7 @@ fn time_of(wishes: [Wish], times: Times, entry: Int, place: Place) -> Int? {
 fn end_of(wishes: [Wish], times: Times, entry: Int, start: Int) -> Int? {
   wish = wishes[entry]
   if wish.passes is :times(passes) { return start + passes * wish.content }
+  if wish.content == 0 { return none }
   until = wish.until() else return never_ends
   moment = try time_of(wishes, times, entry, until)
   if moment >= never_ends { return none }
@@ -140,8 +141,9 @@ fn is_at_fault(wishes: [Wish], entry: Int, reason: Reason) -> Bool {
       depends(wishes, points_of(wishes, entry, wish.until()), Point { entry, is_end: true }, true)
     :until_endless =>
       wish.until() is some(until) and time_of(wishes, times, entry, until) == never_ends
-    :duplicate_name(_) | :endless_content | :empty_loop | :too_long => false
-    :until_empty_pass | :until_whole_animation => false
+    :empty_loop => wish.content == 0 and wish.passes is :forever
+    :until_empty_pass => wish.content == 0 and wish.passes is :until(_)
+    :duplicate_name(_) | :endless_content | :too_long | :until_whole_animation => false
   }
 }
 
@@ -186,7 +188,11 @@ fn Draft.add(edit self, edit rng: random.Rng) {
     name: if kind is :label or rng.below(4) > 0 { id } else { none },
     at: draw_place(edit rng, @wishes.size),
     offset: draw_offset(edit rng),
-    content: if kind is :label | :cue { 0 } else { 1 + rng.below(4) },
+    content: match kind {
+      :label | :cue => 0
+      :wait => rng.below(5)
+      :track | :nested => 1 + rng.below(4)
+    },
     passes: if kind is :track | :nested {
       draw_passes(edit rng, @wishes.size, @can_repeat_until)
     } else {
