@@ -88,7 +88,7 @@ fn with_cues(level: Level) -> Built? {
   scene.build() catch _ { none }
 }
 
-test "an entry can be followed at such times, and following it again changes nothing" (
+test "an entry can be followed at extreme times, and following it again changes nothing" (
   before: Level,
   after: Level,
   position: Time,
@@ -105,7 +105,7 @@ test "an entry can be followed at such times, and following it again changes not
   expect again.advance(2us, lerp).cues == player.advance(2us, lerp).cues
 }
 
-test "a clip repeats until a moment at such times, or is refused for a true reason" {
+test "a clip repeats until a moment at extreme times, or is refused for a true reason" {
   start = each(times)
   pass = each(times)
   moment = each(times[..times.size - 1])
@@ -135,7 +135,7 @@ test "an entry that's placed too late is told so, and isn't blamed on an endless
   expect scene.build() fails BuildError { entry: 0, reason: :too_long, .. }
 }
 
-test "so is one that's placed by a late label, though that's inside an endless timeline" {
+test "an entry that's placed by a late label in an endless timeline is told that it's too late" {
   var inner = Scene.new()
   inner.label("late", at: :time((longest - 1) * 1us))
   inner.add(Track.new("x", 0.0).hold(1s), timing: Timing { passes: :forever })

@@ -38,7 +38,7 @@ test "the playhead waits for a clip that's still to come, and goes with one that
   expect heard(edit player, 9s) == "close>7s"
 }
 
-test "a player that's going backward follows too" {
+test "a player that's going backward follows an entry" {
   var scene = story()
   var player = jumped(scene.build(), 4s, :backward)
   expect heard(edit player, 1s) == "close<4s"
@@ -57,7 +57,7 @@ test "in a loop, the playhead keeps its pass" {
   expect player.position() == 3.5s and heard(edit player, 9s) == "thud>5s thud>7s done>8s"
 }
 
-test "if its pass is gone, the playhead goes to the entry's end, with the cue there still to come" {
+test "a playhead whose pass is gone goes to the entry's end, with the cue there still to come" {
   var scene = bouncing(0.5s)
   scene.cue("done")
   var player = played(scene.build(), 1.75s)

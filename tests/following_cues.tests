@@ -46,7 +46,7 @@ test "a cue under a playhead that has just jumped is still due either way" {
   expect player.position() == 333_334us and player.advance(9s, lerp).cues.size == 1
 }
 
-test "if two such cues come apart, both are due the way that it's playing" {
+test "if two cues under a playhead that has just jumped come apart, both are due as it plays on" {
   times = [1s + 1us, 1s + 2us]
   direction = each(Direction.all)
   var player = jumped(verse(times, squeezed).build(), 333_334us, direction)
@@ -116,7 +116,7 @@ test "a reported cue at an entry's start isn't repeated when the entry is squeez
   expect player.is_finished() and heard(edit player, 1s) == ""
 }
 
-test "nor is one that ends the clip before, which was retimed in the same change" {
+test "a retimed clip's last cue isn't repeated when the entry after it is squeezed to nothing" {
   var scene = bouncing(1s)
   scene.add(ramp(0, 2), name: "rise")
   var player = played(scene.build(), 4s)

@@ -46,7 +46,7 @@ test "a timeline can be nested twice without names, but a name can't be used twi
   expect scene.build() fails BuildError { entry: 3, reason: :duplicate_name("one/top"), .. }
 }
 
-test "nor can a nested timeline bring a name that's taken" {
+test "a nested timeline can't bring a name that's taken" {
   var scene = Scene.new()
   scene.label("one/top")
   scene.nest(chapter(), name: "one")

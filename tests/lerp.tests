@@ -29,11 +29,11 @@ fn check(from: F64, to: F64, progress: F64) {
   if plain.is_finite() { expect value.bits() == plain.bits() }
 }
 
-test "between two finite numbers the value is finite, and is the plain one wherever that is" {
+test "lerp is finite between two finite numbers, and is the plain value wherever that's finite" {
   check(each(ends) * each(1.0, -1.0), each(ends) * each(1.0, -1.0), each(shares))
 }
 
-test "so it is between any two huge numbers" (seed: u32) {
+test "lerp is finite between any two huge numbers" (seed: u32) {
   var rng = random.new(seed)
   for _ in 0..100 {
     check(largest * (2.0 * rng.float() - 1.0), largest * (2.0 * rng.float() - 1.0), rng.float())

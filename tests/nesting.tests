@@ -37,7 +37,7 @@ test "loops nest, and each level can be stretched" {
   expect each_second(scene.build(), 8) == [0, 2, 4, 2, 0, 2, 4, 2, 0]
 }
 
-test "an endless timeline can be nested, but not reversed or followed" {
+test "an endless timeline can be nested, but not reversed, and nothing can be placed after it" {
   looping = two_bursts().with_timing(Timing { passes: :forever })
   expect looping.with_timing(Timing { course: :backward }) fails :endless_content
 

@@ -85,7 +85,7 @@ test "a reversed timeline doesn't jump as it ends on a squeezed track's first in
   expect x_at(scene.build(), [1s, 1.000001s, 1.5s]) == [x, x, x]
 }
 
-test "nor does it jump going forward, as that track starts" {
+test "a timeline doesn't jump going forward onto a squeezed track's first instant" {
   animation = with_bar(333_333us, 1s)
   expect x_at(animation, [0s, 1s]) == [200.0, 200.0]
   expect x_at(animation, [1.000001s])[0].to_fixed(4) == "199.9997"

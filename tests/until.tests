@@ -32,7 +32,7 @@ test "a spinner runs until the story is over, and finishes its pass" {
   expect span_of(scene, "next") == (3s, 4s)
 }
 
-test "its passes are counted afresh at each build" {
+test "the passes of a clip that repeats until a moment are counted afresh at each build" {
   var scene = story_with_spinner()
   expect span_of(scene, "spinner") == (0s, 3s)
   scene.retime("story", Timing { pass_length: 4s })
@@ -72,7 +72,7 @@ test "a clip can be retimed to repeat until a name in a nested timeline, and ano
   expect span_of(scene, "spinner") == (0s, 4s) and span_of(scene, "glow") == (4s, 7s)
 }
 
-test "a moment that's unknown, never comes or depends on the clip's end is refused" {
+test "a clip can't repeat until a moment that's unknown, never comes or depends on its end" {
   var scene = Scene.new()
   scene.add(spin(), name: "spinner", timing: until(:start_of("nowhere")))
   scene.label("spun")
@@ -89,7 +89,7 @@ test "a moment that's unknown, never comes or depends on the clip's end is refus
   expect scene.build() fails BuildError { entry: 0, name: "spinner", reason: :until_circular }
 }
 
-test "so is a pass that takes no time, or never ends" {
+test "a pass that takes no time, or never ends, can't repeat until a moment" {
   var instant = Scene.new(), endless = Scene.new()
   instant.add(Track.new("x", 1.0), name: "set", timing: until(:start_of("done")))
   instant.label("done", at: :time(1s))
@@ -111,7 +111,7 @@ test "a whole animation can't repeat until a moment, even one of its own" {
     .with_timing(until(:start_of("done"))) fails :until_whole_animation
 }
 
-test "the moment may be placed by the clip's own start" {
+test "a clip can repeat until a moment that's placed by its own start" {
   var scene = Scene.new()
   scene.label("done", at: :end_of("story"))
   scene.add(spin(), offset: 1s, name: "spinner", timing: until(:start_of("done")))
@@ -121,7 +121,7 @@ test "the moment may be placed by the clip's own start" {
   expect span_of(scene, "spinner") == (1s, 2s)
 }
 
-test "or by a name inside it, even one that ends with its first pass" {
+test "a clip can repeat until a moment that's placed by a name inside it, even at its pass's end" {
   var turn = Scene.new()
   turn.add(spin(), name: "turn")
   var scene = Scene.new()
@@ -144,7 +144,7 @@ test "clips can repeat until one another's ends, but not in a circle" {
   expect scene.build() fails BuildError { reason: :until_circular, .. }
 }
 
-test "a label after everything is after the clip too, but a circle of others isn't its fault" {
+test "a clip can't repeat until a label after everything, but isn't blamed for a circle of others" {
   var scene = Scene.new()
   scene.add(spin(), timing: until(:start_of("done")))
   scene.label("done", at: :after_all, offset: each(0s, -1s))
