@@ -141,35 +141,37 @@ pub fn Clip.first_spot(self, outer: Window, direction: Direction, pass_count: In
       and outer.has(@start + @map.due(spot.pass, spot.time))
   }
 
-  @search_passes(
-    outer,
-    direction,
-    pass_count,
-    (pass, content) => @schedule.first_time(content, @way_in(pass, direction)),
-  )
-}
-
-// Tries the passes that a window touches, in the order that they're met, until one has a cue.
-// `search` is given a pass and its window of the content, and returns the first cue's time there.
-pub inline fn Clip.search_passes(
-  self,
-  outer: Window,
-  direction: Direction,
-  pass_count: Int,
-  search: fn(Int, Window) -> Int?,
-) -> Spot? {
-  window = Window { from: outer.from - @start, to: outer.to - @start }
-  var left = @map.passes_in(window)
-  left.to = min(left.to, pass_count)
-
-  // Each whole pass has a cue, so this ends within a few of them.
-  while left.from < left.to {
-    pass = if direction is :forward { left.from } else { left.to - 1 }
-    if search(pass, @map.content_window(pass, window)) is some(time) { return Spot { pass, time } }
-    if direction is :forward { left.from += 1 } else { left.to -= 1 }
+  for Visit { pass, content } in @visits(outer, direction, pass_count) {
+    if @schedule.first_time(content, @way_in(pass, direction)) is some(time) {
+      return Spot { pass, time }
+    }
   }
 
   none
+}
+
+// A pass that a search looks in, and the times of the content that it looks at there.
+pub data Visit { pass: Int, content: Window }
+
+pub type Visits { map: read TimeMap, window: Window, direction: Direction, passes_left: Window }
+
+// Returns the passes that a window touches, in the order that they're met. Each whole pass has a
+// cue, so a search for one ends within a few of them.
+pub fn Clip.visits(self, outer: Window, direction: Direction, pass_count: Int) -> Visits {
+  window = Window { from: outer.from - @start, to: outer.to - @start }
+  touched = @map.passes_in(window)
+  passes_left = Window { ..touched, to: min(touched.to, pass_count) }
+  Visits { map: @map, window, direction, passes_left }
+}
+
+pub Visits is Iterator {
+  fn next(edit self) -> Visit? {
+    Window { from, to } = @passes_left
+    if from >= to { return none }
+    pass = if @direction is :forward { from } else { to - 1 }
+    if @direction is :forward { @passes_left.from += 1 } else { @passes_left.to -= 1 }
+    Visit { pass, content: @map.content_window(pass, @window) }
+  }
 }
 
 // Returns the direction that a search takes through the content in one pass.

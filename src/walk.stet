@@ -1,7 +1,7 @@
 // Searches a schedule's cues again and again, in a window that closes in from one side. Each search
 // carries on from the last, and looks again only at the clips whose next cue it has to skip.
 
-import ./cues { Clip, Schedule }
+import ./cues { Clip, Schedule, Spot, Visit }
 import ./playhead { Direction }
 import ./time_map { Window }
 
@@ -72,15 +72,15 @@ fn Lead.is_before(self, other: Lead<Cue>, direction: Direction) -> Bool {
 
 // Like `Clip.first_spot`, but it carries on with the walk through the pass that it's in.
 fn ClipWalk.next_time(edit self, outer: Window, direction: Direction) -> Int? {
-  spot = @clip.search_passes(outer, direction, @clip.map.passes, (pass, content) => {
+  for Visit { pass, content } in @clip.visits(outer, direction, @clip.map.passes) {
     if @pass != pass {
       @pass = pass
       @inner.restart(@clip.way_in(pass, direction))
       @inner.add(@clip.schedule, 0, content)
     }
 
-    @inner.skip_to(content)
-  })
+    if @inner.skip_to(content) is some(time) { return @clip.time_of(Spot { pass, time }) }
+  }
 
-  @clip.time_of(try spot)
+  none
 }
