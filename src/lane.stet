@@ -90,7 +90,7 @@ fn Lane.stack(self, time: Instant, lean: Lean) -> Stack<Value> {
       stacks = clips.map(
         clip => clip.lane.stack(
           clip.map.content_time(time - clip.start),
-          if clip.lane.needs_lean { lean.through(clip.map, time - clip.start) } else { :on },
+          clip.content_lean(time, lean),
         )
       )
 
@@ -146,6 +146,11 @@ fn standings_of<Value: Owned>(
   claim every index, clip in clips { clip.sends_up(time, inner[index], result[index]) }
 
   List.filled_by(clips.size, index => clips[index].standing(time, inner[index]))
+}
+
+// This too is apart from the recursion, to save stack.
+fn Clip.content_lean(self, time: Instant, lean: Lean) -> Lean {
+  if @lane.needs_lean { lean.through(@map, time - @start) } else { :on }
 }
 
 // `inner` is the content's own standing, at the time of it that's shown.
