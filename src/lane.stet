@@ -104,6 +104,10 @@ fn Lane.stack(self, time: Instant, lean: Lean) -> Stack<Value> {
       prove own == helds(clips, time).map(held => held.standing)
       standings = standings_of(clips, own, time)
       proof @leader_is_held(clips, time)
+
+      // Without this step, the claim about the track on top needs a long search.
+      spec winner = contest.winner(standings)
+      prove is_topped_by(stacks[winner], helds(clips, time)[winner])
       Stack.of_rivals(stacks, standings)
     }
   }
