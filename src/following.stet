@@ -155,7 +155,10 @@ fn last_shifted<Cue: Owned>(
   after: Version<Cue>,
 ) -> Companion? {
   is_left_out = moved_otherwise(shift, before, after)
-  last_match(before.cues_of_others(is_left_out), after.cues_of_others(is_left_out), window, shift)
+  shifted = Window { from: window.from + shift, to: window.to + shift }
+  old_cues = Walk.new(before.cues_of_others(is_left_out), window, :backward)
+  new_cues = Walk.new(after.cues_of_others(is_left_out), shifted, :backward)
+  last_match(old_cues, new_cues, window, shift)
 }
 
 // Says of each entry whether it has only moved, and by some other amount than `shift`, so that none
@@ -179,18 +182,15 @@ fn moved_otherwise<Cue: Owned>(
 // Returns the last old cue in a window that has a new cue just `shift` later. Cues can't be
 // compared, so that's how one is recognized. The two walks take turns to skip back to each other.
 fn last_match<Cue: Owned>(
-  before: Schedule<Cue>,
-  after: Schedule<Cue>,
+  take old_cues: Walk<Cue>,
+  take new_cues: Walk<Cue>,
   window: Window,
   shift: Int,
 ) -> Companion? {
-  shifted = Window { from: window.from + shift, to: window.to + shift }
-  var old_cues = Walk.new(before, window, :backward)
-  var new_cues = Walk.new(after, shifted, :backward)
   var to = window.to
   loop {
     was = try old_cues.skip_to(Window { ..window, to })
-    now = try new_cues.skip_to(Window { ..shifted, to: was + shift + 1 })
+    now = try new_cues.skip_to(Window { from: window.from + shift, to: was + shift + 1 })
     if now == was + shift { return Companion { was, now } }
     to = now - shift + 1
   }
@@ -211,6 +211,7 @@ fn Version.lines_up_with(self, other: Version<Cue>) -> Bool {
 
 fn Version.cues_of_others(self, is_left_out: [Bool]) -> Schedule<Cue> {
   var clips = List<Clip<Cue>>()
+  clips.reserve(@entries.size)
   for index, entry in @entries {
     if index != @followed and not is_left_out[index] and entry.cues() is some(clip) {
       clips.push(clip)
